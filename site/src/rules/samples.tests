@@ -1,0 +1,52 @@
+// Small counts for the tests of the rules. They have three candidates, two districts and two kinds
+// of ballot, and few times and batches, so that generated reports often collide.
+import ./count { Ballots, Count, District, Estimate, Report, Time }
+
+pub type Few = Int where 0 <= it <= 5
+pub type Side = Int where 0 <= it <= 1
+pub data Draw { time: Few, batch: Few, district: Side, kind: Side, votes: [Few; 3], blank: Side }
+
+pub fn report(
+  time: Time,
+  batch: Size,
+  votes: List<Ballots>,
+  district: Size = 0,
+  kind: Size = 0,
+  blank: Ballots = 0,
+) -> Report {
+  Report { time, batch, district, kind, votes, ballots: votes.sum(n => n) + blank }
+}
+
+pub fn count_of(
+  reports: [Report],
+  north: List<Estimate> = [],
+  south: List<Estimate> = [],
+) -> Count {
+  Count {
+    candidates: ["Ash", "Birch", "Cedar"],
+    districts: [
+      District { name: "North", estimates: north },
+      District { name: "South", estimates: south },
+    ],
+    kinds: ["Polling day", "Mail"],
+    batches: List.filled_by(6, i => "B{i}"),
+    reports: reports.sorted_by(report => report.time),
+  }
+}
+
+pub fn reports_from(draws: [Draw]) -> List<Report> {
+  draws.map(draw => {
+    votes: List<Ballots> = [draw.votes[0], draw.votes[1], draw.votes[2]]
+    report(draw.time, draw.batch, votes, draw.district, draw.kind, draw.blank)
+  })
+}
+
+// The slow model: a clerk goes through the night, and keeps one sheet for each batch.
+pub fn sheets_at(count: Count, time: Time) -> List<Report> {
+  var sheets = Map<Int, Report>()
+  for sheet in count.reports {
+    if sheet.time <= time { sheets[sheet.batch] = sheet }
+  }
+
+  sheets.values()
+}
