@@ -48,12 +48,26 @@ pub fn amount_of(report: Report?, measure: Measure) -> Int {
   if report is some(found) { found.amount(measure) } else { 0 }
 }
 
-// How many ballots a district expects in all. With no `since` it holds from the start, and with no
-// `ballots` it says that the number is unknown.
-pub data Estimate { since: Time? = none, ballots: Ballots? }
+// The time of an estimate that was given with none.
+pub const from_the_start = Int.min_value()
 
-// Each estimate replaces those before it in the list.
+// How many ballots a district expects in all. With no `ballots`, it says that nobody knows.
+pub data Estimate { since: Time = from_the_start, ballots: Ballots? }
+
 pub data District { name: Text, estimates: List<Estimate> = [] }
+  where every i in 1..estimates.size { estimates[i - 1].since <= estimates[i].since }
+
+// The latest estimate that had been made by a time, or none if the number was unknown then.
+pub fn District.expected_at(self, time: Time) -> Ballots? {
+  claim if @estimates.all(estimate => estimate.since > time) { result is none }
+  claim every i, estimate in @estimates {
+    if estimate.since <= time and @estimates[i + 1..].all(later => later.since > time) {
+      result == estimate.ballots
+    }
+  }
+
+  (try @estimates.last_where(estimate => estimate.since <= time)).ballots
+}
 
 pub data Count {
   candidates: List<Text>,

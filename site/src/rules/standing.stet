@@ -1,0 +1,157 @@
+// How the race stood at one moment: who led, by how much, and whether they could still be caught.
+import ./count { Count, District, Pair, Time }
+import ./ledger { Ledger }
+
+pub data Lead { leader: Size, votes: Int }
+
+pub data Standing {
+  time: Time,
+  votes: List<Int>,
+  // The ballots that have been counted in all the districts together.
+  counted: Int,
+  // There's no lead during a tie for first place.
+  lead: Lead?,
+  // This is none when the number is unknown.
+  outstanding: Int?,
+}
+
+pub fn Standing.margin(self, pair: Pair) -> Int { @votes[pair.upper] - @votes[pair.lower] }
+
+// The leader, if nobody could catch them, or even draw level, with every outstanding ballot.
+pub fn Standing.uncatchable(self) -> Size? {
+  lead = try @lead
+  if lead.votes > (try @outstanding) { lead.leader } else { none }
+}
+
+pub fn standing_at(ledger: Ledger, time: Time) -> Standing {
+  claim is_true_of(result, ledger.count) and result.time == time
+
+  tally = ledger.tally_at(time)
+  Standing {
+    time,
+    votes: tally.votes,
+    counted: tally.counted.sum(),
+    lead: find_lead(tally.votes),
+    outstanding: add_up_outstanding(ledger.count, tally.counted, time),
+  }
+}
+
+fn find_lead(votes: [Int]) -> Lead? {
+  require votes.size >= 2
+  claim is_lead_of(result, votes)
+
+  var (first, second) = if votes[0] >= votes[1] { (0, 1) } else { (1, 0) }
+  for i in 2..votes.size {
+    invariant 0 <= first < i and 0 <= second < i and first != second
+    invariant votes[second] <= votes[first]
+    invariant every other in 0..i { other == first or votes[other] <= votes[second] }
+
+    if votes[i] > votes[first] {
+      (first, second) = (i, first)
+    } else if votes[i] > votes[second] {
+      second = i
+    }
+  }
+
+  if votes[first] == votes[second] { return none }
+  Lead { leader: first, votes: votes[first] - votes[second] }
+}
+
+// A district that has counted more than it expected has shown its estimate to be wrong. Nobody
+// knows how many more it has, so its number is unknown, and not zero or negative.
+pub fn outstanding_in(district: District, counted: Int, time: Time) -> Int? {
+  expected = try district.expected_at(time)
+  if counted <= expected { expected - counted } else { none }
+}
+
+fn add_up_outstanding(count: Count, counted: [Int], time: Time) -> Int? {
+  proved require counted.size == count.districts.size
+  proved require every i, ballots in counted { ballots == count.total(:ballots_in(i), time) }
+  claim (result is not none) == is_known(count, time)
+  claim if result is some(ballots) { ballots == left_to_count(count, time) }
+
+  var sum = 0
+  for i, district in count.districts {
+    invariant sum == range_list(0, i).sum(done => left_in(count, done, time))
+
+    sum += try outstanding_in(district, counted[i], time)
+  }
+
+  sum
+}
+
+// Every figure in the standing is what the count's reports and estimates say for its time.
+pub spec fn is_true_of(standing: Standing, count: Count) -> Bool {
+  districts = range_list(0, count.districts.size)
+  time = standing.time
+  standing.votes.size == count.candidates.size
+    and (every i, votes in standing.votes { votes == count.total(:votes(i), time) })
+    and standing.counted == districts.sum(i => count.total(:ballots_in(i), time))
+    and is_lead_of(standing.lead, standing.votes)
+    and match standing.outstanding {
+      some(ballots) => is_known(count, time) and ballots == left_to_count(count, time)
+      none => not is_known(count, time)
+    }
+}
+
+// A lead is over the nearest rival, and there's none only if nobody is ahead of all the others.
+spec fn is_lead_of(lead: Lead?, votes: [Int]) -> Bool {
+  match lead {
+    some(found) => found.leader < votes.size
+      and found.votes > 0
+      and (every i in 0..votes.size {
+        i == found.leader or votes[found.leader] - votes[i] >= found.votes
+      })
+      and (any i in 0..votes.size { votes[found.leader] - votes[i] == found.votes })
+    none => any i in 0..votes.size {
+      any j in 0..votes.size {
+        i != j and votes[i] == votes[j] and votes.all(other => other <= votes[i])
+      }
+    }
+  }
+}
+
+// Every district has an estimate, and none has counted more than that.
+spec fn is_known(count: Count, time: Time) -> Bool {
+  every i, district in count.districts {
+    district.expected_at(time) is some(expected) and count.total(:ballots_in(i), time) <= expected
+  }
+}
+
+spec fn left_to_count(count: Count, time: Time) -> Int {
+  range_list(0, count.districts.size).sum(i => left_in(count, i, time))
+}
+
+spec fn left_in(count: Count, district: Size, time: Time) -> Int {
+  (count.districts[district].expected_at(time) else 0) - count.total(:ballots_in(district), time)
+}
+
+// A lead is called exactly when the outstanding ballots are known, and it exceeds them.
+pub proof fn is_called_exactly(standing: Standing, count: Count, candidate: Size) {
+  require is_true_of(standing, count), candidate < count.candidates.size
+
+  spec time = standing.time
+  spec is_clear = every rival, votes in standing.votes {
+    rival == candidate or standing.votes[candidate] - votes > left_to_count(count, time)
+  }
+
+  claim (standing.uncatchable() == candidate) == (is_known(count, time) and is_clear)
+
+  prove if is_known(count, time) { left_to_count(count, time) >= 0 }
+}
+
+// The harm to rule out is a winner who goes on to lose. Say that each district later hands a rival
+// any number of votes that keeps it within the ballots that it expects. The leader still wins.
+pub proof fn a_called_lead_holds(standing: Standing, count: Count, rival: Size, gains: [Int]) {
+  require is_true_of(standing, count), rival < count.candidates.size
+  require gains.size == count.districts.size
+  require every i, district in count.districts {
+    if district.expected_at(standing.time) is some(expected) {
+      gains[i] == 0 or count.total(:ballots_in(i), standing.time) + gains[i] <= expected
+    }
+  }
+
+  claim if standing.uncatchable() is some(leader) and leader != rival {
+    standing.votes[rival] + gains.sum() < standing.votes[leader]
+  }
+}
