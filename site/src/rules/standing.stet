@@ -112,13 +112,13 @@ spec fn is_lead_of(lead: Lead?, votes: [Int]) -> Bool {
 }
 
 // Every district has an estimate, and none has counted more than that.
-spec fn is_known(count: Count, time: Time) -> Bool {
+pub spec fn is_known(count: Count, time: Time) -> Bool {
   every i, district in count.districts {
     district.expected_at(time) is some(expected) and count.total(:ballots_in(i), time) <= expected
   }
 }
 
-spec fn left_to_count(count: Count, time: Time) -> Int {
+pub spec fn left_to_count(count: Count, time: Time) -> Int {
   range_list(0, count.districts.size).sum(i => left_in(count, i, time))
 }
 

@@ -1,0 +1,159 @@
+// The whole count as a list of moments, one for each time at which something was reported. Reports
+// that share a time make one moment, so that a lead is never judged on half of them.
+import ./count { Count, Measure, Pair, Time, from_the_start }
+import ./ledger { Ledger }
+import ./standing { Standing, is_known, is_true_of, left_to_count, standing_at }
+
+const quarter_hour = 15 * 60
+
+pub type Night {
+  pub readonly ledger: Ledger,
+  // The first moment is before anything has been reported.
+  pub readonly moments: List<Standing>,
+}
+  claim @moments.size >= 1
+  claim every moment in @moments { is_true_of(moment, @ledger.count) }
+  claim every i in 1..@moments.size { @moments[i - 1].time < @moments[i].time }
+  claim has_all_news(@moments.map(moment => moment.time), @ledger.count)
+
+// Each time at which a report or an estimate came in is among these.
+spec fn has_all_news(times: [Time], count: Count) -> Bool {
+  (every report in count.reports { times.has(report.time) }) and every district in count.districts {
+    every estimate in district.estimates {
+      estimate.since == from_the_start or times.has(estimate.since)
+    }
+  }
+}
+
+pub fn Night.new(take count: Count) -> Night {
+  claim identical(result.ledger.count, count)
+
+  times = moment_times(count)
+  ledger = Ledger(count)
+  moments = times.map(time => standing_at(ledger, time))
+  Night { ledger, moments }
+}
+
+fn moment_times(count: Count) -> List<Time> {
+  claim result.size >= 1 and every i in 1..result.size { result[i - 1] < result[i] }
+  claim has_all_news(result, count)
+
+  news = news_times(count).sorted()
+  opening = ((news.first() else 0) - 1).floor_div(quarter_hour) * quarter_hour
+  var times: List<Time> = [opening]
+  for i, time in news {
+    invariant times.size >= 1 and every done in news[..i] { times.has(done) }
+    invariant i == 0 or times[times.size - 1] == news[i - 1]
+    invariant i > 0 or times[times.size - 1] == opening
+
+    if time > times[times.size - 1] { times.push(time) }
+  }
+
+  times
+}
+
+fn news_times(count: Count) -> List<Time> {
+  claim has_all_news(result, count)
+
+  var times = count.reports.map(report => report.time)
+  for district in count.districts {
+    for estimate in district.estimates {
+      if estimate.since != from_the_start { times.push(estimate.since) }
+    }
+  }
+
+  times
+}
+
+pub fn Night.count(self) -> read Count { @ledger.count }
+
+pub fn Night.opening(self) -> read Standing { @moments[0] }
+
+pub fn Night.closing(self) -> read Standing { @moments[@moments.size - 1] }
+
+// The position of the last moment at or before a time, or of the first if there's none.
+pub fn Night.moment_at(self, time: Time) -> Size {
+  max(@moments.partition_point(moment => moment.time <= time), 1) - 1
+}
+
+// The two candidates who finished with the most votes.
+pub fn Night.top_two(self) -> Pair {
+  votes = @closing().votes
+  ranked = List.filled_by(votes.size, i => i).sorted_by(i => -votes[i])
+  Pair { upper: ranked[0], lower: ranked[1] }
+}
+
+// The moment from which one leader has been out of reach without a break, up to the latest report.
+pub fn Night.decided_at(self) -> Size? {
+  spec winner = @closing().uncatchable()
+  claim (result is none) == (winner is none)
+  claim if result is some(first) {
+    first < @moments.size
+      and (every i in first..@moments.size { @moments[i].uncatchable() == winner })
+      and (first == 0 or @moments[first - 1].uncatchable() != winner)
+  }
+
+  leader = try @closing().uncatchable()
+  still_open = @moments.find_last_where(moment => moment.uncatchable() != leader) else return 0
+  still_open + 1
+}
+
+// What the chart shows for a moment is still true at any time before the next one.
+pub proof fn a_moment_lasts(night: Night, moment: Size, later: Standing) {
+  require moment < night.moments.size, is_true_of(later, night.ledger.count)
+  require night.moments[moment].time <= later.time
+  require every next in night.moments {
+    next.time <= night.moments[moment].time or later.time < next.time
+  }
+
+  claim identical(later, Standing { ..night.moments[moment], time: later.time })
+
+  count = night.ledger.count
+  since = night.moments[moment].time
+  prove every report in count.reports { (report.time <= since) == (report.time <= later.time) }
+  prove every batch: Int {
+    identical(count.standing_report(batch, since), count.standing_report(batch, later.time))
+  }
+
+  prove every measure: Measure {
+    count.total(measure, since) == count.total(measure, later.time)
+  }
+
+  prove every district in count.districts {
+    district.expected_at(since) == district.expected_at(later.time)
+  }
+
+  prove is_known(count, since) == is_known(count, later.time)
+  prove left_to_count(count, since) == left_to_count(count, later.time)
+}
+
+// A turning point of the night. Each names a candidate.
+pub type Event = takes_lead(Size) | out_of_reach(Size) | call_withdrawn(Size)
+pub data Turn { moment: Size, event: Event }
+
+// The first lead of the night isn't a turn, and nor is one that's regained after only a tie.
+pub fn Night.turns(self) -> List<Turn> {
+  var turns = List<Turn>()
+  var last_leader: Size? = none
+  for moment in 1..@moments.size {
+    was_called = @moments[moment - 1].uncatchable()
+    is_called = @moments[moment].uncatchable()
+    if was_called != is_called and was_called is some(candidate) {
+      turns.push(Turn { moment, event: :call_withdrawn(candidate) })
+    }
+
+    if @moments[moment].lead is some(lead) {
+      if last_leader is some(last) and last != lead.leader {
+        turns.push(Turn { moment, event: :takes_lead(lead.leader) })
+      }
+
+      last_leader = lead.leader
+    }
+
+    if was_called != is_called and is_called is some(candidate) {
+      turns.push(Turn { moment, event: :out_of_reach(candidate) })
+    }
+  }
+
+  turns
+}
