@@ -1,0 +1,117 @@
+// One pasted table: a row of headings, and then rows of cells, split by tabs, commas or semicolons.
+import csv
+import unicode
+import ../rules/count { Ballots }
+
+// Something wrong with a pasted line, in words for the person who pasted it.
+pub data Mistake { line: Size, message: Text }
+
+// What a column holds. Any heading that isn't listed here is a candidate's name.
+pub table Role | headings: List<Text> {
+  time         | ["time", "reported", "reported at", "timestamp", "as of"]
+  batch        | ["batch", "batch id", "id"]
+  district     | ["district", "ward", "precinct"]
+  kind         | ["type", "ballot type", "kind", "method"]
+  blank        | ["blank", "blanks", "spoiled", "spoilt", "invalid", "rejected", "undervotes", "overvotes"]
+  total        | ["total", "ballots", "total ballots", "total votes"]
+  expected     | ["expected", "expected ballots", "ballots expected"]
+  note         | ["note", "notes", "reason", "comment"]
+  candidate    | []
+}
+
+pub data Column { heading: Text, role: Role }
+pub data Row { line: Size, cells: List<Text> }
+pub data Sheet { line: Size = 1, columns: List<Column> = [], rows: List<Row> = [] }
+
+// Names that differ only in case or spacing are the same name.
+pub fn key_of(name: Str) -> Text { unicode.name_key(name.words().list().join(" ")) }
+
+pub fn read_sheet(text: Str) -> Sheet {
+  rows = split_rows(text) catch e {
+    fail Mistake { line: e.line, message: "{e.kind.message()}." }
+  }
+
+  header = rows.first() else return Sheet {}
+  columns = header.cells.map(heading => Column { heading, role: role_of(heading) })
+  check_headings(columns, header.line)
+
+  // Someone who pastes each new batch as it comes will often bring the headings along.
+  Sheet { line: header.line, columns, rows: rows.filter(row => row.cells != header.cells) }
+}
+
+fn split_rows(text: Str) -> List<Row> {
+  separator = csv.guess_separator(text)
+  repaired = csv.repair(text, separator, csv.Leniency { quotes: :allow_bare })
+  var reader = csv.reader(repaired, separator)
+  var rows = List<Row>()
+  while reader.next() {
+    var cells: List<Text> = reader.row.map(cell => "{unicode.trim(cell)}")
+    while cells.last() == "" { _ = cells.pop() }
+    if not cells.is_empty() { rows.push(Row { line: reader.line, cells }) }
+  }
+
+  rows
+}
+
+fn role_of(heading: Str) -> Role {
+  Role.all.first_where(role => role.headings.has(heading.lower_ascii())) else :candidate
+}
+
+fn check_headings(columns: [Column], line: Size) {
+  for i, column in columns {
+    if column.heading.is_empty() {
+      fail Mistake { line, message: "Column {i + 1} has no heading." }
+    }
+
+    may_repeat = column.role is :candidate | :blank
+    earlier = columns[..i].first_where(other => {
+      key_of(other.heading) == key_of(column.heading)
+        or (other.role == column.role and not may_repeat)
+    })
+
+    if earlier is some(twin) {
+      fail Mistake { line, message: "“{twin.heading}” and “{column.heading}” are the same column." }
+    }
+  }
+}
+
+pub fn Sheet.has(self, role: Role) -> Bool { @columns.any(column => column.role == role) }
+
+pub fn Sheet.headings(self, role: Role) -> List<Text> {
+  @columns.filter(column => column.role == role).map(column => column.heading)
+}
+
+// The row's cell in the column with this role. It's blank if there's no such column.
+pub fn Sheet.cell(self, row: Row, role: Role) -> Text {
+  position = @columns.find_where(column => column.role == role) else return ""
+  row.cells.get(position) else ""
+}
+
+pub fn Sheet.number(self, row: Row, heading: Str) -> Ballots {
+  position = @columns.find_where(column => key_of(column.heading) == key_of(heading))
+    else panic("the headings have been checked")
+  cell = row.cells.get(position) else ""
+  if cell.is_empty() {
+    fail row.mistake("There's no number under {heading}. Write 0 for none.")
+  }
+
+  read_ballots(cell) else fail row.mistake("“{cell}” under {heading} isn't a number of ballots.")
+}
+
+// An unquoted 1,200 makes two cells, and pushes the row's last number out or into its note.
+pub fn Sheet.check_width(self, row: Row) {
+  if row.cells.size > @columns.size or read_ballots(@cell(row, :note)) is not none {
+    fail row.mistake("This row has more numbers than headings. Is there a comma in a number?")
+  }
+}
+
+pub fn Row.mistake(self, message: Str) -> Mistake { Mistake { line: @line, message } }
+
+// Reads "12400", "12,400" or "12 400".
+fn read_ballots(cell: Str) -> Ballots? {
+  commas = cell.replace(" ", ",").replace("\u{a0}", ",").replace("\u{202f}", ",")
+  groups = commas.split(',').list()
+  is_grouped = 1 <= groups[0].size <= 3 and groups[1..].all(group => group.size == 3)
+  if groups.size > 1 and not is_grouped { return none }
+  Ballots.of(try groups.join("").parse_digits(10))
+}

@@ -1,0 +1,31 @@
+test "a table reads the same with tabs, commas or semicolons" {
+  gap = each("\t", ",", "; ")
+  sheet = read_sheet("\nWard{gap}Ash{gap}Spoiled\r\n\r\n Old Town{gap}7{gap}1{gap}\r\n")
+  expect sheet.columns.map(column => column.role) == [:district, :candidate, :blank]
+  expect sheet.line == 2 and sheet.rows == [Row { line: 4, cells: ["Old Town", "7", "1"] }]
+  expect sheet.cell(sheet.rows[0], :district) == "Old Town"
+    and sheet.cell(sheet.rows[0], :note) == ""
+  expect sheet.number(sheet.rows[0], "ASH") == 7
+}
+
+expect read_sheet(" \n") == Sheet {}
+expect read_sheet("Batch,Ash\nB1,1\nBatch,Ash\nB2,2").rows.map(row => row.line) == [2, 4]
+
+expect read_sheet("Ash,ash") fails Mistake {
+  line: 1,
+  message: "“Ash” and “ash” are the same column.",
+}
+
+expect read_sheet("Ward,District") fails Mistake { line: 1, .. }
+expect read_sheet("Batch,,Ash") fails Mistake { line: 1, message: "Column 2 has no heading." }
+expect read_sheet("Batch,Ash\n\"B1,1") fails Mistake { line: 2, .. }
+
+test "thousands may be grouped, but a number is never guessed at" {
+  expect read_ballots(each("12400", "12,400", "12 400")) == 12_400
+  expect read_ballots(each("", "12.400", "12,40", ",400", "-3", "1e3", "1000000000")) is none
+}
+
+test "a comma in an unquoted number is noticed" {
+  sheet = read_sheet(each("Ash,Birch\n1,200,900", "Ash,Birch,Note\n1,200,900"))
+  expect sheet.check_width(sheet.rows[0]) fails Mistake { line: 2, .. }
+}
