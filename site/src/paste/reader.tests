@@ -1,0 +1,117 @@
+import ../rules/samples { Draw, report }
+
+const header = "Time,Batch,District,Type,Ash,Birch,Blank\n"
+const one_batch = header + "22:00,N1,North,Mail,60,40,1"
+const fix_header = "Time,Batch,Ash,Birch,Blank\n"
+
+fn count_in(source: Source) -> Count {
+  match read_count(source) {
+    :sound(count) => count
+    :flawed(problems) => panic("line {problems[0].line}: {problems[0].message}")
+  }
+}
+
+fn problems_in(batches: Str, corrections: Str = "", expected: Str = "") -> List<Text> {
+  :flawed(problems) = read_count(Source { batches, corrections, expected }) else return []
+  problems.map(problem => "{problem.box.name} {problem.line}: {problem.message}")
+}
+
+test "rows may be in any order, and columns are found by name" {
+  count = count_in(Source {
+    batches: header + "01:00,S1,South,Day,1,2,3\n22:00,N1,North,Mail,60,40,1",
+    corrections: "Batch,Birch,Ash,Total,Time,Ward\nn1,5,6,12,03:00\nN1,60,40,100,02:00,SOUTH",
+    expected: "District,Expected,Time\nnorth,250,04:00\nNorth,200\nEast,?",
+  })
+
+  expect count.districts == [
+    District { name: "South" },
+    District {
+      name: "North",
+      estimates: [Estimate { ballots: 200 }, Estimate { since: 28 * clock.hour, ballots: 250 }],
+    },
+    District { name: "East", estimates: [Estimate { ballots: none }] },
+  ]
+
+  expect count.reports == [
+    report(22 * clock.hour, 1, [60, 40], district: 1, kind: 1, blank: 1),
+    report(25 * clock.hour, 0, [1, 2], blank: 3),
+    report(26 * clock.hour, 1, [40, 60], district: 0, kind: 1),
+    report(27 * clock.hour, 1, [6, 5], district: 0, kind: 1, blank: 1),
+  ]
+}
+
+test "every bad batch is reported, with its line" {
+  rows = "\n22:05,n1,North,Mail,1,1,0\n25:00,N2,North,Mail,1,1,0\n22:00,N3,North,Mail,1,,0"
+  expect problems_in(one_batch + rows + "\n2026-11-03 22:00,N4,North,Mail,1,1,0") == [
+    "batches 3: There's already a batch n1. If this replaces it, it's a correction.",
+    "batches 4: “25:00” isn't a time such as 21:05, 9:05 pm or 2026-11-03 21:05.",
+    "batches 5: There's no number under Birch. Write 0 for none.",
+    "batches 6: Give a date with every time, or with none.",
+  ]
+}
+
+test "a correction needs an earlier batch, and all of its columns" {
+  rows = "23:00,N9,1,1,0\n21:00,N1,1,1,0\n23:00,N1,1,1,0\n23:00,N1,2,1,0"
+  expect problems_in(one_batch, fix_header + rows) == [
+    "corrections 2: There's no batch “N9” to correct.",
+    "corrections 3: Batch N1 wasn't reported until 22:00.",
+    "corrections 5: Batch N1 is corrected twice at once.",
+  ]
+
+  expect problems_in(one_batch, "Time,Batch,Ash,Blank")
+    == ["corrections 1: The candidates have to be those of the batches: Ash, Birch."]
+  expect problems_in(one_batch, "Time,Batch,Ash,Birch")[0].contains("a Blank or a Total column")
+}
+
+test "a total has to agree with its row" {
+  expect problems_in("Time,Batch,Ward,A,B,Total\n22:00,1,N,5,5,9\n22:00,2,N,5,5,11")
+    == ["batches 2: The row adds up to 10, but its total is 9."]
+  expect problems_in("Time,Batch,Ward,A,B,Spoiled,Total\n22:00,1,N,5,5,1,12")
+    == ["batches 2: The row adds up to 11, but its total is 12."]
+}
+
+test "estimates can't conflict" {
+  expect problems_in(one_batch, expected: "District,Ballots\nNorth,5\nNorth,6\nTotal,11") == [
+    "expected 3: North is listed twice. Give a revision its own time.",
+    "expected 4: Leave out the row of totals.",
+  ]
+}
+
+expect problems_in("") == ["batches 1: Paste a row of headings, and at least one batch."]
+expect problems_in(header) == ["batches 1: Paste at least one batch under the headings."]
+expect problems_in("22:00,N1,North,60,40")[0].contains("The first row has to be headings")
+expect problems_in("Time,Batch,Ward,Ash") == ["batches 1: Give at least two candidates a column."]
+expect problems_in(one_batch, expected: "District,Voters")[0].contains("“Voters” doesn't belong")
+
+test "reports read back from the rows that they're written as" (first: Draw, rest: List<Draw>) {
+  var source = Source { batches: header, corrections: header }
+  var written = List<Text>(), seen = Set<Int>(), corrected = Set<(Int, Int)>()
+  for draw in ([first] + rest).sorted_by(draw => draw.time) {
+    row = "22:0{draw.time},B{draw.batch},D{draw.district},K{draw.kind},{draw.votes[0]},{draw.votes[1]},{draw.blank}\n"
+    if corrected.has((draw.batch, draw.time)) { continue }
+    if seen.has(draw.batch) {
+      source.corrections += row
+      corrected.add((draw.batch, draw.time))
+    } else {
+      source.batches += row
+    }
+
+    seen.add(draw.batch)
+    written.push(row)
+  }
+
+  count = count_in(source)
+  rows = count.reports.map(it => {
+    names = [count.batches[it.batch], count.districts[it.district].name, count.kinds[it.kind]]
+    blank = it.ballots - it.votes[0] - it.votes[1]
+    "{clock.time_of_day(it.time)},{names.join(",")},{it.votes[0]},{it.votes[1]},{blank}\n"
+  })
+
+  expect rows.sorted() == written.sorted()
+}
+
+test "no text makes the reader panic" (batches: Text, corrections: Text, expected: Text) {
+  _ = read_count(Source { batches, corrections, expected })
+  _ = read_count(Source { batches: one_batch, corrections: fix_header + corrections, expected })
+  _ = read_count(Source { batches: header + batches, expected: "Ward,Expected\n" + expected })
+}
