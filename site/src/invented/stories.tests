@@ -1,0 +1,25 @@
+import ../clock
+import ../paste/reader { read_count }
+import ../rules/night { Night }
+
+fn turns_in(source: Source) -> List<Text> {
+  :sound(count) = read_count(source) else panic("an invented count has a mistake")
+  night = Night(count)
+  night.turns().map(turn => {
+    event = match turn.event {
+      :takes_lead(who) => "{count.candidates[who]} leads"
+      :out_of_reach(who) => "{count.candidates[who]} called"
+      :call_withdrawn(who) => "{count.candidates[who]} uncalled"
+    }
+
+    "{clock.time_of_day(night.moments[turn.moment].time)} {event}"
+  })
+}
+
+test "each story happens as its teaser says" {
+  expect turns_in(Story.mayor.source())
+    == ["20:17 Okafor leads", "22:12 Lindqvist leads", "03:00 Okafor leads", "05:14 Okafor called"]
+  expect turns_in(Story.bond.source())
+    == ["02:27 Yes called", "02:45 Yes uncalled", "03:41 Yes called"]
+  expect turns_in(Story.council.source()) == ["23:36 Brandt leads", "01:21 Tanaka leads"]
+}
