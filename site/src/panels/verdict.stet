@@ -1,0 +1,59 @@
+// The page's headline, which says how the count stands after its latest report.
+import ../rules/night { Night }
+import ../rules/standing { Standing, outstanding_in }
+import ../words { listed, many, name, when }
+
+pub data Verdict { headline: Text, detail: Text }
+
+pub fn verdict_on(night: Night) -> Verdict {
+  now = night.closing()
+  outlook = outlook_at(night, now)
+  lead = now.lead else return Verdict { headline: "First place is tied", detail: outlook }
+  leader = name(night, lead.leader)
+  if night.decided_at() is some(moment) {
+    then = night.moments[moment]
+    return Verdict {
+      headline: "{leader} passed beyond reach at {when(night, then.time)}",
+      detail: why_decided(night, then),
+    }
+  }
+
+  caveat = if now.outstanding is none {
+    "but it can't be called"
+  } else {
+    "and can still be caught"
+  }
+
+  Verdict { headline: "{leader} leads by {lead.votes.with_commas()}, {caveat}", detail: outlook }
+}
+
+fn why_decided(night: Night, then: Standing) -> Text {
+  (some(lead), some(outstanding)) = (then.lead, then.outstanding)
+    else panic("a call has a lead, and a known number of outstanding ballots")
+  "The lead was then {many(lead.votes, "vote", "votes")}, with {left(outstanding)}. "
+    + "It has exceeded the outstanding ballots ever since, up to {when(night, night.closing().time)}."
+}
+
+fn outlook_at(night: Night, now: Standing) -> Text {
+  time = when(night, now.time)
+  if now.outstanding is some(ballots) { return "That's as of {time}, with {left(ballots)}." }
+
+  counted = night.ledger.tally_at(now.time).counted
+  var silent = List<Text>(), overrun = List<Text>()
+  for i, district in night.count().districts {
+    if district.expected_at(now.time) is none {
+      silent.push(district.name)
+    } else if outstanding_in(district, counted[i], now.time) is none {
+      overrun.push(district.name)
+    }
+  }
+
+  var text = "As of {time}, nobody knows how many ballots are left."
+  if not silent.is_empty() { text += " There's no estimate for {listed(silent)}." }
+  if not overrun.is_empty() { text += " {listed(overrun)} counted more than expected." }
+  text
+}
+
+fn left(ballots: Int) -> Text {
+  "{if ballots == 0 { "no ballots" } else { many(ballots, "ballot", "ballots") }} left to count"
+}

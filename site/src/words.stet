@@ -1,0 +1,44 @@
+// The names and phrases that several parts of the page share.
+import ./clock
+import ./rules/count { Pair, Time }
+import ./rules/night { Night }
+
+pub fn name(night: Night, candidate: Size) -> Text { night.count().candidates[candidate] }
+
+// A count that lasts a whole day or more has to say which day it means.
+pub fn when(night: Night, time: Time) -> Text {
+  is_long = night.closing().time - night.opening().time >= clock.day
+  if is_long { "{clock.day_of(time)} {clock.time_of_day(time)}" } else { clock.time_of_day(time) }
+}
+
+// The candidate whom a margin favors.
+pub fn favored(pair: Pair, margin: Int) -> Size? {
+  if margin > 0 { pair.upper } else if margin < 0 { pair.lower } else { none }
+}
+
+// Gives "Ash +1,200" or "Even".
+pub fn margin(night: Night, pair: Pair, votes: Int) -> Text {
+  candidate = favored(pair, votes) else return "Even"
+  "{name(night, candidate)} +{votes.abs().with_commas()}"
+}
+
+// Gives "1,200 ballots".
+pub fn many(number: Int, one: Str, several: Str) -> Text {
+  "{number.with_commas()} {if number == 1 { one } else { several }}"
+}
+
+// Gives "North, South and East", and cuts a longer list short.
+pub fn listed(names: [Text]) -> Text {
+  match names {
+    [] => ""
+    [only] => only
+    [a, b] => "{a} and {b}"
+    [a, b, c] => "{a}, {b} and {c}"
+    else => "{names[0]}, {names[1]} and {names.size - 2} others"
+  }
+}
+
+// The style sheet has eight colors, and gives a candidate theirs by this number.
+pub fn hue(candidate: Size?) -> Int {
+  if candidate is some(position) { position % 8 + 1 } else { 0 }
+}
