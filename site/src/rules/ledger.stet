@@ -6,6 +6,9 @@ pub data Entry { report: Report, replaced: Report? }
 
 pub fn Entry.is_correction(self) -> Bool { @replaced is not none }
 
+// This is negative for a correction that takes ballots away.
+pub fn Entry.added_ballots(self) -> Int { @report.ballots - (@replaced?.ballots else 0) }
+
 // How much this entry moves a total.
 pub fn Entry.change(self, measure: Measure) -> Int {
   @report.amount(measure) - amount_of(@replaced, measure)
