@@ -1,5 +1,6 @@
 import icons { Icon }
 import widgets/menus
+import ./chart/chart { Chart }
 import ./desk
 import ./invented/stories { Story }
 import ./panels/summary { Summary }
@@ -12,6 +13,7 @@ view Page() {
     </header>
     <main>
       <Summary/>
+      <Chart/>
     </main>
   </div>
 }

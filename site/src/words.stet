@@ -6,9 +6,14 @@ import ./rules/night { Night }
 pub fn name(night: Night, candidate: Size) -> Text { night.count().candidates[candidate] }
 
 // A count that lasts a whole day or more has to say which day it means.
+pub fn is_long(night: Night) -> Bool { night.closing().time - night.opening().time >= clock.day }
+
 pub fn when(night: Night, time: Time) -> Text {
-  is_long = night.closing().time - night.opening().time >= clock.day
-  if is_long { "{clock.day_of(time)} {clock.time_of_day(time)}" } else { clock.time_of_day(time) }
+  if is_long(night) {
+    "{clock.day_of(time)} {clock.time_of_day(time)}"
+  } else {
+    clock.time_of_day(time)
+  }
 }
 
 // The candidate whom a margin favors.

@@ -7,6 +7,7 @@
 }
 
 .verdict { flex: 1 1 30rem; display: grid; gap: 0.3rem; min-width: 0; }
+h1, p { margin: 0; }
 
 .contest {
   display: flex;

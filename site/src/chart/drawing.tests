@@ -1,0 +1,67 @@
+import test_tabs { BrowserTab, css }
+import ../fixture { open_with, village }
+import ../paste/source { Source }
+
+with test_tabs
+
+// Reads the line's corners off the screen as someone would, against the lines of the scale.
+fn margins_drawn(tab: BrowserTab) -> List<Int> {
+  box = tab.bounding_box(css(".plot"))
+  even = tab.bounding_box(css(".level.even")).y
+  top = tab.bounding_boxes(css(".level")).last() else panic("the scale has no lines")
+  label = tab.texts(css(".level")).last()?.to_int() else panic("the top line has no number")
+  path = tab.attribute(css(".above .line"), "d") else ""
+  path.words().list().map(point => {
+    y = point.cut(',').1?.to_float() else panic("a point has two numbers")
+    votes = F64(label) * (even - box.y - box.height * y / 100.0) / (even - top.y)
+    (votes / 10.0).round().to_int_clamped(-99, 99) * 10
+  })
+}
+
+// How far across the frame an element's middle is, in whole percent.
+pub fn across(tab: BrowserTab, selector: Str) -> Int {
+  (frame, box) = (tab.bounding_box(css("#frame")), tab.bounding_box(css(selector)))
+  (100.0 * (box.x + box.width / 2.0 - frame.x) / frame.width).round().to_int_clamped(-999, 999)
+}
+
+test "by the clock, the line steps through each margin, and the marks are at three o'clock" {
+  tab = open_with(village)
+  expect margins_drawn(tab) == [0, 0, 60, 60, -80, -80, -10, -10, 270, 270, 220]
+  expect tab.texts(css(".axis span"))
+    == ["21:00", "22:00", "23:00", "00:00", "01:00", "02:00", "03:00", "04:00"]
+
+  // The axis runs for 448 minutes from 20:45, and 03:00 is 375 minutes along it.
+  expect tab.texts(css(".call")) == ["Beyond reach 03:00"]
+  expect across(tab, ".call") == 84 and across(tab, ".correction") == 84
+  expect across(tab, ".axis span:nth-of-type(7)") == 84
+  expect tab.count(css(".band.beyond.candidate-1")) == 1 and tab.is_visible("Birch leads")
+}
+
+test "by ballots, the marks are at the 750 that had been counted, out of 927" {
+  tab = open_with(village)
+  tab.click("Ballots counted")
+  expect margins_drawn(tab) == [0, 60, -80, -10, 270, 220]
+  expect across(tab, ".call") == 81 and across(tab, ".correction") == 81
+  expect tab.texts(css(".bar-label")) == ["N1 +60", "S1 +140", "N2 +80", "S2 +10", "S3 +50"]
+  expect tab.texts(css(".bar-label .candidate-2")) == ["+140", "+10", "+50"]
+}
+
+test "any two candidates can be compared, and the call is still about the leader" {
+  tab = open_with(village)
+  tab.click("Ballots counted")
+  tab.type("Candidate above", "Cedar")
+  tab.type("Candidate below", "Cedar")
+  expect tab.texts(css(".side")) == ["↑ Birch ahead", "↓ Cedar ahead"]
+  expect tab.texts(css(".bar-label b")) == ["+45", "+180", "+40", "+40", "+80"]
+  expect tab.texts(css(".call")) == ["Beyond reach 03:00"]
+
+  tab.click("Open")
+  tab.click("Saltmarsh ferry bond")
+  expect tab.texts(css(".side")) == ["↑ Yes ahead", "↓ No ahead"]
+}
+
+test "nothing is drawn as beyond reach while the outstanding ballots are unknown" {
+  tab = open_with(Source { ..village, expected: "" })
+  expect tab.count(css(".call, .band.beyond, .band.within")) == 0
+  expect tab.count(css(".band.unknown")) == 4 and tab.count(css("path.zone:not([d=''])")) == 0
+}

@@ -1,0 +1,41 @@
+import ../rules/count { Estimate }
+import ../rules/samples { count_of, report }
+
+// Ash's batch of 80 is called at 200, and then turns out to have been a batch of 20.
+fn overcounted() -> Night {
+  reports = [report(200, 0, [80, 0, 0]), report(400, 0, [20, 0, 0]), report(600, 1, [0, 30, 0])]
+  Night(count_of(reports, [Estimate { since: 100, ballots: 100 }], [Estimate { ballots: 0 }]))
+}
+
+fn described(bands: [Band]) -> List<(Size?, Reach, F64, F64)> {
+  bands.map(band => (band.leader, band.reach, band.span.from, band.span.to))
+}
+
+test "a band lasts until the leader or their reach changes, and is cut to the window" {
+  night = overcounted()
+  expect described(bands_in(night, Track(night, :clock), Span { from: 0.0, to: 500.0 })) == [
+    (none, :unknown, 0.0, 20.0),
+    (none, :within, 20.0, 40.0),
+    (0, :beyond, 40.0, 80.0),
+    (0, :within, 80.0, 100.0),
+  ]
+}
+
+test "by ballots, a call on ballots that were taken away doesn't stay on the lane" {
+  night = overcounted()
+  expect described(bands_in(night, Track(night, :ballots), Span { from: 0.0, to: 80.0 }))
+    == [(none, :within, 0.0, 25.0), (0, :within, 25.0, 62.5), (1, :within, 62.5, 100.0)]
+}
+
+test "a correction's bar is the difference that it made, and the tallest in view fills the lane" {
+  night = overcounted()
+  bars = bars_in(
+    night,
+    Track(night, :clock),
+    Pair { upper: 0, lower: 1 },
+    Span { from: 240.0, to: 600.0 },
+  )
+  expect bars.map(bar => (bar.entry, bar.net, bar.is_correction))
+    == [(1, -60, true), (2, -30, false)]
+  expect outline(bars) == "M-2.56,50V96.00H41.44V50ZM53.00,50V73.00H97.00V50Z"
+}
