@@ -1,5 +1,6 @@
 import icons { Icon }
 import widgets/menus
+import widgets/tooltips
 import ./chart/chart { Chart }
 import ./desk
 import ./invented/stories { Story }
@@ -15,6 +16,7 @@ view Page() {
       <Summary/>
       <Chart/>
     </main>
+    <tooltips.Tooltips/>
   </div>
 }
 

@@ -30,15 +30,7 @@
   font-weight: 600;
 }
 
-.frame {
-  position: relative;
-  flex: 1;
-  display: flex;
-  flex-direction: column;
-  margin-left: var(--gutter);
-  font-size: 0.75rem;
-  font-variant-numeric: tabular-nums;
-}
+.zoom { display: flex; gap: 0.15rem; margin-inline-start: auto; }
 
 .legend {
   display: flex;

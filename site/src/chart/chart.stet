@@ -1,19 +1,17 @@
 // The chart's card, with its controls.
+import icons { Icon }
 import ../desk
 import ../words
-import ./drawing { AxisLabels, BatchLane, LeaderLane, MarginPlot }
+import ./frame { Frame }
+import ./overview { Overview }
 import ./lens
 import ./track { Axis }
 
 pub view Chart() {
   <section class="chart dark" aria-label="Chart">
     <Toolbar/>
-    <div class="frame" id="frame">
-      <MarginPlot/>
-      <LeaderLane/>
-      <BatchLane/>
-      <AxisLabels/>
-    </div>
+    <Frame/>
+    <Overview/>
     <ul class="legend">
       <li><span class="swatch zone"></span>"Margin would exceed all outstanding ballots"</li>
       <li><span class="swatch unknown"></span>"Outstanding ballots unknown"</li>
@@ -46,6 +44,33 @@ view Toolbar() {
         />
       </div>
     }
+    <ZoomButtons/>
+  </div>
+}
+
+view ZoomButtons() {
+  <div class="zoom">
+    <button
+      class="small ghost icon"
+      aria-label="Zoom out"
+      data-tip="Zoom out"
+      disabled={not lens.is_zoomed}
+      on.click={lens.zoom_by(0.5)}
+    >
+      <Icon name={icons.zoom_out}/>
+    </button>
+    <button
+      class="small ghost icon"
+      aria-label="Zoom in"
+      data-tip="Zoom in"
+      disabled={not lens.can_zoom_in}
+      on.click={lens.zoom_by(2.0)}
+    >
+      <Icon name={icons.zoom_in}/>
+    </button>
+    <button class="small ghost" disabled={not lens.is_zoomed} on.click={lens.show_all()}>
+      "Whole night"
+    </button>
   </div>
 }
 

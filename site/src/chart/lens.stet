@@ -1,27 +1,53 @@
 // How the open count is being looked at.
 import ../desk
 import ../rules/count { Pair }
-import ./track { Axis, Span, Track }
+import ./track { Axis, Span, Track, between }
+import ./zoom
 
 pub var axis = Axis.clock
 var chosen_pair: Pair? = none
+var chosen_window: Span? = none
 
-// Another count may be drawn once before start_over has run, so the choice is checked against it.
+// Another count may be drawn once before start_over has run, so each choice is checked against it.
 pub live pair: Pair = match @chosen_pair {
   some(chosen) if max(chosen.upper, chosen.lower) < desk.night.count().candidates.size => chosen
   else => desk.night.top_two()
 }
 
 pub live track: Track = Track(desk.night, @axis)
-pub live window: Span = @track.whole
+pub live window: Span = zoom.confine(@chosen_window else @track.whole, @track)
+pub live is_zoomed = @window.width() < @track.whole.width() * 0.999
+pub live can_zoom_in = @window.width() > zoom.narrowest(@track) * 1.001
 
 task start_over {
   restart on desk.source
 
   @chosen_pair = none
+  @chosen_window = none
 }
 
-pub fn set_axis(axis: Axis) { @axis = axis }
+// The same part of the night stays in view.
+pub fn set_axis(axis: Axis) {
+  if axis == @axis { return }
+  (first, last) = @track.moments_across(@window)
+  was_zoomed = @is_zoomed
+  @axis = axis
+  @chosen_window = if was_zoomed {
+    between(@track.places[first], @track.places[last])
+  } else {
+    none
+  }
+}
+
+pub fn follow(before: F64, after: F64, scale: F64) {
+  @chosen_window = zoom.follow(@window, @track, before, after, scale)
+}
+
+pub fn zoom_by(scale: F64) { follow(50.0, 50.0, scale) }
+
+pub fn show_all() { @chosen_window = none }
+
+pub fn center_on(place: F64) { follow(@window.percent(place), 50.0, 1.0) }
 
 // Choosing the candidate who's on the other side makes the two change places.
 pub fn compare(upper: Size, lower: Size) {

@@ -23,6 +23,8 @@ pub fn Span.distance_to(self, place: F64) -> F64 { max(max(@from - place, place 
 // How far along the span a place is, where 0 is its start and 100 its end.
 pub fn Span.percent(self, place: F64) -> F64 { 100.0 * (place - @from) / @width() }
 
+pub fn Span.place_at(self, percent: F64) -> F64 { @from + @width() * percent / 100.0 }
+
 pub data Track {
   axis: Axis,
   whole: Span,

@@ -1,0 +1,13 @@
+.frame {
+  position: relative;
+  flex: 1;
+  display: flex;
+  flex-direction: column;
+  margin-left: var(--gutter);
+  font-size: 0.75rem;
+  font-variant-numeric: tabular-nums;
+  cursor: crosshair;
+  user-select: none;
+  /* A finger can still scroll the page up and down. */
+  touch-action: pan-y;
+}
