@@ -1,6 +1,7 @@
 // The names and phrases that several parts of the page share.
 import ./clock
 import ./rules/count { Pair, Time }
+import ./rules/ledger { Entry }
 import ./rules/night { Night }
 
 pub fn name(night: Night, candidate: Size) -> Text { night.count().candidates[candidate] }
@@ -25,6 +26,13 @@ pub fn favored(pair: Pair, margin: Int) -> Size? {
 pub fn margin(night: Night, pair: Pair, votes: Int) -> Text {
   candidate = favored(pair, votes) else return "Even"
   "{name(night, candidate)} +{votes.abs().with_commas()}"
+}
+
+pub fn known(number: Int?) -> Text { number?.with_commas() else "Unknown" }
+
+pub fn entry_name(night: Night, entry: Entry) -> Text {
+  batch = night.count().batches[entry.report.batch]
+  if entry.is_correction() { "Correction to {batch}" } else { "Batch {batch}" }
 }
 
 // Gives "1,200 ballots".

@@ -4,6 +4,7 @@
   display: flex;
   flex-direction: column;
   margin-left: var(--gutter);
+  padding-top: 1.4rem;
   font-size: 0.75rem;
   font-variant-numeric: tabular-nums;
   cursor: crosshair;
@@ -11,3 +12,5 @@
   /* A finger can still scroll the page up and down. */
   touch-action: pan-y;
 }
+
+.pickable { cursor: pointer; }

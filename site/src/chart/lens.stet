@@ -1,6 +1,6 @@
 // How the open count is being looked at.
 import ../desk
-import ../rules/count { Pair }
+import ../rules/count { Pair, Time }
 import ./track { Axis, Span, Track, between }
 import ./zoom
 
@@ -58,8 +58,19 @@ pub fn compare(upper: Size, lower: Size) {
   }
 }
 
+pub fn bring_into_view(time: Time) {
+  if not (0.0 <= x_of(time) <= 100.0) { follow(x_of(time), 50.0, 1.0) }
+}
+
+// The time of the moment that's nearest to a percentage of the chart's width.
+pub fn time_near(x: F64) -> Time {
+  desk.night.moments[@track.nearest_moment(@window.place_at(x))].time
+}
+
+pub fn entry_near(x: F64) -> Size? { @track.nearest_entry(@window.place_at(x), @window) }
+
 // Where the chart draws the state at a time, as a percentage of its width.
-pub fn x_of(time: Int) -> F64 {
+pub fn x_of(time: Time) -> F64 {
   place = if @axis == :clock { F64(time) } else { @track.places[desk.night.moment_at(time)] }
   @window.percent(place)
 }

@@ -95,3 +95,11 @@ pub fn Track.nearest_moment(self, place: F64) -> Size {
 
   nearest
 }
+
+// The entry in the window that's nearest to a place. A narrow one is given some reach, so that a
+// correction with no width can be picked from between two wide batches.
+pub fn Track.nearest_entry(self, place: F64, window: Span) -> Size? {
+  reach = window.width() * 0.002
+  in_view = List.filled_by(@slots.size, i => i).filter(i => @slots[i].meets(window))
+  try in_view.min_by(i => (max(@slots[i].distance_to(place), reach), @slots[i].width()))
+}

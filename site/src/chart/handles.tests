@@ -1,0 +1,85 @@
+import test_tabs { BrowserTab, css }
+import ../fixture { open_with, village }
+import ./drawing { across }
+import ./frame { point }
+
+with test_tabs
+
+// By the clock, 21:00 is 3% of the way across, 22:00 is 17%, 23:00 30%, 03:00 84% and 04:00 97%.
+pub fn cursor_times(tab: BrowserTab) -> List<Text> {
+  ["Cursor A", "Cursor B"].map(label => tab.attribute(label, "aria-valuetext") else "")
+}
+
+fn drag_across(tab: BrowserTab, from: F64, to: F64) {
+  point(tab, from)
+  tab.pointer_down()
+  point(tab, to)
+  tab.pointer_up()
+}
+
+test "a drag marks out a stretch, and the cursors snap to reports" {
+  tab = open_with(village)
+  drag_across(tab, 70.0, 5.0)
+  expect cursor_times(tab) == ["21:00", "03:00"]
+  expect across(tab, ".cursor.first") == 3 and across(tab, ".cursor.second") == 84
+  tab.click("Ballots counted")
+  expect cursor_times(tab) == ["21:00", "03:00"] and across(tab, ".cursor.first") == 22
+}
+
+test "a cursor that's dragged past the other changes places with it, and can't leave the night" {
+  tab = open_with(village)
+  drag_across(tab, 5.0, 32.0)
+  tab.hover("Cursor A")
+  tab.pointer_down()
+  point(tab, 101.0)
+  tab.pointer_up()
+  point(tab, 50.0)
+  expect cursor_times(tab) == ["23:00", "04:00"]
+}
+
+test "a click moves the nearer cursor, and a click on a bar surrounds it" {
+  tab = open_with(village)
+  drag_across(tab, 5.0, 95.0)
+  drag_across(tab, 80.0, 80.0)
+  expect cursor_times(tab) == ["21:00", "03:00"]
+  tab.point_at(css(".batches"), tab.bounding_box(css(".batches")).width * 0.29, 20.0)
+  tab.pointer_down()
+  tab.pointer_up()
+  expect cursor_times(tab) == ["22:00", "23:00"]
+}
+
+test "the keys step a cursor from report to report, and keep it in view" {
+  tab = open_with(village)
+  tab.press_in("Cursor A", "Home")
+  tab.press_in("Cursor B", "End")
+  for _ in 0..2 { tab.click("Zoom in") }
+  for _ in 0..2 { tab.press_in("Cursor B", "left") }
+  expect cursor_times(tab) == ["20:45", "23:00"] and across(tab, ".cursor.second") == 50
+  tab.press_in("Cursor A", "End")
+  expect cursor_times(tab) == ["04:00", "04:00"]
+}
+
+test "a touch that the browser cancels puts the cursor back" {
+  tab = open_with(village)
+  before = cursor_times(tab)
+  tab.finger_down("Cursor A", 8.0, 8.0)
+  tab.finger_move(css("#frame"), tab.bounding_box(css("#frame")).width * 0.3, 10.0)
+  expect cursor_times(tab)[0] == "23:00"
+  tab.cancel_touch()
+  expect cursor_times(tab) == before
+}
+
+test "hovering tells of the nearest report" {
+  tab = open_with(village)
+  point(tab, 78.0)
+  expect tab.texts(css(".readout > *")) == [
+    "03:00 · Correction to S1",
+    "South · Day · 250 ballots",
+    "Effect: Ash +280",
+    "Margin by then: Ash +270",
+    "Outstanding: 250",
+  ]
+
+  tab.hover(css("h1"))
+  expect tab.count(css(".readout")) == 0
+}
