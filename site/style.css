@@ -46,3 +46,30 @@
 
 .story { display: grid; padding-block: 0.25rem; text-align: start; }
 .story small { color: var(--muted-foreground); }
+
+.board { display: grid; grid-template-columns: minmax(0, 1fr); gap: 1.25rem; }
+
+@media (width >= 70rem) {
+  .board { grid-template-columns: minmax(0, 1fr) 29rem; }
+}
+
+.panel {
+  display: flex;
+  flex-direction: column;
+  gap: 0.6rem;
+  min-width: 0;
+  padding: 0.9rem 1rem;
+  border: 1px solid var(--border);
+  border-radius: 14px;
+  background: var(--card);
+}
+
+.panel :is(h2, p) { margin: 0; }
+.panel h2 { font-size: 1.2rem; }
+
+/* These tighten extra/data_table for tables that are mostly numbers. */
+.figures { max-height: 19rem; font-size: 0.85rem; font-variant-numeric: tabular-nums; }
+.figures :is(th, td) { height: auto; padding: 0.2rem 0.45rem; }
+.figures { --row-background: var(--card); background: var(--card); }
+.figures table { table-layout: auto; width: 100%; min-width: 0 !important; }
+.figures :is(col, th) { width: auto !important; }

@@ -1,10 +1,12 @@
 import icons { Icon }
 import widgets/menus
+import widgets/toasts
 import widgets/tooltips
 import ./chart/chart { Chart }
 import ./desk
 import ./invented/stories { Story }
 import ./panels/summary { Summary }
+import ./panels/why { Why }
 
 view Page() {
   <div class="page">
@@ -14,8 +16,12 @@ view Page() {
     </header>
     <main>
       <Summary/>
-      <Chart/>
+      <div class="board">
+        <Chart/>
+        <Why/>
+      </div>
     </main>
+    <toasts.ToastList/>
     <tooltips.Tooltips/>
   </div>
 }

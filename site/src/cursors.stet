@@ -1,4 +1,5 @@
 // Where the two cursors are. They hold times, so they stay put when the axis or the zoom changes.
+import ./clock
 import ./desk
 import ./rules/count { Time }
 
@@ -26,11 +27,7 @@ pub fn Stretch.time_of(self, cursor: Cursor) -> Time {
 
 // A is always the earlier, so the cursors change names if one is dragged past the other.
 pub fn place(one: Time, other: Time) {
-  (opening, closing) = (desk.night.opening().time, desk.night.closing().time)
-  @placed = Stretch {
-    from: min(one, other).clamp(opening, closing),
-    to: max(one, other).clamp(opening, closing),
-  }
+  @placed = Stretch { from: within_night(min(one, other)), to: within_night(max(one, other)) }
 }
 
 // Moves one cursor, which takes the other along if that's in its way.
@@ -53,4 +50,17 @@ pub fn step(cursor: Cursor, steps: Int) {
 // Puts the cursors around just what was reported at a time.
 pub fn surround(time: Time) {
   place(desk.night.moments[desk.night.moment_at(time - 1)].time, time)
+}
+
+// Of the days that have this time, this picks one within the count, and the nearest to the cursor.
+pub fn move_to_time_of_day(cursor: Cursor, seconds: Int) {
+  now = @stretch.time_of(cursor)
+  today = now - now.floor_mod(clock.day) + seconds
+  times = [today - clock.day, today, today + clock.day]
+  best = times.min_by(time => ((time - within_night(time)).abs(), (time - now).abs()))
+  move(cursor, best else today)
+}
+
+fn within_night(time: Time) -> Time {
+  time.clamp(desk.night.opening().time, desk.night.closing().time)
 }

@@ -28,6 +28,11 @@ pub fn margin(night: Night, pair: Pair, votes: Int) -> Text {
   "{name(night, candidate)} +{votes.abs().with_commas()}"
 }
 
+pub fn signed(number: Int) -> Text {
+  sign = if number > 0 { "+" } else if number < 0 { "−" } else { "" }
+  "{sign}{number.abs().with_commas()}"
+}
+
 pub fn known(number: Int?) -> Text { number?.with_commas() else "Unknown" }
 
 pub fn entry_name(night: Night, entry: Entry) -> Text {

@@ -44,7 +44,6 @@
 }
 
 .legend li { display: flex; align-items: center; gap: 0.45rem; margin: 0; }
-.legend .hint { margin-inline-start: auto; }
 .swatch { width: 1rem; height: 0.7rem; }
 .swatch.zone { border: 1px solid var(--gold); background: color-mix(in srgb, var(--gold) 20%, transparent); }
 .swatch.unknown { background: repeating-linear-gradient(135deg, currentColor 0 2px, transparent 2px 4px); }

@@ -16,7 +16,6 @@ pub view Chart() {
       <li><span class="swatch zone"></span>"Margin would exceed all outstanding ballots"</li>
       <li><span class="swatch unknown"></span>"Outstanding ballots unknown"</li>
       <li><span class="swatch diamond"></span>"Correction"</li>
-      <li class="hint wide-only">"Drag A and B, click a bar, scroll to zoom"</li>
     </ul>
   </section>
 }

@@ -44,7 +44,7 @@ pub fn invent(outline: Outline) -> Source {
     i = true_batches.find_where(batch => batch.ward == slip.ward and batch.wave == slip.wave)
       else panic("each ward has a batch in each wave")
     first_reports[i].spoil(slip.fault, outline)
-    mended = Batch { ..true_batches[i], time: time_of(slip.mended) }
+    mended = Batch { ..copy true_batches[i], time: time_of(slip.mended) }
     corrections += "{row_for(mended, outline)}, {slip.fault.note}\n"
   }
 

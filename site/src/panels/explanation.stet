@@ -1,0 +1,98 @@
+// A swing in plain sentences, which an official can read out or paste into a reply.
+import ../rules/count { Pair, Time }
+import ../rules/ledger { Entry }
+import ../rules/night { Night }
+import ../rules/standing { standing_at }
+import ../rules/swing { Swing, entries_between, swing_between }
+import ../words { favored, many, name, when }
+
+pub fn explain(night: Night, pair: Pair, from: Time, to: Time) -> List<Text> {
+  if from == to {
+    return ["Both cursors are at {when(night, to)}, when {position(night, pair, to)}."]
+  }
+
+  entries = entries_between(night.ledger, from, to)
+  opening = "At {when(night, from)} {position(night, pair, from)}."
+  if entries.is_empty() {
+    return ["{opening} No batch or correction followed by {when(night, to)}."]
+  }
+
+  var sentences: List<Text> = [
+    "{opening} By {when(night, to)}, after {arrivals(entries)}, {position(night, pair, to)}.",
+  ]
+
+  if entries.size > 1
+      and main_sources(night, pair, swing_between(night.ledger, pair, from, to)) is some(sentence) {
+    sentences.push(sentence)
+  }
+
+  corrections = entries.filter(entry => entry.is_correction())
+  if entries is [only] {
+    sentences.push(account_of(night, pair, only))
+  } else if corrections is [only] {
+    sentences.push(account_of(night, pair, only))
+  } else if not corrections.is_empty() {
+    net = corrections.sum(entry => entry.change(:margin(pair)))
+    sentences.push("Together, the corrections moved {toward(night, pair, net)}.")
+  }
+
+  sentences
+}
+
+// Gives "40 votes toward Ash".
+pub fn toward(night: Night, pair: Pair, net: Int) -> Text {
+  candidate = favored(pair, net) else return "no votes either way"
+  "{many(net.abs(), "vote", "votes")} toward {name(night, candidate)}"
+}
+
+// This says "ahead of" and not "led", since a third candidate may be ahead of both.
+fn position(night: Night, pair: Pair, time: Time) -> Text {
+  margin = standing_at(night.ledger, time).margin(pair)
+  (upper, lower) = (name(night, pair.upper), name(night, pair.lower))
+  if margin == 0 { return "{upper} and {lower} were level" }
+  (ahead, behind) = if margin > 0 { (upper, lower) } else { (lower, upper) }
+  "{ahead} was {margin.abs().with_commas()} ahead of {behind}"
+}
+
+fn arrivals(entries: [Entry]) -> Text {
+  corrections = entries.count(entry => entry.is_correction())
+  var parts = List<Text>()
+  if corrections < entries.size {
+    parts.push(many(entries.size - corrections, "batch", "batches"))
+  }
+
+  if corrections > 0 { parts.push(many(corrections, "correction", "corrections")) }
+  parts.join(" and ")
+}
+
+// Names the kind of ballot and the district that pushed hardest in the swing's own direction.
+fn main_sources(night: Night, pair: Pair, swing: Swing) -> Text? {
+  count = night.count()
+  gainer = name(night, try favored(pair, swing.net()))
+  sign = if swing.net() > 0 { 1 } else { -1 }
+  kinds = List.filled_by(count.kinds.size, i => (count.kinds[i], sign * swing.in_kind(i)))
+  districts = List.filled_by(
+    count.districts.size,
+    i => (count.districts[i].name, sign * swing.in_district(i)),
+  )
+  "{gainer} gained most from {try largest(kinds, " ballots")} and, by district, from {try largest(districts, "")}."
+}
+
+fn largest(gains: [(Text, Int)], noun: Str) -> Text? {
+  most = try gains.map(gain => gain.1).max()
+  names = gains.filter(gain => gain.1 == most).map(gain => gain.0)
+  "{words.listed(names)}{noun} (+{most.with_commas()}{if names.size > 1 { " each" } else { "" }})"
+}
+
+fn account_of(night: Night, pair: Pair, entry: Entry) -> Text {
+  (count, report) = (night.count(), entry.report)
+  subject = if entry.is_correction() {
+    "The {when(night, report.time)} correction to"
+  } else {
+    "Batch"
+  }
+
+  origin = "{count.districts[report.district].name}, {count.kinds[report.kind]}"
+  note = if report.note.is_empty() { "." } else { ": “{report.note}”." }
+  "{subject} {count.batches[report.batch]} ({origin}) moved {toward(night, pair, entry.change(:margin(pair)))}{note}"
+}

@@ -1,0 +1,84 @@
+import test_tabs { BrowserTab, css, open_tab }
+import ../fixture { open_with, village }
+import ../paste/source { Source }
+
+with test_tabs
+
+pub fn set_cursors(tab: BrowserTab, from: Str, to: Str) {
+  for (label, time) in [("Time of cursor A", from), ("Time of cursor B", to)] {
+    tab.type(label, time)
+    tab.press("enter")
+  }
+}
+
+fn account(tab: BrowserTab) -> List<Text> { tab.texts(css(".why h2, .explanation")) }
+
+test "a swing is split by district and ballot type, and put into words" {
+  tab = open_with(village)
+  set_cursors(tab, "22:00", "4:00 am")
+  expect tab.texts(css(".split-table tr")) == [
+    "District All Day Mail",
+    "All districts +300 +280 +20",
+    "South +220 +280 −60",
+    "North +80 0 +80",
+  ]
+
+  expect account(tab) == [
+    "300 votes toward Ash",
+    "At 22:00 Birch was 80 ahead of Ash. By 04:00, after 3 batches and 1 correction, Ash was 220 "
+      + "ahead of Birch. Ash gained most from Day ballots (+280) and, by district, from South (+220). "
+      + "The 03:00 correction to S1 (South, Day) moved 280 votes toward Ash: “Columns swapped”.",
+  ]
+}
+
+test "a second before the correction, the original still stands" {
+  tab = open_with(village)
+  set_cursors(tab, "21:00", "02:59:59")
+  expect account(tab) == [
+    "70 votes toward Birch",
+    "At 21:00 Ash was 60 ahead of Birch. By 02:59:59, after 3 batches, Birch was 10 ahead of Ash. "
+      + "Birch gained most from Day ballots (+140) and, by district, from South (+150).",
+  ]
+}
+
+test "a stretch with one report, or none, says so" {
+  tab = open_with(village)
+  set_cursors(tab, "03:00", "04:00")
+  expect account(tab)[1].ends_with("Batch S3 (South, Mail) moved 50 votes toward Birch.")
+  set_cursors(tab, "00:00", "01:00")
+  expect account(tab)
+    == ["No swing", "At 00:00 Birch was 10 ahead of Ash. No batch or correction followed by 01:00."]
+  set_cursors(tab, "19:00", "19:00")
+  expect account(tab)[1] == "Both cursors are at 20:45, when Ash and Birch were level."
+}
+
+test "several corrections are added together, and equal gains are both named" {
+  corrections = "Time,Batch,Ash,Birch,Cedar,Blank\n01:00,N1,130,50,15,5\n02:00,S2,50,40,10,0"
+  tab = open_with(Source { ..village, corrections })
+  set_cursors(tab, "23:00", "02:00")
+  expect account(tab)[1].ends_with(
+    "from Day and Mail ballots (+20 each) and, by district, from North and South (+20 each). "
+      + "Together, the corrections moved 40 votes toward Ash."
+  )
+}
+
+test "a time that can't be read leaves the cursor where it was" {
+  tab = open_with(village)
+  set_cursors(tab, "22:00", "23:00")
+  set_cursors(tab, "three", "23:00")
+  expect tab.value("Time of cursor A") == "22:00"
+  expect tab.is_visible("Write a time such as 03:00 or 9:30 pm.")
+}
+
+test "a count of several days names them" {
+  batches = "Time,Batch,Ward,A,B\n2026-11-03 22:00,1,N,5,0\n2026-11-05 22:00,2,N,0,9"
+  tab = open_with(Source { batches })
+  set_cursors(tab, "22:00", "22:00")
+  expect account(tab)[1].starts_with("At 3 Nov 22:00 A was 5 ahead of B. By 5 Nov 22:00, after 1")
+}
+
+test "a copied explanation says if its count is invented" {
+  tab = open_tab("/")
+  tab.click("Copy the explanation")
+  expect tab.copied() == "Mayor of Port Ellery (an invented count): {account(tab)[1]}"
+}
