@@ -6,6 +6,7 @@ import ./chart/chart { Chart }
 import ./desk
 import ./invented/stories { Story }
 import ./panels/summary { Summary }
+import ./panels/turns { Turns }
 import ./panels/why { Why }
 
 view Page() {
@@ -16,6 +17,7 @@ view Page() {
     </header>
     <main>
       <Summary/>
+      <Turns/>
       <div class="board">
         <Chart/>
         <Why/>

@@ -12,7 +12,11 @@ pub data Stretch { from: Time, to: Time } where from <= to
 
 var placed: Stretch? = none
 
-live usual = Stretch { from: desk.night.opening().time, to: desk.night.closing().time }
+live usual = match desk.last_change_of_lead {
+  some(chapter) => Stretch { from: chapter.from, to: chapter.to }
+  none => Stretch { from: desk.night.opening().time, to: desk.night.closing().time }
+}
+
 pub live stretch: Stretch = @placed else @usual
 
 task start_over {

@@ -1,5 +1,6 @@
 // Which count is open: one of the invented ones, or the person's own, which the browser keeps.
 import storage
+import ./chapters { Chapter, chapters_of }
 import ./invented/stories { Story }
 import ./paste/reader { read_count }
 import ./paste/source { Source }
@@ -18,7 +19,11 @@ pub live has_own = @own_count is not none
 pub live story: Story? = if @chosen is none and not @has_own { :mayor } else { @chosen }
 pub live source: Source = if @story is some(story) { story.source() } else { @own }
 pub live night: Night = Night(count_in(@source) else panic("only a sound count is opened"))
+pub live chapters: List<Chapter> = chapters_of(@night)
 pub live title: Text = if @source.title.is_blank() { "Untitled count" } else { @source.title }
+
+// This is what officials are asked about, so it's what a count opens on.
+pub live last_change_of_lead: Chapter? = @chapters.last_where(it => it.event is :takes_lead(_))
 
 pub fn open(story: Story?) { @chosen = story }
 

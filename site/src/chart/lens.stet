@@ -11,7 +11,7 @@ var chosen_window: Span? = none
 // Another count may be drawn once before start_over has run, so each choice is checked against it.
 pub live pair: Pair = match @chosen_pair {
   some(chosen) if max(chosen.upper, chosen.lower) < desk.night.count().candidates.size => chosen
-  else => desk.night.top_two()
+  else => desk.last_change_of_lead?.rivals else desk.night.top_two()
 }
 
 pub live track: Track = Track(desk.night, @axis)
@@ -58,6 +58,18 @@ pub fn compare(upper: Size, lower: Size) {
   }
 }
 
+// Zooms in on two candidates between two times. Neither changes sides if they're already shown.
+pub fn show(rivals: Pair, from: Time, to: Time) {
+  is_upside_down = rivals.upper == @pair.lower or rivals.lower == @pair.upper
+  @chosen_pair = if is_upside_down {
+    Pair { upper: rivals.lower, lower: rivals.upper }
+  } else {
+    rivals
+  }
+
+  @chosen_window = zoom.around(between(place_of(from), place_of(to)), @track)
+}
+
 pub fn bring_into_view(time: Time) {
   if not (0.0 <= x_of(time) <= 100.0) { follow(x_of(time), 50.0, 1.0) }
 }
@@ -70,7 +82,8 @@ pub fn time_near(x: F64) -> Time {
 pub fn entry_near(x: F64) -> Size? { @track.nearest_entry(@window.place_at(x), @window) }
 
 // Where the chart draws the state at a time, as a percentage of its width.
-pub fn x_of(time: Time) -> F64 {
-  place = if @axis == :clock { F64(time) } else { @track.places[desk.night.moment_at(time)] }
-  @window.percent(place)
+pub fn x_of(time: Time) -> F64 { @window.percent(place_of(time)) }
+
+fn place_of(time: Time) -> F64 {
+  if @axis == :clock { F64(time) } else { @track.places[desk.night.moment_at(time)] }
 }

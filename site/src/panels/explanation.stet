@@ -2,7 +2,7 @@
 import ../rules/count { Pair, Time }
 import ../rules/ledger { Entry }
 import ../rules/night { Night }
-import ../rules/standing { standing_at }
+import ../rules/standing { Standing, standing_at }
 import ../rules/swing { Swing, entries_between, swing_between }
 import ../words { favored, many, name, when }
 
@@ -12,31 +12,26 @@ pub fn explain(night: Night, pair: Pair, from: Time, to: Time) -> List<Text> {
   }
 
   entries = entries_between(night.ledger, from, to)
-  opening = "At {when(night, from)} {position(night, pair, from)}."
-  if entries.is_empty() {
-    return ["{opening} No batch or correction followed by {when(night, to)}."]
+  change = if entries.is_empty() {
+    "No batch or correction followed by {when(night, to)}."
+  } else {
+    "By {when(night, to)}, after {arrivals(entries)}, {position(night, pair, to)}."
   }
 
-  var sentences: List<Text> = [
-    "{opening} By {when(night, to)}, after {arrivals(entries)}, {position(night, pair, to)}.",
+  sentences: List<Text?> = [
+    "At {when(night, from)} {position(night, pair, from)}.",
+    change,
+    if entries.size > 1 {
+      main_sources(night, pair, swing_between(night.ledger, pair, from, to))
+    } else {
+      none
+    },
+    notable_reports(night, pair, entries),
+    revisions(night, from, to),
+    change_of_call(night, standing_at(night.ledger, from), standing_at(night.ledger, to)),
   ]
 
-  if entries.size > 1
-      and main_sources(night, pair, swing_between(night.ledger, pair, from, to)) is some(sentence) {
-    sentences.push(sentence)
-  }
-
-  corrections = entries.filter(entry => entry.is_correction())
-  if entries is [only] {
-    sentences.push(account_of(night, pair, only))
-  } else if corrections is [only] {
-    sentences.push(account_of(night, pair, only))
-  } else if not corrections.is_empty() {
-    net = corrections.sum(entry => entry.change(:margin(pair)))
-    sentences.push("Together, the corrections moved {toward(night, pair, net)}.")
-  }
-
-  sentences
+  sentences.filter_map(sentence => sentence)
 }
 
 // Gives "40 votes toward Ash".
@@ -84,6 +79,14 @@ fn largest(gains: [(Text, Int)], noun: Str) -> Text? {
   "{words.listed(names)}{noun} (+{most.with_commas()}{if names.size > 1 { " each" } else { "" }})"
 }
 
+fn notable_reports(night: Night, pair: Pair, entries: [Entry]) -> Text? {
+  if entries is [only] { return account_of(night, pair, only) }
+  corrections = entries.filter(entry => entry.is_correction())
+  if corrections.size <= 1 { return account_of(night, pair, try corrections.first()) }
+  net = corrections.sum(entry => entry.change(:margin(pair)))
+  "Together, the corrections moved {toward(night, pair, net)}."
+}
+
 fn account_of(night: Night, pair: Pair, entry: Entry) -> Text {
   (count, report) = (night.count(), entry.report)
   subject = if entry.is_correction() {
@@ -95,4 +98,30 @@ fn account_of(night: Night, pair: Pair, entry: Entry) -> Text {
   origin = "{count.districts[report.district].name}, {count.kinds[report.kind]}"
   note = if report.note.is_empty() { "." } else { ": “{report.note}”." }
   "{subject} {count.batches[report.batch]} ({origin}) moved {toward(night, pair, entry.change(:margin(pair)))}{note}"
+}
+
+fn revisions(night: Night, from: Time, to: Time) -> Text? {
+  revised = night.count().districts.filter(it => it.expected_at(from) != it.expected_at(to))
+  if revised.size > 1 {
+    return "{revised.size} districts revised the ballots that they expected."
+  }
+
+  district = try revised.first()
+  [before, after] = [from, to].map(time => words.known(district.expected_at(time)).lower_ascii())
+    else panic("there are two times")
+  "The ballots expected from {district.name} went from {before} to {after}."
+}
+
+fn change_of_call(night: Night, before: Standing, after: Standing) -> Text? {
+  if before.uncatchable() == after.uncatchable() { return none }
+  left = match after.outstanding {
+    some(ballots) => "{many(ballots, "ballot", "ballots")} outstanding"
+    none => "an unknown number of ballots outstanding"
+  }
+
+  if after.uncatchable() is some(leader) {
+    return "With {left}, {name(night, leader)} was beyond reach."
+  }
+
+  "With {left}, {name(night, try before.uncatchable())} was no longer beyond reach."
 }

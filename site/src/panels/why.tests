@@ -27,7 +27,8 @@ test "a swing is split by district and ballot type, and put into words" {
     "300 votes toward Ash",
     "At 22:00 Birch was 80 ahead of Ash. By 04:00, after 3 batches and 1 correction, Ash was 220 "
       + "ahead of Birch. Ash gained most from Day ballots (+280) and, by district, from South (+220). "
-      + "The 03:00 correction to S1 (South, Day) moved 280 votes toward Ash: “Columns swapped”.",
+      + "The 03:00 correction to S1 (South, Day) moved 280 votes toward Ash: “Columns swapped”. "
+      + "With 100 ballots outstanding, Ash was beyond reach.",
   ]
 }
 
