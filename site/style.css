@@ -47,10 +47,11 @@
 .story { display: grid; padding-block: 0.25rem; text-align: start; }
 .story small { color: var(--muted-foreground); }
 
-.board { display: grid; grid-template-columns: minmax(0, 1fr); gap: 1.25rem; }
+.board, .details { display: grid; grid-template-columns: minmax(0, 1fr); gap: 1.25rem; }
 
 @media (width >= 70rem) {
   .board { grid-template-columns: minmax(0, 1fr) 29rem; }
+  .details { grid-template-columns: minmax(0, 1fr) minmax(0, 1fr); }
 }
 
 .panel {
@@ -61,6 +62,7 @@
   padding: 0.9rem 1rem;
   border: 1px solid var(--border);
   border-radius: 14px;
+  --background: var(--card);
   background: var(--card);
 }
 
@@ -70,6 +72,8 @@
 /* These tighten extra/data_table for tables that are mostly numbers. */
 .figures { max-height: 19rem; font-size: 0.85rem; font-variant-numeric: tabular-nums; }
 .figures :is(th, td) { height: auto; padding: 0.2rem 0.45rem; }
-.figures { --row-background: var(--card); background: var(--card); }
 .figures table { table-layout: auto; width: 100%; min-width: 0 !important; }
 .figures :is(col, th) { width: auto !important; }
+.figures progress { display: block; width: 100%; min-width: 5rem; }
+
+.tinted { color: var(--hue); }

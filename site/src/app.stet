@@ -5,6 +5,9 @@ import widgets/tooltips
 import ./chart/chart { Chart }
 import ./desk
 import ./invented/stories { Story }
+import ./panels/districts { Districts }
+import ./panels/reports { Reports }
+import ./panels/standings { Standings }
 import ./panels/summary { Summary }
 import ./panels/turns { Turns }
 import ./panels/why { Why }
@@ -22,6 +25,11 @@ view Page() {
         <Chart/>
         <Why/>
       </div>
+      <div class="details">
+        <Standings/>
+        <Districts/>
+      </div>
+      <Reports key={desk.source}/>
     </main>
     <toasts.ToastList/>
     <tooltips.Tooltips/>
