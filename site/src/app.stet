@@ -1,9 +1,12 @@
 import icons { Icon }
+import widgets/dialog
 import widgets/menus
 import widgets/toasts
 import widgets/tooltips
 import ./chart/chart { Chart }
 import ./desk
+import ./editor/draft
+import ./editor/editor { Editor }
 import ./invented/stories { Story }
 import ./panels/districts { Districts }
 import ./panels/reports { Reports }
@@ -17,6 +20,9 @@ view Page() {
     <header class="masthead">
       <span class="brand"><Icon name={icons.moon_star}/>"Count Night"</span>
       <CountMenu/>
+      <button class="primary" on.click={draft.open()}>
+        if desk.has_own { "Edit my count" } else { "Paste a count" }
+      </button>
     </header>
     <main>
       <Summary/>
@@ -31,6 +37,8 @@ view Page() {
       </div>
       <Reports key={desk.source}/>
     </main>
+    if draft.is_open { <Editor/> }
+    <dialog.ConfirmDialog/>
     <toasts.ToastList/>
     <tooltips.Tooltips/>
   </div>

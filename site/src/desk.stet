@@ -27,6 +27,11 @@ pub live last_change_of_lead: Chapter? = @chapters.last_where(it => it.event is 
 
 pub fn open(story: Story?) { @chosen = story }
 
+pub fn save(source: Source) {
+  @saved.set(source)
+  @chosen = none
+}
+
 fn count_in(source: Source) -> Count? {
   if read_count(source) is :sound(count) { count } else { none }
 }

@@ -1,0 +1,103 @@
+// What's in the editor. Closing the editor keeps it, so that a slip of the hand loses no work.
+import extra/code_view { CodeField, Mark }
+import widgets/dialog
+import widgets/toasts
+import ../desk
+import ../invented/stories { Story }
+import ../paste/reader { Reading, read_count }
+import ../paste/source { Box, Source }
+
+pub var is_open = false
+var title = ""
+
+// The three tables, in the order of Box's cases.
+var texts: List<Text> = ["", "", ""]
+
+// The saved count that the draft began from.
+var base = Source {}
+
+pub live source = Source {
+  title: @title,
+  batches: @texts[0],
+  corrections: @texts[1],
+  expected: @texts[2],
+}
+
+pub live reading: Reading = read_count(@source)
+pub live is_changed = @source != @base
+pub live is_blank = Box.all.all(box => @source.text(box).is_blank())
+pub live is_behind_another_tab = @base != desk.own
+
+pub fn open() {
+  if not @is_changed { start_from_saved() }
+  @is_open = true
+}
+
+pub fn close() { @is_open = false }
+
+pub fn set_title(title: Str) { @title = title }
+
+fn fill(source: Source) {
+  @title = source.title
+  @texts = Box.all.map(box => "{source.text(box)}")
+}
+
+fn start_from_saved() {
+  @base = desk.own
+  fill(desk.own)
+}
+
+pub fn chart_it() {
+  if @reading is not :sound(_) { return }
+  desk.save(@source)
+  @base = @source
+  @is_open = false
+}
+
+pub action discard() {
+  skip if running
+
+  if await dialog.confirm("Discard your changes?", accept: "Discard", is_destructive: true) {
+    start_from_saved()
+  }
+}
+
+pub action delete_saved() {
+  skip if running
+
+  detail = "It's kept only in this browser, so this can't be undone."
+  if await dialog.confirm("Delete your count?", detail, accept: "Delete", is_destructive: true) {
+    desk.save(Source {})
+    start_from_saved()
+    @is_open = false
+  }
+}
+
+pub action fill_with_example() {
+  skip if running
+
+  if @is_blank or await dialog.confirm("Replace all three tables?", accept: "Replace") {
+    story = desk.story else Story.mayor
+    fill(Source { ..story.source(), title: "{story.title} (invented)" })
+  }
+}
+
+pub action read_file(box: Box, file: File) {
+  queue if running
+
+  text = await Files.read_text(file) else {
+    toasts.show("That file isn't UTF-8 text. Save it as CSV, or paste its cells.", kind: :error)
+    return
+  }
+
+  question = "Replace the {box.label.lower_ascii()}?"
+  if @source.text(box).is_blank() or await dialog.confirm(question, accept: "Replace") {
+    @texts[Int(box)] = text
+  }
+}
+
+// This view is here because only a var's own file can tie a field to it.
+pub view Field(box: Box, marks: [Mark], ...CodeField) {
+  // allow(old-index): the three texts never change places.
+  <CodeField value={edit @texts[Int(box)]} marks={marks} .../>
+}

@@ -1,0 +1,134 @@
+import test_tabs { BrowserTab, css, open_tab }
+import ../chart/handles { cursor_times }
+import ../fixture { open_with, village }
+
+with test_tabs
+
+const called = "Ash passed beyond reach at 03:00"
+
+fn paste_village(tab: BrowserTab) {
+  tab.click("Paste a count")
+  tab.type("Contest", village.title)
+  for box in Box.all { tab.paste(box.label, village.text(box).replace(",", "\t")) }
+}
+
+fn paste_over(tab: BrowserTab, label: Str, text: Str) {
+  tab.type(label, "")
+  tab.paste(label, text)
+}
+
+fn findings(tab: BrowserTab) -> List<Text> { tab.texts(css(".problems li, .findings p")) }
+
+test "a count that's pasted from a spreadsheet is charted, and is still there after a reload" {
+  tab = open_tab("/")
+  paste_village(tab)
+  expect findings(tab) == [
+    "5 batches and 1 correction, from 21:00 to 04:00 the next day. Candidates: Ash, Birch, Cedar.",
+  ]
+
+  tab.click("Chart this count")
+  expect tab.texts(css(".contest, h1")) == ["Village reeve", called]
+  tab.reload()
+  expect tab.texts(css(".contest, h1")) == ["Village reeve", called]
+}
+
+test "a mistake is listed by its line, and stops the count from being charted" {
+  tab = open_with(village)
+  tab.click("Edit my count")
+  paste_over(tab, "Batches", village.batches + "\n04:00,S3,South,Mail,40,90,10,10")
+  expect findings(tab) == [
+    "Line 7: There's already a batch S3. If this replaces it, it's a correction.",
+    "Mend 1 line to chart this count.",
+  ]
+
+  expect tab.is_disabled("Chart this count")
+  tab.click("Close")
+  expect tab.texts(css("h1")) == [called]
+}
+
+test "a misspelled district is pointed out" {
+  tab = open_with(village)
+  tab.click("Edit my count")
+  paste_over(tab, "Expected ballots", "District,Expected\nNorth,450\nSuoth,550")
+  expect findings(tab)[1..] == [
+    "There's no estimate for South, so the result can't be called.",
+    "There's no batch from Suoth.",
+  ]
+}
+
+test "a half-filled editor keeps its text when it's closed, until that's discarded" {
+  tab = open_tab("/")
+  tab.click("Paste a count")
+  expect findings(tab).is_empty() and tab.is_disabled("Chart this count")
+  tab.type("Batches", "Time,Batch")
+  tab.press_in("Contest", "escape")
+  expect tab.count(css("dialog")) == 0
+  tab.click("Paste a count")
+  tab.click("Fill with an example")
+  tab.click("Cancel")
+  expect tab.value("Batches") == "Time,Batch"
+  tab.click("Discard changes")
+  tab.click("Discard")
+  expect tab.value("Batches") == ""
+}
+
+test "an edited count starts afresh, even with fewer candidates and districts" {
+  tab = open_with(village)
+  tab.type("Candidate below", "Cedar")
+  tab.press_in("Cursor B", "End")
+  tab.click("Zoom in")
+  tab.click("Edit my count")
+  paste_over(tab, "Batches", "Time,Batch,Ward,Yes,No\n2026-11-03 19:10,1,Town,2,5")
+  tab.type("Corrections", "")
+  paste_over(tab, "Expected ballots", "Ward,Expected\nTown,9")
+  tab.click("Chart this count")
+  expect tab.texts(css("h1, .why h2")) == ["No passed beyond reach at 19:10", "3 votes toward No"]
+  expect tab.texts(css(".split-table tbody tr")) == ["All districts +3 +3", "Town +3 +3"]
+  expect cursor_times(tab) == ["19:00", "19:10"] and tab.is_disabled("Whole night")
+}
+
+test "the example can be charted, still says that it's invented, and can be deleted" {
+  tab = open_tab("/")
+  tab.click("Paste a count")
+  tab.click("Fill with an example")
+  tab.click("Chart this count")
+  expect tab.texts(css(".contest")) == ["Mayor of Port Ellery (invented)"]
+  tab.click("Edit my count")
+  tab.click("Delete my count")
+  tab.click("Delete")
+  tab.reload()
+  tab.click("Paste a count")
+  expect tab.value("Batches") == ""
+}
+
+test "a file fills its table, and one that isn't text is refused" {
+  tab = open_tab("/")
+  tab.click("Paste a count")
+  tab.add_file("night.csv", "text/csv", "\u{feff}{village.batches}".bytes)
+  tab.add_file("night.xlsx", "text/csv", [0xff, 0xfe, 0x00])
+  tab.type(css(".box.batches input[type=file]"), "night.csv")
+  expect findings(tab)[0].starts_with("5 batches and 0 corrections")
+  tab.type(css(".box.batches input[type=file]"), "night.xlsx")
+  expect tab.is_visible("That file isn't UTF-8 text. Save it as CSV, or paste its cells.")
+}
+
+test "two tabs edit at once, and the slower is warned before it replaces the other's count" {
+  first = open_with(village)
+  second = open_tab("/")
+  for tab in [first, second] { tab.click("Edit my count") }
+  first.type("Contest", "First")
+  second.type("Contest", "Second")
+  first.click("Chart this count")
+  expect findings(second).last()
+    == "Your count was changed in another tab. Charting this one will replace it."
+  second.click("Chart this count")
+  expect first.texts(css(".contest")) == ["Second"]
+}
+
+test "a count is still charted if the browser has no room to keep it" {
+  tab = open_tab("/")
+  tab.set_storage_full(true)
+  paste_village(tab)
+  tab.click("Chart this count")
+  expect tab.texts(css("h1")) == [called]
+}

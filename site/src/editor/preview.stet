@@ -1,0 +1,37 @@
+// What the editor understood, so that a stray column or a misread time shows before it's charted.
+import ../clock
+import ../rules/count { Count }
+import ../words { listed, many }
+
+pub fn describe(count: Count) -> Text {
+  first = count.reports.first() else return ""
+  last = count.reports[count.reports.size - 1]
+  later = match last.time.floor_div(clock.day) - first.time.floor_div(clock.day) {
+    0 => ""
+    1 => " the next day"
+    days => ", {days} days later"
+  }
+
+  corrections = many(count.reports.size - count.batches.size, "correction", "corrections")
+  "{many(count.batches.size, "batch", "batches")} and {corrections}, "
+    + "from {clock.time_of_day(first.time)} to {clock.time_of_day(last.time)}{later}. "
+    + "Candidates: {count.candidates.join(", ")}."
+}
+
+// A district that's spelled in two ways shows up as both of these.
+pub fn doubts_about(count: Count) -> List<Text> {
+  reporting = Set.of(count.reports.map(report => report.district))
+  var unestimated = List<Text>(), unreported = List<Text>()
+  for i, district in count.districts {
+    if district.expected_at(Int.max_value()) is none { unestimated.push(district.name) }
+    if not reporting.has(i) { unreported.push(district.name) }
+  }
+
+  var doubts = List<Text>()
+  if not unestimated.is_empty() {
+    doubts.push("There's no estimate for {listed(unestimated)}, so the result can't be called.")
+  }
+
+  if not unreported.is_empty() { doubts.push("There's no batch from {listed(unreported)}.") }
+  doubts
+}
