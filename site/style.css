@@ -62,8 +62,6 @@
   padding: 0.9rem 1rem;
   border: 1px solid var(--border);
   border-radius: 14px;
-  --background: var(--card);
-  background: var(--card);
 }
 
 .panel :is(h2, p) { margin: 0; }
@@ -76,4 +74,15 @@
 .figures :is(col, th) { width: auto !important; }
 .figures progress { display: block; width: 100%; min-width: 5rem; }
 
+@media (width < 44rem) {
+  .panel { padding-inline: 0.7rem; }
+  .figures { font-size: 0.78rem; }
+  .figures :is(th, td) { padding-inline: 0.25rem; }
+  .figures :is(th, th *), .standings td { white-space: normal; }
+  .figures th button { padding-inline: 0; }
+  .districts :is(th, td):nth-child(2) { display: none; }
+}
+
 .tinted { color: var(--hue); }
+
+.rules { max-width: 52rem; margin-top: 1.5rem; color: var(--muted-foreground); font-size: 0.88rem; }

@@ -37,6 +37,11 @@ view Page() {
       </div>
       <Reports key={desk.source}/>
     </main>
+    <footer class="rules">
+      "Totals are the batches reported by each moment, with a correction in place of its original from "
+      "its own time on. A lead is beyond reach only while it exceeds all the ballots still expected, so "
+      "a call is only as good as the districts' estimates, and isn't a certified result."
+    </footer>
     if draft.is_open { <Editor/> }
     <dialog.ConfirmDialog/>
     <toasts.ToastList/>

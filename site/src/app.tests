@@ -24,3 +24,20 @@ test "a saved count that can't be read isn't charted" {
   tab = open_with(Source { ..village, corrections: "nonsense" })
   expect tab.is_visible("Invented")
 }
+
+test "the page fits a phone, with each district's figures under their own headings" {
+  tab = open_with(village)
+  tab.resize(390, 800)
+  expect not tab.overflows_horizontally(css("html"))
+  expect tab.texts(css(".districts th")) == ["District", "Counted", "Expected", "Outstanding"]
+  expect tab.texts(css(".districts td"))[..4] == ["North", "400", "450", "50"]
+  tab.click("Edit my count")
+  button = tab.bounding_box("Chart this count")
+  expect button.x + button.width <= 390.0 and button.y + button.height <= 800.0
+}
+
+test "clicking about at random breaks nothing" {
+  set_time_limit(120s)
+
+  open_with(village).run_random_steps(60)
+}

@@ -17,6 +17,8 @@
 }
 
 .toolbar { display: flex; flex-wrap: wrap; align-items: center; gap: 0.5rem 1rem; }
+.segmented { background: var(--grid); }
+.segmented [aria-pressed="true"] { background: var(--foreground); color: var(--sky); }
 .pair { display: flex; align-items: center; gap: 0.5rem; min-width: 0; color: var(--muted-foreground); }
 
 .pair select {
@@ -30,7 +32,7 @@
   font-weight: 600;
 }
 
-.zoom { display: flex; gap: 0.15rem; margin-inline-start: auto; }
+.zoom { display: flex; align-items: center; gap: 0.15rem; margin-inline-start: auto; }
 
 .legend {
   display: flex;
@@ -48,3 +50,13 @@
 .swatch.zone { border: 1px solid var(--gold); background: color-mix(in srgb, var(--gold) 20%, transparent); }
 .swatch.unknown { background: repeating-linear-gradient(135deg, currentColor 0 2px, transparent 2px 4px); }
 .swatch.diamond { width: 8px; height: 8px; rotate: 45deg; border: 1.5px solid var(--foreground); }
+
+.help { display: grid; gap: 0.5rem; }
+.help p { margin: 0; }
+
+@media (width < 44rem) {
+  .chart { --gutter: 3.1rem; padding-inline: 0.5rem 1rem; }
+  .toolbar { column-gap: 0.25rem; }
+  .zoom { gap: 0; }
+  .pair { order: 1; }
+}

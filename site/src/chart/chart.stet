@@ -1,5 +1,6 @@
 // The chart's card, with its controls.
 import icons { Icon }
+import widgets/menus
 import ../desk
 import ../words
 import ./frame { Frame }
@@ -68,9 +69,16 @@ view ZoomButtons() {
     >
       <Icon name={icons.zoom_in}/>
     </button>
-    <button class="small ghost" disabled={not lens.is_zoomed} on.click={lens.show_all()}>
-      "Whole night"
+    <button
+      class="small ghost"
+      aria-label="Whole night"
+      disabled={not lens.is_zoomed}
+      on.click={lens.show_all()}
+    >
+      <span class="wide-only">"Whole night"</span>
+      <span class="narrow-only">"All"</span>
     </button>
+    <Help/>
   </div>
 }
 
@@ -83,4 +91,25 @@ view Side(label: Str, candidate: Size, on.choose: Size) {
   >
     for i, name in desk.night.count().candidates key i { <option value={i}>{name}</option> }
   </select>
+}
+
+view Help() {
+  <menus.Popover
+    class="small ghost icon"
+    aria-label="How to use the chart"
+    popup_label="How to use the chart"
+  >
+    view label() { <Icon name={icons.circle_question_mark}/> }
+    <div class="help">
+      <p>
+        <b>"The line"</b>
+        " is the margin between two candidates. Each bar below it is what one batch or correction did to that margin."
+      </p>
+      <p>
+        <b>"To explain a swing,"</b>
+        " drag the cursors A and B, click where one should go, or Shift-drag across it. Click a bar to pick out its report."
+      </p>
+      <p><b>"To zoom,"</b>" scroll or pinch over the chart. Then drag to move along the night."</p>
+    </div>
+  </menus.Popover>
 }

@@ -100,4 +100,7 @@ path { vector-effect: non-scaling-stroke; }
 @container (width < 3.5rem) { .band > span { display: none; } }
 @container (width < 1.9rem) { .bar-label > * { display: none; } }
 
-@media (width < 44rem) { .axis .minor { display: none; } }
+@media (width < 44rem) {
+  .axis .minor { display: none; }
+  .call span { width: min-content; padding-inline: 0.3rem; font-size: 0.65rem; line-height: 1.15; white-space: normal; }
+}

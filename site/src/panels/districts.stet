@@ -13,7 +13,7 @@ Line is fields.Fields
 pub view Districts() {
   live columns = [
     data_table.column("name", "District"),
-    data_table.column("progress", "Progress", cell_class: "wide-only", has_data: false),
+    data_table.column("progress", "Progress", has_data: false),
     data_table.column("counted", "Counted"),
     data_table.column("expected", "Expected"),
     data_table.column("outstanding", "Outstanding"),

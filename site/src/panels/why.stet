@@ -18,7 +18,7 @@ pub view Why() {
     <div class="times">
       for cursor in Cursor.all { <TimeField cursor={cursor}/> }
       <button class="small ghost" aria-label="Copy the explanation" on.click={copy_explanation()}>
-        <Icon name={icons.clipboard}/>"Copy"
+        <Icon name={icons.clipboard}/><span class="wide-only">"Copy"</span>
       </button>
     </div>
     <h2 class="candidate-{words.hue(words.favored(lens.pair, @moved.net()))}">
