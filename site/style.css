@@ -79,7 +79,6 @@
   .figures { font-size: 0.78rem; }
   .figures :is(th, td) { padding-inline: 0.25rem; }
   .figures :is(th, th *), .standings td { white-space: normal; }
-  .figures th button { padding-inline: 0; }
   .districts :is(th, td):nth-child(2) { display: none; }
 }
 

@@ -1,4 +1,5 @@
 import test_tabs { css, open_tab }
+import ./clock
 import ./fixture { open_with, village }
 import ./paste/source { Source }
 
@@ -40,4 +41,28 @@ test "clicking about at random breaks nothing" {
   set_time_limit(120s)
 
   open_with(village).run_random_steps(60)
+}
+
+// 5,000 batches from 400 districts, six seconds apart, which all leave Ash one vote further ahead.
+fn large_city() -> Source {
+  var batches = "Time,Batch,District,Type,Ash,Birch,Cedar,Dogwood\n"
+  for i in 0..5000 {
+    time = clock.time_of_day(20 * clock.hour + 6 * (i + 1))
+    batches += "{time},B{i},Ward {i % 400},Type {i % 3},{40 + i % 7},{39 + i % 7},{11 - i % 7},{10 - i % 7}\n"
+  }
+
+  expected = List.filled_by(400, i => "Ward {i},{if i < 200 { 1300 } else { 1200 }}").join("\n")
+  Source { batches, expected: "District,Expected\n{expected}" }
+}
+
+test "a large city's count is charted, and its cursors move" {
+  set_time_limit(120s)
+
+  // After 4,951 batches of 100 ballots, the lead of 4,951 first exceeds the 4,900 that are left.
+  tab = open_with(large_city())
+  expect tab.texts(css("h1")) == ["Ash passed beyond reach at 04:15:06"]
+  for _ in 0..10 { tab.press_in("Cursor B", "left") }
+  expect tab.texts(css(".why h2")) == ["4,990 votes toward Ash"]
+  for _ in 0..10 { tab.click("Zoom in") }
+  expect tab.count(css(".bar-label")) > 0
 }
