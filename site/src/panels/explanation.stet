@@ -70,10 +70,14 @@ fn main_sources(night: Night, pair: Pair, swing: Swing) -> Text? {
     count.districts.size,
     i => (count.districts[i].name, sign * swing.in_district(i)),
   )
-  "{gainer} gained most from {try largest(kinds, " ballots")} and, by district, from {try largest(districts, "")}."
+  // Where there's only one kind or one district, naming it would explain nothing.
+  sources = [largest(kinds, " ballots"), largest(districts, "")].filter_map(source => source)
+  if sources.is_empty() { return none }
+  "{gainer} gained most from {sources.join(" and, by district, from ")}."
 }
 
 fn largest(gains: [(Text, Int)], noun: Str) -> Text? {
+  if gains.size < 2 { return none }
   most = try gains.map(gain => gain.1).max()
   names = gains.filter(gain => gain.1 == most).map(gain => gain.0)
   "{words.listed(names)}{noun} (+{most.with_commas()}{if names.size > 1 { " each" } else { "" }})"

@@ -83,3 +83,8 @@ test "a copied explanation says if its count is invented" {
   tab.click("Copy the explanation")
   expect tab.copied() == "Mayor of Port Ellery (an invented count): {account(tab)[1]}"
 }
+
+test "a count with no ballot types is explained by district alone" {
+  tab = open_with(Source { batches: "Time,Batch,Ward,A,B\n21:10,1,N,5,0\n21:20,2,S,9,1" })
+  expect account(tab)[1].ends_with("A was 13 ahead of B. A gained most from S (+8).")
+}

@@ -101,7 +101,7 @@ pub fn Sheet.number(self, row: Row, heading: Str) -> Ballots {
 // An unquoted 1,200 makes two cells, and pushes the row's last number out or into its note.
 pub fn Sheet.check_width(self, row: Row) {
   if row.cells.size > @columns.size or read_ballots(@cell(row, :note)) is not none {
-    fail row.mistake("This row has more numbers than headings. Is there a comma in a number?")
+    fail row.mistake("This row has a cell too many. Is there a comma in a number or a note?")
   }
 }
 
