@@ -60,3 +60,6 @@ pub fn listed(names: [Text]) -> Text {
 pub fn hue(candidate: Size?) -> Int {
   if candidate is some(position) { position % 8 + 1 } else { 0 }
 }
+
+expect listed(["A", "B", "C"]) == "A, B and C"
+expect listed(["A", "B", "C", "D"]) == "A, B and 2 others"

@@ -65,3 +65,29 @@ test "nothing is drawn as beyond reach while the outstanding ballots are unknown
   expect tab.count(css(".call, .band.beyond, .band.within")) == 0
   expect tab.count(css(".band.unknown")) == 4 and tab.count(css("path.zone:not([d=''])")) == 0
 }
+
+// The bars of one path, each as the height of its tip. The lane's middle is at 50.
+fn bar_tips(tab: BrowserTab, selector: Str) -> List<Text> {
+  path = tab.attribute(css(selector), "d") else ""
+  path.split('M').list()[1..].map(bar => "{(bar.cut('V').1 else "").cut('H').0}")
+}
+
+test "each bar has the color of whom it helped, and the correction's is the tallest" {
+  tab = open_with(village)
+
+  // A bar is 46 high for the correction's 280 votes, so 60, 80, 140, 10 and 50 are in proportion.
+  expect bar_tips(tab, ".bars.candidate-1") == ["40.14", "36.86", "4.00"]
+  expect bar_tips(tab, ".bars.candidate-2") == ["73.00", "51.64", "58.21"]
+  expect bar_tips(tab, ".corrected") == ["4.00"]
+}
+
+test "the line takes the color of whoever is ahead, and is in the upper zone once it's called" {
+  tab = open_with(village)
+  expect tab.count(css(".above.candidate-1, .below.candidate-2")) == 2
+
+  // The scale runs from -136 to 326, so even is 70.56% down, and 250 outstanding is 16.45% down.
+  even = tab.attribute(css("#above-even rect"), "height")?.to_float() else 0.0
+  expect even.to_fixed(2) == "70.56"
+  expect (tab.attribute(css("path.zone:nth-of-type(1)"), "d") else "").contains("83.70,16.45")
+  expect (tab.attribute(css(".above .line"), "d") else "").contains("83.70,12.12")
+}
