@@ -39,7 +39,8 @@ const widest_clock_slot = F64(3 * clock.minute)
 pub fn Track.new(night: Night, axis: Axis) -> Track {
   places =
     night.moments.map(moment => F64(if axis == :clock { moment.time } else { moment.counted }))
-  length = max((places.max() else places[0]) - places[0], 1.0)
+  furthest = places.max() else panic("a night has an opening moment")
+  length = max(furthest - places[0], 1.0)
 
   // The margin on the right keeps the last moment clear of the frame.
   whole = Span { from: places[0], to: places[0] + length * 1.03 }

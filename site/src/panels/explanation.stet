@@ -70,6 +70,7 @@ fn main_sources(night: Night, pair: Pair, swing: Swing) -> Text? {
     count.districts.size,
     i => (count.districts[i].name, sign * swing.in_district(i)),
   )
+
   // Where there's only one kind or one district, naming it would explain nothing.
   sources = [largest(kinds, " ballots"), largest(districts, "")].filter_map(source => source)
   if sources.is_empty() { return none }
