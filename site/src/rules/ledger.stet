@@ -50,7 +50,6 @@ fn link_corrections(count: Count) -> List<Entry> {
   var entries = List<Entry>()
   for n, report in count.reports {
     invariant are_entries_of(entries, count.reports[..n])
-    invariant latest.size == count.batches.size
     invariant every batch, last in latest {
       identical(last, last_of_batch(count.reports[..n], batch))
     }

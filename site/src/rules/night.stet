@@ -44,7 +44,6 @@ fn moment_times(count: Count) -> List<Time> {
   for i, time in news {
     invariant times.size >= 1 and every done in news[..i] { times.has(done) }
     invariant i == 0 or times[times.size - 1] == news[i - 1]
-    invariant i > 0 or times[times.size - 1] == opening
 
     if time > times[times.size - 1] { times.push(time) }
   }

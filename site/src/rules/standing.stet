@@ -43,8 +43,10 @@ fn find_lead(votes: [Int]) -> Lead? {
   var (first, second) = if votes[0] >= votes[1] { (0, 1) } else { (1, 0) }
   for i in 2..votes.size {
     invariant 0 <= first < i and 0 <= second < i and first != second
+
+    // Of the candidates so far, `first` has the most votes, and `second` the most of the rest.
     invariant votes[second] <= votes[first]
-    invariant every other in 0..i { other == first or votes[other] <= votes[second] }
+      and every other in 0..i { other == first or votes[other] <= votes[second] }
 
     if votes[i] > votes[first] {
       (first, second) = (i, first)
@@ -71,11 +73,7 @@ fn add_up_outstanding(count: Count, counted: [Int], time: Time) -> Int? {
   claim if result is some(ballots) { ballots == left_to_count(count, time) }
 
   var sum = 0
-  for i, district in count.districts {
-    invariant sum == range_list(0, i).sum(done => left_in(count, done, time))
-
-    sum += try outstanding_in(district, counted[i], time)
-  }
+  for i, district in count.districts { sum += try outstanding_in(district, counted[i], time) }
 
   sum
 }
@@ -136,8 +134,6 @@ pub proof fn is_called_exactly(standing: Standing, count: Count, candidate: Size
   }
 
   claim (standing.uncatchable() == candidate) == (is_known(count, time) and is_clear)
-
-  prove if is_known(count, time) { left_to_count(count, time) >= 0 }
 }
 
 // The harm to rule out is a winner who goes on to lose. Say that each district later hands a rival

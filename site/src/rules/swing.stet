@@ -102,5 +102,7 @@ proof fn changes_between_add_up(ledger: Ledger, measure: Measure, from: Time, to
     == moved(ledger.count, measure, from, to)
 
   changes_add_up(ledger, measure, from)
+
+  // The entries between are those up to `to`, less those up to `from`.
   changes_add_up(ledger, measure, to)
 }
