@@ -89,5 +89,21 @@ test "the line takes the color of whoever is ahead, and is in the upper zone onc
   even = tab.attribute(css("#above-even rect"), "height")?.to_float() else 0.0
   expect even.to_fixed(2) == "70.56"
   expect (tab.attribute(css("path.zone:nth-of-type(1)"), "d") else "").contains("83.70,16.45")
+  expect (tab.attribute(css("path.zone:nth-of-type(2)"), "d") else "").contains("83.70,124.68")
   expect (tab.attribute(css(".above .line"), "d") else "").contains("83.70,12.12")
+}
+
+// Where an element begins and ends across the frame, in whole percent.
+pub fn extent(tab: BrowserTab, selector: Str) -> List<Int> {
+  (frame, box) = (tab.bounding_box(css("#frame")), tab.bounding_box(css(selector)))
+  [box.x, box.x + box.width].map(
+    x => (100.0 * (x - frame.x) / frame.width).round().to_int_clamped(-999, 999)
+  )
+}
+
+test "the bands cover their own hours, and the correction's mark sits on the line" {
+  tab = open_with(village)
+  expect extent(tab, ".band.candidate-2") == [17, 84] and extent(tab, ".band.beyond") == [84, 100]
+  (box, mark) = (tab.bounding_box(css(".plot")), tab.bounding_box(css(".correction")))
+  expect (100.0 * (mark.y + mark.height / 2.0 - box.y) / box.height).to_fixed(0) == "12"
 }

@@ -1,6 +1,6 @@
 import test_tabs { BrowserTab, css, open_tab }
 import ../fixture { open_with, village }
-import ./drawing { across }
+import ./drawing { across, extent }
 
 with test_tabs
 
@@ -30,7 +30,7 @@ test "zooming goes down to single batches, and back out to the whole night" {
 test "a drag moves the night along, and stops when it's let go" {
   tab = open_with(village)
   tab.click("Zoom in")
-  expect tab.count(css(".call")) == 0
+  expect tab.count(css(".call")) == 0 and extent(tab, "#overview .window") == [25, 75]
   point(tab, 60.0)
   tab.pointer_down()
   point(tab, 30.0)

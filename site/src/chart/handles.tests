@@ -1,6 +1,6 @@
 import test_tabs { BrowserTab, css }
 import ../fixture { open_with, village }
-import ./drawing { across }
+import ./drawing { across, extent }
 import ./frame { point }
 
 with test_tabs
@@ -22,6 +22,7 @@ test "a drag marks out a stretch, and the cursors snap to reports" {
   drag_across(tab, 70.0, 5.0)
   expect cursor_times(tab) == ["21:00", "03:00"]
   expect across(tab, ".cursor.first") == 3 and across(tab, ".cursor.second") == 84
+  expect extent(tab, ".stretch") == [3, 84]
   tab.click("Ballots counted")
   expect cursor_times(tab) == ["21:00", "03:00"] and across(tab, ".cursor.first") == 22
 }

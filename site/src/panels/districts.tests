@@ -14,4 +14,6 @@ test "each district shows what it had left at the second cursor, or why that's u
     "South 350 550 200",
     "East No estimate 0 Unknown Unknown",
   ]
+
+  expect tab.count(css("progress[max='550'][value='350']")) == 1
 }

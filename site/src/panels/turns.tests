@@ -50,3 +50,9 @@ test "a night with no turning point says so, and the cursors take in all of it" 
   expect tab.is_visible("The lead never changed hands, and was never called.")
   expect cursor_times(tab) == ["21:00", "21:10"]
 }
+
+test "a comeback is told from the rival's latest spell in front, and not from an earlier one" {
+  rows = "21:00,1,N,0,9\n22:00,2,N,10,0\n23:00,3,N,0,3\n00:00,4,N,1,0\n01:00,5,N,5,0"
+  expect cursor_times(open_with(Source { batches: "Time,Batch,Ward,A,B\n{rows}" }))
+    == ["23:00", "01:00"]
+}
