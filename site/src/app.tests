@@ -21,9 +21,11 @@ test "opening an invented count doesn't lose one's own" {
   expect tab.texts(css(".contest .badge, h1")) == ["Ash passed beyond reach at 03:00"]
 }
 
-test "a saved count that can't be read isn't charted" {
+test "a saved count that can't be read isn't charted, and is still there to mend" {
   tab = open_with(Source { ..village, corrections: "nonsense" })
   expect tab.is_visible("Invented")
+  tab.click("Paste a count")
+  expect tab.value("Batches") == village.batches and tab.count(css(".problems li")) == 1
 }
 
 test "the page fits a phone, with each district's figures under their own headings" {

@@ -77,6 +77,17 @@ test "estimates can't conflict" {
   ]
 }
 
+test "a quote in one row's note can't swallow the rows after it" {
+  unclosed = "A quote isn't closed on this line. Keep each row on one line, with its note."
+  batches = "Time,Batch,District,Ash,Birch\n21:00,N1,North,120,60\n22:00,S1,South,50,90"
+  rows = "03:00,N1,60,120,\"swapped\n04:00,S1,90,50,also swapped\""
+  expect problems_in(batches, "Time,Batch,Ash,Birch,Note\n{rows}") == ["corrections 2: {unclosed}"]
+
+  // Losing the East's row would call the count with 9,000 ballots still to come.
+  expected = "District,Expected,Note\nNorth,180\nSouth,140,\"final\nEast,9000,slow\""
+  expect problems_in(batches, expected: expected) == ["expected 3: {unclosed}"]
+}
+
 expect problems_in("") == ["batches 1: Paste a row of headings, and at least one batch."]
 expect problems_in(header) == ["batches 1: Paste at least one batch under the headings."]
 expect problems_in("22:00,N1,North,60,40")[0].contains("The first row has to be headings")

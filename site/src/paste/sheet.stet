@@ -27,10 +27,7 @@ pub data Sheet { line: Size = 1, columns: List<Column> = [], rows: List<Row> = [
 pub fn key_of(name: Str) -> Text { unicode.name_key(name.words().list().join(" ")) }
 
 pub fn read_sheet(text: Str) -> Sheet {
-  rows = split_rows(text) catch e {
-    fail Mistake { line: e.line, message: "{e.kind.message()}." }
-  }
-
+  rows = split_rows(text)
   header = rows.first() else return Sheet {}
   columns = header.cells.map(heading => Column { heading, role: role_of(heading) })
   check_headings(columns, header.line)
@@ -39,18 +36,38 @@ pub fn read_sheet(text: Str) -> Sheet {
   Sheet { line: header.line, columns, rows: rows.filter(row => row.cells != header.cells) }
 }
 
+// Each line is split by itself. CSV lets a quoted cell run on to later lines, but then a stray
+// quote in one note would swallow every row up to the next one.
 fn split_rows(text: Str) -> List<Row> {
   separator = csv.guess_separator(text)
-  repaired = csv.repair(text, separator, csv.Leniency { quotes: :allow_bare })
-  var reader = csv.reader(repaired, separator)
   var rows = List<Row>()
-  while reader.next() {
-    var cells: List<Text> = reader.row.map(cell => "{unicode.trim(cell)}")
-    while cells.last() == "" { _ = cells.pop() }
-    if not cells.is_empty() { rows.push(Row { line: reader.line, cells }) }
+  for i, line in lines_in(text) {
+    cells = split_line(line, separator) catch e {
+      fail Mistake { line: i + 1, message: complaint_about(e.kind) }
+    }
+
+    if not cells.is_empty() { rows.push(Row { line: i + 1, cells }) }
   }
 
   rows
+}
+
+fn lines_in(text: Str) -> List<Text> {
+  text.replace("\r\n", "\n").replace("\r", "\n").lines().map(line => "{line}")
+}
+
+// Empty cells at the end are left off, so a blank line has none.
+fn split_line(line: Str, separator: csv.Separator) -> List<Text> {
+  repaired = csv.repair(line, separator, csv.Leniency { quotes: :allow_bare })
+  var cells: List<Text> =
+    csv.rows(repaired, separator).flat_map(row => row.map(cell => "{unicode.trim(cell)}"))
+  while cells.last() == "" { _ = cells.pop() }
+  cells
+}
+
+fn complaint_about(kind: csv.ErrorKind) -> Text {
+  if kind != :unclosed_quote { return "{kind.message()}." }
+  "A quote isn't closed on this line. Keep each row on one line, with its note."
 }
 
 fn role_of(heading: Str) -> Role {

@@ -29,3 +29,10 @@ test "a comma in an unquoted number is noticed" {
   sheet = read_sheet(each("Ash,Birch\n1,200,900", "Ash,Birch,Note\n1,200,900"))
   expect sheet.check_width(sheet.rows[0]) fails Mistake { line: 2, .. }
 }
+
+test "lines may end in any way, and quotes keep a comma in its cell" {
+  end = each("\n", "\r\n", "\r")
+  sheet = read_sheet("Ash,Note{end}\"1,200\",\"late, \"\"wet\"\"\"{end},,{end}7,5\" tray")
+  expect sheet.rows.map(row => row.line) == [2, 4]
+  expect sheet.rows.flat_map(row => row.cells) == ["1,200", "late, \"wet\"", "7", "5\" tray"]
+}
