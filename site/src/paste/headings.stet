@@ -15,6 +15,10 @@ table allows(box: Box, role: Role) -> Bool {
   _         | _         => true
 }
 
+pub fn may_end_early(sheet: Sheet, box: Box) -> Bool {
+  sheet.columns.last() is some(last) and not (last.role.is_number() or needed(box).has(last.role))
+}
+
 // `batches` is the table of batches, which the corrections have to match.
 pub fn check_columns(sheet: Sheet, box: Box, batches: Sheet) {
   if objection(sheet, box, batches) is some(message) { fail Mistake { line: sheet.line, message } }

@@ -2,7 +2,7 @@
 // a chart that left out one row would show wrong totals from that row on.
 import ../clock
 import ../rules/count { Ballots, Count, District, Estimate, Report, Time, from_the_start }
-import ./headings { check_columns }
+import ./headings { check_columns, may_end_early }
 import ./sheet { Role, Row, Sheet, key_of, read_sheet }
 import ./source { Box, Source }
 
@@ -85,6 +85,12 @@ fn Reader.read_rows(edit self, sheet: Sheet, box: Box) {
 
 fn Reader.read_row(edit self, sheet: Sheet, row: Row, box: Box) {
   sheet.check_width(row)
+  if may_end_early(sheet, box) and sheet.doubtful_number(row) is some(pair) {
+    fail row.mistake(
+      "Is “{pair}” one number or two? Take out its comma, or put a space after the comma."
+    )
+  }
+
   match box {
     :batches => @read_batch(sheet, row)
     :corrections => @read_correction(sheet, row)

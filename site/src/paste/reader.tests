@@ -88,6 +88,58 @@ test "a quote in one row's note can't swallow the rows after it" {
   expect problems_in(batches, expected: expected) == ["expected 3: {unclosed}"]
 }
 
+test "a comma in a number can't push the next number into a column of names" {
+  doubt = "Is “1,200” one number or two? Take out its comma, or put a space after the comma."
+  expect problems_in("Time,Batch,District,Ash,Birch,Type\n21:00,N1,North,1,200,600")
+    == ["batches 2: {doubt}"]
+  expect problems_in("Time,Batch,Ash,Birch,District,Note\n21:00,N1,1,200,600,North")
+    == ["batches 2: {doubt}"]
+  expect problems_in(one_batch, "Time,Batch,Ash,Birch,Blank,District\n03:00,N1,5,1,200,0")
+    == ["corrections 2: {doubt}"]
+}
+
+test "a name may be a number, so long as its row can be read in only one way" {
+  batches = each(
+    "Time,Batch,Ward,Ash,Birch,Type\n21:00,1,2,120, 600,3",
+    "Time,Batch,Ward,Ash,Birch,Type\n21:00,1,2,\"120\",600,3",
+    "Time\tBatch\tWard\tAsh\tBirch\tType\n21:00\t1\t2\t120\t600\t3",
+    "Time,Ash,Birch,Type,Batch,Ward\n21:00,120,600,3,1,2",
+    "Time,Batch,Ward,Type,Ash,Birch,Note\n21:00,1,2,3,120,600",
+  )
+
+  count = count_in(Source { batches })
+  expect count.reports == [report(21 * clock.hour, 0, [120, 600])]
+  expect count.batches == ["1"] and count.districts[0].name == "2" and count.kinds == ["3"]
+}
+
+// Every order of the columns is tried, with the optional cells left off or filled in.
+test "a row with a comma in a number is refused, however its table is laid out" {
+  ash = each(7, 120, 1_200, 1_200_300)
+  birch = each(600, 45_000)
+  (kind, note) = each(("", ""), ("Mail", ""), ("", "Late"))
+  cells: List<(Text, Text)> = [
+    ("Batch", "N1"),
+    ("District", "North"),
+    ("Ash", ash.with_commas()),
+    ("Birch", birch.with_commas()),
+    ("Type", kind),
+    ("Note", note),
+  ]
+
+  for order in orders_of(cells.size) {
+    headings = order.map(i => cells[i].0).join(",")
+    batches = "Time,{headings}\n21:00,{order.map(i => cells[i].1).join(",")}"
+    expect problems_in(batches).is_empty() == (ash < 1_000 and birch < 1_000)
+  }
+}
+
+fn orders_of(size: Size) -> List<List<Int>> {
+  if size == 0 { return [[]] }
+  orders_of(size - 1).flat_map(order => {
+    List.filled_by(size, at => order[..at] + [size - 1] + order[at..])
+  })
+}
+
 expect problems_in("") == ["batches 1: Paste a row of headings, and at least one batch."]
 expect problems_in(header) == ["batches 1: Paste at least one batch under the headings."]
 expect problems_in("22:00,N1,North,60,40")[0].contains("The first row has to be headings")

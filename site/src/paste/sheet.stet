@@ -19,8 +19,10 @@ pub table Role | headings: List<Text> {
   candidate    | []
 }
 
+pub fn Role.is_number(self) -> Bool { self is :candidate | :blank | :total | :expected }
+
 pub data Column { heading: Text, role: Role }
-pub data Row { line: Size, cells: List<Text> }
+pub data Row { line: Size, text: Text, cells: List<Text> }
 pub data Sheet { line: Size = 1, columns: List<Column> = [], rows: List<Row> = [] }
 
 // Names that differ only in case or spacing are the same name.
@@ -46,7 +48,7 @@ fn split_rows(text: Str) -> List<Row> {
       fail Mistake { line: i + 1, message: complaint_about(e.kind) }
     }
 
-    if not cells.is_empty() { rows.push(Row { line: i + 1, cells }) }
+    if not cells.is_empty() { rows.push(Row { line: i + 1, text: line, cells }) }
   }
 
   rows
@@ -120,6 +122,25 @@ pub fn Sheet.check_width(self, row: Row) {
   if row.cells.size > @columns.size or read_ballots(@cell(row, :note)) is not none {
     fail row.mistake("This row has a cell too many. Is there a comma in a number or a note?")
   }
+}
+
+// If a row may leave off its last cell, the one too many can fill that place and go unnoticed. But
+// the split number then pushes digits into the next column of names. So this finds a pair of cells
+// that may be one number, with a name that's a number after them.
+pub fn Sheet.doubtful_number(self, row: Row) -> Text? {
+  var pair: Text? = none
+  for i, column in @columns {
+    cell = try row.cells.get(i)
+    if column.role.is_number() {
+      joined = "{cell},{try row.cells.get(i + 1)}"
+      if read_ballots(joined) is not none and row.text.contains(joined) { pair = pair else joined }
+    } else if pair is not none {
+      if read_ballots(cell) is not none { return pair }
+      pair = none
+    }
+  }
+
+  none
 }
 
 pub fn Row.mistake(self, message: Str) -> Mistake { Mistake { line: @line, message } }

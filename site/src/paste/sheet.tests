@@ -2,7 +2,10 @@ test "a table reads the same with tabs, commas or semicolons" {
   gap = each("\t", ",", "; ")
   sheet = read_sheet("\nWard{gap}Ash{gap}Spoiled\r\n\r\n Old Town{gap}7{gap}1{gap}\r\n")
   expect sheet.columns.map(column => column.role) == [:district, :candidate, :blank]
-  expect sheet.line == 2 and sheet.rows == [Row { line: 4, cells: ["Old Town", "7", "1"] }]
+  expect sheet.line == 2
+    and sheet.rows
+      == [Row { line: 4, text: " Old Town{gap}7{gap}1{gap}", cells: ["Old Town", "7", "1"] }]
+
   expect sheet.cell(sheet.rows[0], :district) == "Old Town"
     and sheet.cell(sheet.rows[0], :note) == ""
   expect sheet.number(sheet.rows[0], "ASH") == 7
