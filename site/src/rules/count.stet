@@ -33,6 +33,8 @@ pub type Measure =
   | margin_in(pair: Pair, district: Size, kind: Size)
 
 pub fn Report.amount(self, measure: Measure) -> Int {
+  claim result == worth(self, measure)
+
   match measure {
     :votes(candidate) => @votes_for(candidate)
     :ballots_in(district) => if district == @district { @ballots } else { 0 }
@@ -45,6 +47,8 @@ pub fn Report.amount(self, measure: Measure) -> Int {
 
 // A batch that hasn't been reported adds nothing.
 pub fn amount_of(report: Report?, measure: Measure) -> Int {
+  claim result == worth(report, measure)
+
   if report is some(found) { found.amount(measure) } else { 0 }
 }
 
@@ -94,5 +98,93 @@ pub spec fn Count.standing_report(self, batch: Int, time: Time) -> Report? {
 
 // A total takes each batch once, with the figures that stand for it.
 pub spec fn Count.total(self, measure: Measure, time: Time) -> Int {
-  range_list(0, @batches.size).sum(batch => amount_of(@standing_report(batch, time), measure))
+  range_list(0, @batches.size).sum(batch => worth(@standing_report(batch, time), measure))
+}
+
+// What a batch's figures are worth to a total. This reads their fields for itself, and must never
+// call `Report.amount` or its helpers, or a slip there would be on both sides of every proof.
+pub spec fn worth(figures: Report?, measure: Measure) -> Int {
+  report = figures else return 0
+  match measure {
+    :votes(candidate) => votes_in(report, candidate)
+    :ballots_in(district) => if report.district == district { report.ballots } else { 0 }
+    :margin(pair) => votes_in(report, pair.upper) - votes_in(report, pair.lower)
+    :margin_in(pair, district, kind) => {
+      if report.district != district or report.kind != kind { return 0 }
+      votes_in(report, pair.upper) - votes_in(report, pair.lower)
+    }
+  }
+}
+
+spec fn votes_in(report: Report, candidate: Size) -> Int {
+  if candidate < report.votes.size { report.votes[candidate] } else { 0 }
+}
+
+// One harm is a ballot that's lost or counted twice, as when a correction refiles its batch. Over
+// all the districts, each batch's ballots are counted just once.
+pub proof fn each_ballot_counts_once(count: Count, time: Time) {
+  spec districts = range_list(0, count.districts.size)
+  claim districts.sum(i => count.total(:ballots_in(i), time))
+    == range_list(0, count.batches.size).sum(i => ballots_of(count.standing_report(i, time)))
+
+  first_batches_count_once(count, time, count.batches.size)
+  sum_same(
+    districts,
+    i => count.total(:ballots_in(i), time),
+    i => counted_in_first(count, time, count.batches.size, i),
+  )
+}
+
+spec fn counted_in_first(count: Count, time: Time, n: Size, district: Size) -> Int {
+  range_list(0, n).sum(batch => worth(count.standing_report(batch, time), :ballots_in(district)))
+}
+
+proof fn first_batches_count_once(count: Count, time: Time, n: Size) {
+  spec districts = range_list(0, count.districts.size)
+  claim districts.sum(i => counted_in_first(count, time, n, i))
+    == range_list(0, n).sum(batch => ballots_of(count.standing_report(batch, time)))
+
+  if n > 0 {
+    last = count.standing_report(n - 1, time)
+    first_batches_count_once(count, time, n - 1)
+    is_in_one_district(last, count.districts.size)
+    prove every i in districts {
+      counted_in_first(count, time, n, i)
+        == counted_in_first(count, time, n - 1, i) + worth(last, :ballots_in(i))
+    }
+
+    prove districts.sum(i => counted_in_first(count, time, n, i))
+      == districts.sum(i => counted_in_first(count, time, n - 1, i))
+        + districts.sum(i => worth(last, :ballots_in(i)))
+  }
+}
+
+spec fn ballots_of(figures: Report?) -> Int { figures?.ballots else 0 }
+
+proof fn is_in_one_district(figures: Report?, districts: Size) {
+  require if figures is some(report) { report.district < districts }
+  claim range_list(0, districts).sum(i => worth(figures, :ballots_in(i))) == ballots_of(figures)
+
+  if figures is some(report) {
+    sum_differs_at(
+      range_list(0, districts),
+      report.district,
+      i => worth(figures, :ballots_in(i)),
+      _ => 0,
+    )
+  }
+}
+
+// Another is a total that no ballots could have made, however many corrections there have been.
+pub proof fn votes_come_from_ballots(count: Count, candidate: Size, time: Time) {
+  claim 0
+    <= count.total(:votes(candidate), time)
+    <= range_list(0, count.districts.size).sum(i => count.total(:ballots_in(i), time))
+
+  each_ballot_counts_once(count, time)
+  sum_le(
+    range_list(0, count.batches.size),
+    batch => worth(count.standing_report(batch, time), :votes(candidate)),
+    batch => ballots_of(count.standing_report(batch, time)),
+  )
 }

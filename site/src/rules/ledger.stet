@@ -1,5 +1,5 @@
 // Running totals, so that any moment of a count can be looked up without adding it all up again.
-import ./count { Count, Measure, Report, Time, amount_of }
+import ./count { Count, Measure, Report, Time, amount_of, worth }
 
 // A report, with the figures that it replaces if it's a correction.
 pub data Entry { report: Report, replaced: Report? }
@@ -11,6 +11,8 @@ pub fn Entry.added_ballots(self) -> Int { @report.ballots - (@replaced?.ballots 
 
 // How much this entry moves a total.
 pub fn Entry.change(self, measure: Measure) -> Int {
+  claim result == worth(@report, measure) - worth(@replaced, measure)
+
   @report.amount(measure) - amount_of(@replaced, measure)
 }
 
@@ -109,15 +111,15 @@ proof fn changes_telescope(count: Count, entries: [Entry], measure: Measure, n: 
 
   spec batches = range_list(0, count.batches.size)
   claim sum_of_changes(entries[..n], measure)
-    == batches.sum(batch => amount_of(last_of_batch(count.reports[..n], batch), measure))
+    == batches.sum(batch => worth(last_of_batch(count.reports[..n], batch), measure))
 
   if n > 0 {
     changes_telescope(count, entries, measure, n - 1)
     sum_differs_at(
       batches,
       count.reports[n - 1].batch,
-      batch => amount_of(last_of_batch(count.reports[..n], batch), measure),
-      batch => amount_of(last_of_batch(count.reports[..n - 1], batch), measure),
+      batch => worth(last_of_batch(count.reports[..n], batch), measure),
+      batch => worth(last_of_batch(count.reports[..n - 1], batch), measure),
     )
   }
 }
