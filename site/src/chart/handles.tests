@@ -1,5 +1,6 @@
 import test_tabs { BrowserTab, css }
 import ../fixture { open_with, village }
+import ../panels/why { set_cursors }
 import ./drawing { across, extent }
 import ./frame { point }
 
@@ -58,6 +59,23 @@ test "the keys step a cursor from report to report, and keep it in view" {
   expect cursor_times(tab) == ["20:45", "23:00"] and across(tab, ".cursor.second") == 50
   tab.press_in("Cursor A", "End")
   expect cursor_times(tab) == ["04:00", "04:00"]
+}
+
+test "from between two reports, a key steps to the one on that side" {
+  tab = open_with(village)
+  set_cursors(tab, "22:30", "01:00")
+  tab.press_in("Cursor A", "left")
+  tab.press_in("Cursor B", "right")
+  expect cursor_times(tab) == ["22:00", "03:00"]
+}
+
+test "by ballots, a cursor between two reports stays at what had been counted" {
+  tab = open_with(village)
+  tab.click("Ballots counted")
+  set_cursors(tab, "22:59:59", "23:00")
+
+  // Those are 450 and 750 ballots, out of 927.
+  expect extent(tab, ".stretch") == [49, 81]
 }
 
 test "a touch that the browser cancels puts the cursor back" {

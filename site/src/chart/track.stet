@@ -37,6 +37,11 @@ pub data Track {
 const widest_clock_slot = F64(3 * clock.minute)
 
 pub fn Track.new(night: Night, axis: Axis) -> Track {
+  claim result.places.size == night.moments.size and result.axis == axis
+
+  // No report is left without a bar.
+  claim result.slots.size == night.ledger.entries.size
+
   places =
     night.moments.map(moment => F64(if axis == :clock { moment.time } else { moment.counted }))
   furthest = places.max() else panic("a night has an opening moment")
@@ -49,8 +54,12 @@ pub fn Track.new(night: Night, axis: Axis) -> Track {
 }
 
 fn slots_by_clock(night: Night) -> List<Span> {
+  claim result.size == night.ledger.entries.size
+
   var slots = List<Span>()
   for i in 1..night.moments.size {
+    invariant slots.size == night.ledger.reported_by(night.moments[i - 1].time)
+
     (before, now) = (night.moments[i - 1].time, night.moments[i].time)
     entries = night.ledger.reported_by(now) - night.ledger.reported_by(before)
     room = min(F64(now - before), widest_clock_slot)

@@ -6,21 +6,26 @@ import ./standing { Standing, is_known, is_true_of, left_to_count, standing_at }
 
 const quarter_hour = 15 * 60
 
-pub type Night {
-  pub readonly ledger: Ledger,
-  // The first moment is before anything has been reported.
-  pub readonly moments: List<Standing>,
-}
+pub type Night { pub readonly ledger: Ledger, pub readonly moments: List<Standing> }
   claim @moments.size >= 1
   claim every moment in @moments { is_true_of(moment, @ledger.count) }
   claim every i in 1..@moments.size { @moments[i - 1].time < @moments[i].time }
   claim has_all_news(@moments.map(moment => moment.time), @ledger.count)
+  claim is_before_all_news(@moments[0].time, @ledger.count)
 
 // Each time at which a report or an estimate came in is among these.
 spec fn has_all_news(times: [Time], count: Count) -> Bool {
   (every report in count.reports { times.has(report.time) }) and every district in count.districts {
     every estimate in district.estimates {
       estimate.since == from_the_start or times.has(estimate.since)
+    }
+  }
+}
+
+spec fn is_before_all_news(time: Time, count: Count) -> Bool {
+  (every report in count.reports { time < report.time }) and every district in count.districts {
+    every estimate in district.estimates {
+      estimate.since == from_the_start or time < estimate.since
     }
   }
 }
@@ -36,13 +41,14 @@ pub fn Night.new(take count: Count) -> Night {
 
 fn moment_times(count: Count) -> List<Time> {
   claim result.size >= 1 and every i in 1..result.size { result[i - 1] < result[i] }
-  claim has_all_news(result, count)
+  claim has_all_news(result, count) and is_before_all_news(result[0], count)
 
   news = news_times(count).sorted()
   opening = ((news.first() else 0) - 1).floor_div(quarter_hour) * quarter_hour
   var times: List<Time> = [opening]
   for i, time in news {
     invariant times.size >= 1 and every done in news[..i] { times.has(done) }
+    invariant times[0] == opening
     invariant i == 0 or times[times.size - 1] == news[i - 1]
 
     if time > times[times.size - 1] { times.push(time) }
@@ -72,6 +78,9 @@ pub fn Night.closing(self) -> read Standing { @moments[@moments.size - 1] }
 
 // The position of the last moment at or before a time, or of the first if there's none.
 pub fn Night.moment_at(self, time: Time) -> Size {
+  claim result < @moments.size
+  claim every i in 1..@moments.size { (i <= result) == (@moments[i].time <= time) }
+
   max(@moments.partition_point(moment => moment.time <= time), 1) - 1
 }
 
@@ -107,23 +116,55 @@ pub proof fn a_moment_lasts(night: Night, moment: Size, later: Standing) {
 
   claim identical(later, Standing { ..night.moments[moment], time: later.time })
 
-  count = night.ledger.count
-  since = night.moments[moment].time
-  prove every report in count.reports { (report.time <= since) == (report.time <= later.time) }
-  prove every batch: Int {
-    identical(count.standing_report(batch, since), count.standing_report(batch, later.time))
+  only_news_matters(night.ledger.count, night.moments[moment], later.time)
+}
+
+// So at any time at all, even before the night opens, `moment_at` finds the true state of the
+// count.
+pub proof fn moment_at_is_true(night: Night, time: Time) {
+  spec moment = night.moments[night.moment_at(time)]
+  claim is_true_of(Standing { ..moment, time }, night.ledger.count)
+
+  prove every i in 1..night.moments.size {
+    (night.moments[i].time <= moment.time) == (night.moments[i].time <= time)
   }
 
-  prove every measure: Measure {
-    count.total(measure, since) == count.total(measure, later.time)
+  only_news_matters(night.ledger.count, moment, time)
+}
+
+proof fn only_news_matters(count: Count, standing: Standing, time: Time) {
+  spec since = standing.time
+
+  require is_true_of(standing, count)
+  require every report in count.reports { (report.time <= since) == (report.time <= time) }
+  require every district in count.districts {
+    every estimate in district.estimates { (estimate.since <= since) == (estimate.since <= time) }
   }
+
+  claim is_true_of(Standing { ..standing, time }, count)
+
+  prove every batch: Int {
+    identical(count.standing_report(batch, since), count.standing_report(batch, time))
+  }
+
+  prove every measure: Measure { count.total(measure, since) == count.total(measure, time) }
 
   prove every district in count.districts {
-    district.expected_at(since) == district.expected_at(later.time)
+    district.expected_at(since) == district.expected_at(time)
   }
 
-  prove is_known(count, since) == is_known(count, later.time)
-  prove left_to_count(count, since) == left_to_count(count, later.time)
+  prove is_known(count, since) == is_known(count, time)
+  prove left_to_count(count, since) == left_to_count(count, time)
+}
+
+// The chart starts from nothing, so no lead or call is there from the start.
+pub proof fn opens_on_nothing(night: Night) {
+  spec opening = night.moments[0]
+  claim opening.counted == 0 and opening.votes.all(votes => votes == 0) and opening.lead is none
+
+  count = night.ledger.count
+  prove every batch: Int { count.standing_report(batch, opening.time) is none }
+  prove every measure: Measure { count.total(measure, opening.time) == 0 }
 }
 
 // A turning point of the night. Each names a candidate.
