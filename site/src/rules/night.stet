@@ -2,7 +2,10 @@
 // that share a time make one moment, so that a lead is never judged on half of them.
 import ./count { Count, Measure, Pair, Time, from_the_start }
 import ./ledger { Ledger }
-import ./standing { Standing, is_known, is_true_of, left_to_count, standing_at }
+import ./standing {
+  Standing, is_beyond_reach, is_called_by_the_rule, is_known, is_true_of, left_to_count,
+  standing_at,
+}
 
 const quarter_hour = 15 * 60
 
@@ -157,6 +160,20 @@ proof fn only_news_matters(count: Count, standing: Standing, time: Time) {
   prove left_to_count(count, since) == left_to_count(count, time)
 }
 
+// The marker never claims too much: its candidate is beyond reach at every second from then on.
+pub proof fn a_marked_call_holds(night: Night, time: Time) {
+  claim if night.decided_at() is some(first) and night.moments[first].time <= time {
+    night.closing().uncatchable() is some(winner)
+      and is_beyond_reach(night.ledger.count, winner, time)
+  }
+
+  moment_at_is_true(night, time)
+  is_called_by_the_rule(
+    Standing { ..night.moments[night.moment_at(time)], time },
+    night.ledger.count,
+  )
+}
+
 // The chart starts from nothing, so no lead or call is there from the start.
 pub proof fn opens_on_nothing(night: Night) {
   spec opening = night.moments[0]
@@ -173,27 +190,74 @@ pub data Turn { moment: Size, event: Event }
 
 // The first lead of the night isn't a turn, and nor is one that's regained after only a tie.
 pub fn Night.turns(self) -> List<Turn> {
+  claim every turn in result { happens(self, turn.event, turn.moment) }
+  claim every turn: Turn {
+    if happens(self, turn.event, turn.moment) { result.has(turn) }
+  }
+
+  claim every i in 1..result.size { result[i - 1].moment <= result[i].moment }
+
   var turns = List<Turn>()
   var last_leader: Size? = none
+  proof opens_on_nothing(self)
   for moment in 1..@moments.size {
-    was_called = @moments[moment - 1].uncatchable()
-    is_called = @moments[moment].uncatchable()
-    if was_called != is_called and was_called is some(candidate) {
-      turns.push(Turn { moment, event: :call_withdrawn(candidate) })
+    invariant last_leader == last_leader_in(@moments[..moment])
+    invariant every turn in turns {
+      turn.moment < moment and happens(self, turn.event, turn.moment)
     }
 
-    if @moments[moment].lead is some(lead) {
-      if last_leader is some(last) and last != lead.leader {
-        turns.push(Turn { moment, event: :takes_lead(lead.leader) })
-      }
-
-      last_leader = lead.leader
+    invariant every turn: Turn {
+      if turn.moment < moment and happens(self, turn.event, turn.moment) { turns.has(turn) }
     }
 
-    if was_called != is_called and is_called is some(candidate) {
-      turns.push(Turn { moment, event: :out_of_reach(candidate) })
-    }
+    invariant every i in 1..turns.size { turns[i - 1].moment <= turns[i].moment }
+
+    turns += @events_at(moment, last_leader).map(event => Turn { moment, event })
+    if @moments[moment].lead is some(lead) { last_leader = lead.leader }
   }
 
   turns
+}
+
+fn Night.events_at(self, moment: Size, last_leader: Size?) -> List<Event> {
+  proved require 1 <= moment < @moments.size and last_leader == last_leader_in(@moments[..moment])
+  claim every event: Event { result.has(event) == happens(self, event, moment) }
+
+  proof is_called_by_the_rule(@moments[moment - 1], @ledger.count)
+  proof is_called_by_the_rule(@moments[moment], @ledger.count)
+  var events = List<Event>()
+  was_called = @moments[moment - 1].uncatchable()
+  is_called = @moments[moment].uncatchable()
+  if was_called != is_called and was_called is some(candidate) {
+    events.push(:call_withdrawn(candidate))
+  }
+
+  if @moments[moment].lead is some(lead) and last_leader is some(last) and last != lead.leader {
+    events.push(:takes_lead(lead.leader))
+  }
+
+  if was_called != is_called and is_called is some(candidate) {
+    events.push(:out_of_reach(candidate))
+  }
+
+  events
+}
+
+pub spec fn happens(night: Night, event: Event, moment: Size) -> Bool {
+  if not (1 <= moment < night.moments.size) { return false }
+  count = night.ledger.count
+  (before, now) = (night.moments[moment - 1].time, night.moments[moment].time)
+  match event {
+    :out_of_reach(who) =>
+      is_beyond_reach(count, who, now) and not is_beyond_reach(count, who, before)
+    :call_withdrawn(who) =>
+      is_beyond_reach(count, who, before) and not is_beyond_reach(count, who, now)
+    :takes_lead(who) => night.moments[moment].lead?.leader == who
+      and last_leader_in(night.moments[..moment]) is some(former)
+      and former != who
+  }
+}
+
+spec fn last_leader_in(moments: [Standing]) -> Size? {
+  moments.last_where(moment => moment.lead is not none)?.lead?.leader
 }

@@ -41,6 +41,22 @@ pub fn reports_from(draws: [Draw]) -> List<Report> {
   })
 }
 
+// Each district expects about what it ends up counting, so that calls are often made and withdrawn.
+pub data Evening { draws: List<Draw>, spare: [Side; 2], revisions: List<(Few, Few?)> }
+
+pub fn Evening.count(self) -> Count {
+  reports = reports_from(@draws)
+  sheets = sheets_at(count_of(reports), Int.max_value())
+  counted = [0, 1].map(i => sheets.filter(it => it.district == i).sum(it => it.ballots))
+  revised = @revisions
+    .sorted_by(it => it.0)
+    .map(((since, more)) => Estimate { since, ballots: more.map(n => counted[0] + n) })
+
+  count_of(reports, [Estimate { ballots: counted[0] + @spare[0] }] + revised, [
+    Estimate { ballots: counted[1] + @spare[1] },
+  ])
+}
+
 // The slow model: a clerk goes through the night, and keeps one sheet for each batch.
 pub fn sheets_at(count: Count, time: Time) -> List<Report> {
   var sheets = Map<Int, Report>()

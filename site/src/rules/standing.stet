@@ -124,6 +124,18 @@ spec fn left_in(count: Count, district: Size, time: Time) -> Int {
   (count.districts[district].expected_at(time) else 0) - count.total(:ballots_in(district), time)
 }
 
+// The brief's rule, in terms of the reports alone. Whatever says "beyond reach" is proved against
+// it.
+pub spec fn is_beyond_reach(count: Count, candidate: Size, time: Time) -> Bool {
+  candidate < count.candidates.size
+    and is_known(count, time)
+    and every rival in 0..count.candidates.size {
+      rival == candidate
+        or count.total(:votes(candidate), time) - count.total(:votes(rival), time)
+          > left_to_count(count, time)
+    }
+}
+
 // A lead is called exactly when the outstanding ballots are known, and it exceeds them.
 pub proof fn is_called_exactly(standing: Standing, count: Count, candidate: Size) {
   require is_true_of(standing, count), candidate < count.candidates.size
@@ -134,6 +146,20 @@ pub proof fn is_called_exactly(standing: Standing, count: Count, candidate: Size
   }
 
   claim (standing.uncatchable() == candidate) == (is_known(count, time) and is_clear)
+}
+
+pub proof fn is_called_by_the_rule(standing: Standing, count: Count) {
+  require is_true_of(standing, count)
+  claim every candidate: Size {
+    (standing.uncatchable() == candidate) == is_beyond_reach(count, candidate, standing.time)
+  } by {
+    if candidate < count.candidates.size {
+      is_called_exactly(standing, count, candidate)
+      prove every rival in 0..count.candidates.size {
+        standing.votes[rival] == count.total(:votes(rival), standing.time)
+      }
+    }
+  }
 }
 
 // The harm to rule out is a winner who goes on to lose. Say that each district later hands a rival
