@@ -92,13 +92,13 @@ pub view LeaderLane() {
     <span class="lane-name">"Leader"</span>
     for i, band in bands_in(desk.night, lens.track, lens.window) key i {
       <div
-        class="band {band.reach.name} candidate-{words.hue(band.leader)}"
+        class="band {band.spell.reach.name} candidate-{words.hue(band.spell.leader)}"
         style.left="{band.span.from.round_to(2)}%"
         style.width="{band.span.width().round_to(2)}%"
       >
-        if band.leader is some(leader) and band.span.width() > 7.0 {
+        if band.spell.leader is some(leader) and band.span.width() > 7.0 {
           <span>
-            {words.name(desk.night, leader)} <span class="state">" {band.reach.label}"</span>
+            {words.name(desk.night, leader)} <span class="state">" {band.spell.reach.label}"</span>
           </span>
         }
       </div>

@@ -66,6 +66,21 @@ test "nothing is drawn as beyond reach while the outstanding ballots are unknown
   expect tab.count(css(".band.unknown")) == 4 and tab.count(css("path.zone:not([d=''])")) == 0
 }
 
+test "a band that's wide enough says what's known of its leader" {
+  (expected, label) = each(
+    ("unknown", "B leads, outstanding ballots unknown"),
+    ("10", "B leads"),
+    ("9", "B is beyond reach"),
+  )
+
+  tab = open_with(Source {
+    batches: "Time,Batch,Ward,A,B\n20:00,1,N,0,5\n04:00,2,N,0,0",
+    expected: "Ward,Expected\nN,{expected}",
+  })
+
+  expect tab.texts(css(".band > span")) == [label]
+}
+
 // The bars of one path, each as the height of its tip. The lane's middle is at 50.
 fn bar_tips(tab: BrowserTab, selector: Str) -> List<Text> {
   path = tab.attribute(css(selector), "d") else ""

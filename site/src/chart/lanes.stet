@@ -2,41 +2,18 @@
 // coordinate is a percentage of its lane.
 import ../rules/count { Pair }
 import ../rules/night { Night }
-import ../rules/standing { Standing }
+import ./spells { Spell, is_fair_spell, spells_of }
 import ./track { Span, Track }
 
-pub table Reach | label: Str {
-  within        | "leads"
-  unknown       | "leads, outstanding ballots unknown"
-  beyond        | "is beyond reach"
-}
-
-// A stretch with the same leader, who may not be one of the pair that's plotted.
-pub data Band { leader: Size?, reach: Reach, span: Span }
+pub data Band { spell: Spell, span: Span }
 
 pub fn bands_in(night: Night, track: Track, window: Span) -> List<Band> {
-  var bands = List<Band>()
-  for i, moment in night.moments {
-    (leader, reach) = (moment.lead?.leader, reach_at(moment))
-    end = track.places.get(i + 1) else track.whole.to
+  claim every band in result { is_fair_spell(band.spell, night, track.axis) }
 
-    // A band goes back when the ballots counted do, so that the later state is the one that shows.
-    while bands.last() is some(last) and last.span.from > track.places[i] { _ = bands.pop() }
-    if edit bands.last() is some(last) {
-      is_same = last.leader == leader and last.reach == reach
-      last.span.to = if is_same { end } else { track.places[i] }
-      if is_same { continue }
-    }
-
-    bands.push(Band { leader, reach, span: Span { from: track.places[i], to: end } })
-  }
-
-  bands.filter_map(band => visible_part(band.span, window).map(span => Band { ..band, span }))
-}
-
-fn reach_at(moment: Standing) -> Reach {
-  if moment.uncatchable() is not none { return :beyond }
-  if moment.outstanding is none { :unknown } else { :within }
+  spells_of(night, track.axis).filter_map(spell => {
+    to = spell.to.map(place => F64(place)) else track.whole.to
+    Band { spell, span: try visible_part(Span { from: F64(spell.from), to }, window) }
+  })
 }
 
 fn visible_part(span: Span, window: Span) -> Span? {

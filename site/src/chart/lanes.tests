@@ -1,5 +1,7 @@
 import ../rules/count { Estimate }
-import ../rules/samples { count_of, report }
+import ../rules/samples { Evening, Few, count_of, report }
+import ../rules/standing { Reach }
+import ./track { Axis }
 
 // Ash's batch of 80 is called at 200, and then turns out to have been a batch of 20.
 fn overcounted() -> Night {
@@ -8,7 +10,7 @@ fn overcounted() -> Night {
 }
 
 fn described(bands: [Band]) -> List<(Size?, Reach, F64, F64)> {
-  bands.map(band => (band.leader, band.reach, band.span.from, band.span.to))
+  bands.map(band => (band.spell.leader, band.spell.reach, band.span.from, band.span.to))
 }
 
 test "a band lasts until the leader or their reach changes, and is cut to the window" {
@@ -25,6 +27,26 @@ test "by ballots, a call on ballots that were taken away doesn't stay on the lan
   night = overcounted()
   expect described(bands_in(night, Track(night, :ballots), Span { from: 0.0, to: 80.0 }))
     == [(none, :within, 0.0, 25.0), (0, :within, 25.0, 62.5), (1, :within, 62.5, 100.0)]
+}
+
+test "in any window, each place is under one band, which is that of its own spell" (
+  evening: Evening,
+  axis: Axis,
+  start: Few,
+  width: Few,
+) {
+  night = Night(evening.count())
+  track = Track(night, axis)
+  window = Span { from: F64(start), to: F64(start + 1 + 3 * width) }
+  bands = bands_in(night, track, window)
+  for band in bands { expect 0.0 <= band.span.from < band.span.to <= 100.0 }
+  for place in start..start + 1 + 3 * width {
+    if not (track.whole.from <= F64(place) <= track.whole.to - 1.0) { continue }
+    x = 100.0 * (F64(place - start) + 0.5) / F64(1 + 3 * width)
+    spell = spells_of(night, axis).last_where(spell => spell.from <= place)
+    over = bands.filter(band => band.span.from < x < band.span.to)
+    expect over.size == 1 and over[0].spell == spell
+  }
 }
 
 test "a correction's bar is the difference that it made, and the tallest in view fills the lane" {

@@ -1,10 +1,15 @@
 // The night laid out along one of the two axes, in that axis's own units: seconds or ballots.
 import ../clock
 import ../rules/night { Night }
+import ../rules/standing { Standing }
 
 pub table Axis | label: Str {
   clock        | "Clock time"
   ballots      | "Ballots counted"
+}
+
+pub fn Axis.place_of(self, moment: Standing) -> Int {
+  if self == :clock { moment.time } else { moment.counted }
 }
 
 pub data Span { from: F64, to: F64 }
@@ -42,8 +47,7 @@ pub fn Track.new(night: Night, axis: Axis) -> Track {
   // No report is left without a bar.
   claim result.slots.size == night.ledger.entries.size
 
-  places =
-    night.moments.map(moment => F64(if axis == :clock { moment.time } else { moment.counted }))
+  places = night.moments.map(moment => F64(axis.place_of(moment)))
   furthest = places.max() else panic("a night has an opening moment")
   length = max(furthest - places[0], 1.0)
 

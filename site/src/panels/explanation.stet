@@ -2,7 +2,9 @@
 import ../rules/count { Pair, Time }
 import ../rules/ledger { Entry }
 import ../rules/night { Night }
-import ../rules/standing { Standing, standing_at }
+import ../rules/standing {
+  Standing, is_beyond_reach, is_called_by_the_rule, is_true_of, standing_at,
+}
 import ../rules/swing { Swing, entries_between, swing_between }
 import ../words { favored, many, name, when }
 
@@ -118,6 +120,25 @@ fn revisions(night: Night, from: Time, to: Time) -> Text? {
 }
 
 fn change_of_call(night: Night, before: Standing, after: Standing) -> Text? {
+  spec count = night.ledger.count
+  proved require is_true_of(before, count) and is_true_of(after, count)
+  claim (result is none) == every who: Size {
+    is_beyond_reach(count, who, before.time) == is_beyond_reach(count, who, after.time)
+  }
+
+  claim if result is some(sentence) {
+    any who, candidate in count.candidates {
+      if is_beyond_reach(count, who, after.time) {
+        sentence.ends_with(", {candidate} was beyond reach.")
+      } else {
+        is_beyond_reach(count, who, before.time)
+          and sentence.ends_with(", {candidate} was no longer beyond reach.")
+      }
+    }
+  }
+
+  proof is_called_by_the_rule(before, count)
+  proof is_called_by_the_rule(after, count)
   if before.uncatchable() == after.uncatchable() { return none }
   left = match after.outstanding {
     some(ballots) => "{many(ballots, "ballot", "ballots")} outstanding"

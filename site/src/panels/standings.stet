@@ -3,7 +3,7 @@ import fields
 import extra/data_table
 import ../cursors
 import ../desk
-import ../rules/standing { Standing, standing_at }
+import ../rules/standing { Reach, Standing, standing_at }
 import ../words
 
 data Line {
@@ -65,7 +65,12 @@ fn lines_for(a: Standing, b: Standing) -> List<Line> {
     numbers("Ballots counted", a.counted, b.counted),
     numbers("Outstanding", a.outstanding, b.outstanding),
     Line { id: "lead", label: "Lead", first: lead_in(a), second: lead_in(b) },
-    Line { id: "reach", label: "Beyond reach?", first: reach_in(a), second: reach_in(b) },
+    Line {
+      id: "reach",
+      label: "Beyond reach?",
+      first: answer(a.reach()),
+      second: answer(b.reach()),
+    },
   ]
 }
 
@@ -79,7 +84,8 @@ fn lead_in(standing: Standing) -> Text {
   "{words.name(desk.night, lead.leader)} by {lead.votes.with_commas()}"
 }
 
-fn reach_in(standing: Standing) -> Text {
-  if standing.uncatchable() is not none { return "Yes" }
-  if standing.outstanding is none { "Can't say" } else { "No" }
+table answer(reach: Reach) -> Str {
+  :beyond  => "Yes"
+  :within  => "No"
+  :unknown => "Can't say"
 }

@@ -1,17 +1,46 @@
 // The page's headline, which says how the count stands after its latest report.
-import ../rules/night { Night }
-import ../rules/standing { Standing, outstanding_in }
+import ../rules/night { Night, is_decided_at, the_marker_is_exact }
+import ../rules/standing {
+  Standing, is_beyond_reach, is_called_by_the_rule, is_known, outstanding_in,
+}
 import ../words { listed, many, name, when }
 
 pub data Verdict { headline: Text, detail: Text }
 
 pub fn verdict_on(night: Night) -> Verdict {
+  spec count = night.ledger.count
+  spec last = night.closing()
+
+  // The headline calls the count if the rule does, and gives the time since when it always has.
+  claim every who: Size {
+    if is_beyond_reach(count, who, last.time) {
+      any moment in night.moments {
+        is_decided_at(count, who, moment.time)
+          and result.headline
+            == "{count.candidates[who]} passed beyond reach at {when(night, moment.time)}"
+      }
+    }
+  }
+
+  // Otherwise it's one of these, and none of them is a call.
+  claim if every who: Size { not is_beyond_reach(count, who, last.time) } {
+    match last.lead {
+      none => result.headline == "First place is tied"
+      some(lead) if is_known(count, last.time) => result.headline
+        == "{count.candidates[lead.leader]} leads by {lead.votes.with_commas()}, and can still be caught"
+      some(lead) => result.headline
+        == "{count.candidates[lead.leader]} leads by {lead.votes.with_commas()}, but it can't be called"
+    }
+  }
+
   now = night.closing()
+  proof is_called_by_the_rule(now, night.ledger.count)
   outlook = outlook_at(night, now)
   lead = now.lead else return Verdict { headline: "First place is tied", detail: outlook }
   leader = name(night, lead.leader)
   if night.decided_at() is some(moment) {
     then = night.moments[moment]
+    proof the_marker_is_exact(night)
     return Verdict {
       headline: "{leader} passed beyond reach at {when(night, then.time)}",
       detail: why_decided(night, then),

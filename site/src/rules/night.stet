@@ -174,6 +174,45 @@ pub proof fn a_marked_call_holds(night: Night, time: Time) {
   )
 }
 
+// The candidate is beyond reach at every second from this one on, and wasn't a second earlier.
+pub spec fn is_decided_at(count: Count, winner: Size, since: Time) -> Bool {
+  (every time: Time {
+    if time >= since { is_beyond_reach(count, winner, time) }
+  })
+    and (every time: Time {
+      if time + 1 == since { not is_beyond_reach(count, winner, time) }
+    })
+}
+
+// Nor is the marker late.
+pub proof fn the_marker_is_exact(night: Night) {
+  claim if night.decided_at() is some(first) {
+    night.closing().uncatchable() is some(winner)
+      and is_decided_at(night.ledger.count, winner, night.moments[first].time)
+  }
+
+  count = night.ledger.count
+  opens_on_nothing(night)
+  if night.decided_at() is some(first) and night.closing().uncatchable() is some(winner) {
+    since = night.moments[first].time
+    prove every time: Time {
+      if time >= since { is_beyond_reach(count, winner, time) }
+    } by {
+      a_marked_call_holds(night, time)
+    }
+
+    prove every time: Time {
+      if time + 1 == since { not is_beyond_reach(count, winner, time) }
+    } by {
+      if time + 1 == since {
+        prove night.moment_at(time) == first - 1
+        moment_at_is_true(night, time)
+        is_called_by_the_rule(Standing { ..night.moments[first - 1], time }, count)
+      }
+    }
+  }
+}
+
 // The chart starts from nothing, so no lead or call is there from the start.
 pub proof fn opens_on_nothing(night: Night) {
   spec opening = night.moments[0]

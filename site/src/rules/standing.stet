@@ -23,6 +23,17 @@ pub fn Standing.uncatchable(self) -> Size? {
   if lead.votes > (try @outstanding) { lead.leader } else { none }
 }
 
+pub table Reach | label: Str {
+  within        | "leads"
+  unknown       | "leads, outstanding ballots unknown"
+  beyond        | "is beyond reach"
+}
+
+pub fn Standing.reach(self) -> Reach {
+  if @uncatchable() is not none { return :beyond }
+  if @outstanding is none { :unknown } else { :within }
+}
+
 pub fn standing_at(ledger: Ledger, time: Time) -> Standing {
   claim is_true_of(result, ledger.count) and result.time == time
 
@@ -160,6 +171,23 @@ pub proof fn is_called_by_the_rule(standing: Standing, count: Count) {
       }
     }
   }
+}
+
+// The leader's lane and the table of totals both say this of a standing.
+pub proof fn reach_follows_the_rule(standing: Standing, count: Count) {
+  require is_true_of(standing, count)
+  claim is_fair_reach(standing.lead?.leader, standing.reach(), count, standing.time)
+
+  is_called_by_the_rule(standing, count)
+}
+
+pub spec fn is_fair_reach(leader: Size?, reach: Reach, count: Count, time: Time) -> Bool {
+  (reach == :unknown) == not is_known(count, time)
+    and if reach == :beyond {
+      leader is some(who) and is_beyond_reach(count, who, time)
+    } else {
+      every anyone: Size { not is_beyond_reach(count, anyone, time) }
+    }
 }
 
 // The harm to rule out is a winner who goes on to lose. Say that each district later hands a rival
