@@ -30,7 +30,8 @@ pub type Measure =
   | votes(candidate: Size)
   | ballots_in(district: Size)
   | margin(pair: Pair)
-  | margin_in(pair: Pair, district: Size, kind: Size)
+  // With no district, or no kind, this takes in all of them.
+  | margin_in(pair: Pair, district: Size?, kind: Size?)
 
 pub fn Report.amount(self, measure: Measure) -> Int {
   claim result == worth(self, measure)
@@ -39,8 +40,9 @@ pub fn Report.amount(self, measure: Measure) -> Int {
     :votes(candidate) => @votes_for(candidate)
     :ballots_in(district) => if district == @district { @ballots } else { 0 }
     :margin(pair) => @votes_for(pair.upper) - @votes_for(pair.lower)
-    :margin_in(pair, district, kind) if district == @district and kind == @kind =>
-      @votes_for(pair.upper) - @votes_for(pair.lower)
+    :margin_in(pair, district, kind)
+      if (district else @district) == @district and (kind else @kind) == @kind =>
+        @votes_for(pair.upper) - @votes_for(pair.lower)
     :margin_in(_, _, _) => 0
   }
 }
@@ -110,7 +112,8 @@ pub spec fn worth(figures: Report?, measure: Measure) -> Int {
     :ballots_in(district) => if report.district == district { report.ballots } else { 0 }
     :margin(pair) => votes_in(report, pair.upper) - votes_in(report, pair.lower)
     :margin_in(pair, district, kind) => {
-      if report.district != district or report.kind != kind { return 0 }
+      if district is some(wanted) and report.district != wanted { return 0 }
+      if kind is some(wanted) and report.kind != wanted { return 0 }
       votes_in(report, pair.upper) - votes_in(report, pair.lower)
     }
   }

@@ -12,15 +12,34 @@ pub fn Swing.net(self) -> Int {
   @rows.sum(row => row.sum())
 }
 
-pub fn Swing.in_district(self, district: Size) -> Int { @rows[district].sum() }
+pub fn Swing.in_district(self, district: Size) -> Int {
+  claim result == sum_of_row(self, district)
 
-pub fn Swing.in_kind(self, kind: Size) -> Int { @rows.sum(row => row[kind]) }
+  @rows[district].sum()
+}
+
+pub fn Swing.in_kind(self, kind: Size) -> Int {
+  claim result == sum_of_column(self, kind)
+
+  @rows.sum(row => row[kind])
+}
 
 // The entries that came in after `from`, up to and including `to`.
 pub fn entries_between(ledger: Ledger, from: Time, to: Time) -> [Entry] {
   require from <= to
+  claim identical(result, ledger.entries.filter(entry => from < entry.report.time <= to))
 
-  ledger.entries[ledger.reported_by(from)..ledger.reported_by(to)]
+  spec entries = ledger.entries
+  (first, end) = (ledger.reported_by(from), ledger.reported_by(to))
+  prove every i, entry in entries { (from < entry.report.time <= to) == (first <= i < end) }
+  prove identical(entries[..], entries[..first] + entries[first..end] + entries[end..])
+  prove entries[..first].filter(entry => from < entry.report.time <= to).is_empty()
+  prove entries[end..].filter(entry => from < entry.report.time <= to).is_empty()
+  prove identical(
+    entries[first..end].filter(entry => from < entry.report.time <= to),
+    entries[first..end],
+  )
+  ledger.entries[first..end]
 }
 
 pub fn swing_between(ledger: Ledger, pair: Pair, from: Time, to: Time) -> Swing {
@@ -31,6 +50,15 @@ pub fn swing_between(ledger: Ledger, pair: Pair, from: Time, to: Time) -> Swing 
     every kind, cell in row {
       cell == moved(count, :margin_in(pair, district, kind), from, to)
     }
+  }
+
+  // A row's total is the change in that district's whole margin, and a column's in that kind's.
+  claim every district in 0..count.districts.size {
+    sum_of_row(result, district) == moved(count, :margin_in(pair, district, none), from, to)
+  }
+
+  claim every kind in 0..count.kinds.size {
+    sum_of_column(result, kind) == moved(count, :margin_in(pair, none, kind), from, to)
   }
 
   // No vote is lost or counted twice in the split.
@@ -49,10 +77,12 @@ pub fn swing_between(ledger: Ledger, pair: Pair, from: Time, to: Time) -> Swing 
 
 fn split(count: Count, entries: [Entry], pair: Pair) -> Swing {
   claim has_shape_of(result, count) and is_split_of(result, entries, pair)
+  claim has_subtotals_of(result, count, entries, pair)
 
   var swing = Swing { rows: List.filled(count.districts.size, List.filled(count.kinds.size, 0)) }
   for n, entry in entries {
     invariant has_shape_of(swing, count) and is_split_of(swing, entries[..n], pair)
+    invariant has_subtotals_of(swing, count, entries[..n], pair)
 
     // A correction may move a batch to another district or kind, so its two sides go in apart.
     if entry.replaced is some(replaced) { swing.add(replaced, -replaced.amount(:margin(pair))) }
@@ -64,6 +94,16 @@ fn split(count: Count, entries: [Entry], pair: Pair) -> Swing {
 
 fn Swing.add(edit self, report: Report, votes: Int) {
   claim sum_of_cells(self) == sum_of_cells(old self) + votes
+  claim every district: Size {
+    sum_of_row(self, district)
+      == sum_of_row(old self, district) + (if district == report.district { votes } else { 0 })
+  }
+
+  claim every kind: Size {
+    sum_of_column(self, kind)
+      == sum_of_column(old self, kind) + (if kind == report.kind { votes } else { 0 })
+  }
+
   claim @rows.size == old @rows.size
   claim every district, row in @rows {
     row.size == (old @rows)[district].size and every kind, cell in row {
@@ -77,6 +117,14 @@ fn Swing.add(edit self, report: Report, votes: Int) {
 }
 
 spec fn sum_of_cells(swing: Swing) -> Int { swing.rows.sum(row => row.sum()) }
+
+spec fn sum_of_row(swing: Swing, district: Size) -> Int {
+  if district < swing.rows.size { swing.rows[district].sum() } else { 0 }
+}
+
+spec fn sum_of_column(swing: Swing, kind: Size) -> Int {
+  swing.rows.sum(row => if kind < row.size { row[kind] } else { 0 })
+}
 
 spec fn moved(count: Count, measure: Measure, from: Time, to: Time) -> Int {
   count.total(measure, to) - count.total(measure, from)
@@ -93,6 +141,15 @@ spec fn is_split_of(swing: Swing, entries: [Entry], pair: Pair) -> Bool {
       every kind, cell in row {
         cell == sum_of_changes(entries, :margin_in(pair, district, kind))
       }
+    }
+}
+
+spec fn has_subtotals_of(swing: Swing, count: Count, entries: [Entry], pair: Pair) -> Bool {
+  (every district in 0..count.districts.size {
+    sum_of_row(swing, district) == sum_of_changes(entries, :margin_in(pair, district, none))
+  })
+    and every kind in 0..count.kinds.size {
+      sum_of_column(swing, kind) == sum_of_changes(entries, :margin_in(pair, none, kind))
     }
 }
 

@@ -1,0 +1,38 @@
+import ../rules/count { Count, Report }
+import ../rules/samples { Evening, Few, sheets_at }
+
+// How far a clerk's margin of Cedar over Ash moved, on just some of the sheets.
+fn clerks_swing(count: Count, from: Time, to: Time, is_included: fn(Report) -> Bool) -> Int {
+  after = sheets_at(count, to).filter(it => is_included(it)).sum(it => it.votes[2] - it.votes[0])
+  after - sheets_at(count, from).filter(it => is_included(it)).sum(it => it.votes[2] - it.votes[0])
+}
+
+fn greater(first: Str, a: Int, second: Str, b: Int, noun: Str) -> Text {
+  if a == b {
+    return "{first} and {second}{noun} (+{a.with_commas()} each)"
+  }
+
+  "{if a > b { first } else { second }}{noun} (+{max(a, b).with_commas()})"
+}
+
+test "the explanation quotes the kind and the district that a clerk finds gave the most" (
+  evening: Evening,
+  start: Few,
+  length: Few,
+) {
+  (count, from, to) = (evening.count(), start - 1, start + length)
+  sentences = explain(Night(count), Pair { upper: 2, lower: 0 }, from, to)
+  quoted = sentences.first_where(sentence => sentence.contains("gained most"))
+  net = clerks_swing(count, from, to, _ => true)
+  if net == 0 or count.reports.count(report => from < report.time <= to) < 2 {
+    expect quoted is none
+    return
+  }
+
+  (gainer, sign) = if net > 0 { ("Cedar", 1) } else { ("Ash", -1) }
+  kinds = [0, 1].map(i => sign * clerks_swing(count, from, to, it => it.kind == i))
+  districts = [0, 1].map(i => sign * clerks_swing(count, from, to, it => it.district == i))
+  kind = greater("Polling day", kinds[0], "Mail", kinds[1], " ballots")
+  district = greater("North", districts[0], "South", districts[1], "")
+  expect quoted == "{gainer} gained most from {kind} and, by district, from {district}."
+}
