@@ -3,6 +3,9 @@
 import ../clock
 import ../rules/count { Ballots, Count, District, Estimate, Report, Time, from_the_start }
 import ./headings { check_columns, may_end_early }
+import ./readings {
+  has_estimate, has_every_row, has_figures_of, has_report, is_estimate_of, is_named,
+}
 import ./sheet { Role, Row, Sheet, key_of, read_sheet }
 import ./source { Box, Source }
 
@@ -12,32 +15,55 @@ pub type Reading = sound(Count) | flawed(List<Problem>)
 const words_for_unknown: List<Text> = ["", "?", "unknown"]
 
 pub fn read_count(source: Source) -> Reading {
+  // Every pasted row is in the count, or else the count is refused with a reason.
+  claim match result {
+    :sound(count) => has_every_row(count, source)
+    :flawed(problems) => not problems.is_empty()
+  }
+
   var reader = Reader {}
   batches = reader.open(source, :batches, Sheet {}) else return :flawed(reader.problems)
   reader.candidates = batches.headings(:candidate)
   reader.read_rows(batches, :batches)
+  spec with_batches = reader
 
   // A batch that couldn't be read would make its corrections look wrong too.
-  boxes: List<Box> = if reader.problems.is_empty() {
-    [:corrections, :expected]
-  } else {
-    [:expected]
+  if reader.problems.is_empty() { reader.read_table(source, :corrections, batches) }
+  spec with_corrections = reader
+  reader.read_table(source, :expected, batches)
+  proof rows_stay(with_corrections, with_batches)
+  proof rows_stay(reader, with_corrections)
+
+  if not reader.problems.is_empty() {
+    return :flawed(reader.problems.sorted_by(problem => (Int(problem.box), problem.line)))
   }
 
-  for box in boxes {
-    if reader.open(source, box, batches) is some(sheet) { reader.read_rows(sheet, box) }
-  }
-
-  if reader.problems.is_empty() { return :sound(reader.count()) }
-  :flawed(reader.problems.sorted_by(problem => (Int(problem.box), problem.line)))
+  prove reader.keeps(with_corrections) and with_corrections.keeps(with_batches)
+  prove every row in batches.rows { with_batches.holds_report(batches, row) }
+  prove every row in batches.rows { reader.holds_report(batches, row) }
+  prove read_sheet(source.corrections) returns sheet
+    and every row in sheet.rows { reader.holds_report(sheet, row) }
+  prove read_sheet(source.expected) returns sheet
+    and every row in sheet.rows { reader.holds_estimate(sheet, row) }
+  count = reader.count()
+  prove every row in batches.rows { has_report(count, batches, row) }
+  prove read_sheet(source.corrections) returns sheet
+    and every row in sheet.rows { has_report(count, sheet, row) }
+  :sound(count)
 }
 
 // Names in the order that they first appear, each as it was first spelled.
 type Names { spellings: List<Text> = [], positions: Map<Text, Size> = Map() }
+  claim every key, position in @positions {
+    position < @spellings.size and key_of(@spellings[position]) == key
+  }
 
 fn Names.find(self, name: Str) -> Size? { @positions.get(key_of(name)) }
 
 fn Names.find_or_add(edit self, name: Str) -> Size {
+  claim result < @spellings.size and key_of(@spellings[result]) == key_of(name)
+  claim (old @spellings).is_prefix_of(@spellings)
+
   position = @positions.get_or_insert(key_of(name), @spellings.size)
   if position == @spellings.size { @spellings.push(name) }
   position
@@ -58,6 +84,14 @@ type Reader {
 }
 
 fn Reader.open(edit self, source: Source, box: Box, batches: Sheet) -> Sheet? {
+  claim if result is some(sheet) {
+    identical(self, old self)
+      and read_sheet(source.text(box)) returns whole
+      and identical(sheet, whole)
+  } else {
+    not @problems.is_empty()
+  }
+
   {
     sheet = read_sheet(source.text(box))
     check_columns(sheet, box, batches)
@@ -68,7 +102,17 @@ fn Reader.open(edit self, source: Source, box: Box, batches: Sheet) -> Sheet? {
   }
 }
 
+fn Reader.read_table(edit self, source: Source, box: Box, batches: Sheet) {
+  claim if @problems.is_empty() {
+    read_sheet(source.text(box)) returns sheet and @has_taken_in(old self, sheet, sheet.rows, box)
+  }
+
+  if @open(source, box, batches) is some(sheet) { @read_rows(sheet, box) }
+}
+
 fn Reader.read_rows(edit self, sheet: Sheet, box: Box) {
+  claim if @problems.is_empty() { @has_taken_in(old self, sheet, sheet.rows, box) }
+
   // A correction keeps the district and the kind of the one before it, so they go in time order.
   rows = if box == :corrections {
     sheet.rows.sorted_by(row => clock.read_stamp(sheet.cell(row, :time))?.time else 0)
@@ -76,7 +120,9 @@ fn Reader.read_rows(edit self, sheet: Sheet, box: Box) {
     sheet.rows
   }
 
-  for row in rows {
+  for i, row in rows {
+    invariant if @problems.is_empty() { @has_taken_in(old self, sheet, rows[..i], box) }
+
     @read_row(sheet, row, box) catch mistake {
       @problems.push(Problem { box, line: mistake.line, message: mistake.message })
     }
@@ -84,6 +130,8 @@ fn Reader.read_rows(edit self, sheet: Sheet, box: Box) {
 }
 
 fn Reader.read_row(edit self, sheet: Sheet, row: Row, box: Box) {
+  claim if succeeds { @has_added(old self, sheet, row, box) }
+
   sheet.check_width(row)
   if may_end_early(sheet, box) and sheet.doubtful_number(row) is some(pair) {
     fail row.mistake(
@@ -99,6 +147,8 @@ fn Reader.read_row(edit self, sheet: Sheet, row: Row, box: Box) {
 }
 
 fn Reader.read_batch(edit self, sheet: Sheet, row: Row) {
+  claim if succeeds { @has_added(old self, sheet, row, :batches) }
+
   name = sheet.cell(row, :batch)
   if name.is_empty() { fail row.mistake("This batch has no name.") }
   if @batches.find(name) is not none {
@@ -118,6 +168,8 @@ fn Reader.read_batch(edit self, sheet: Sheet, row: Row) {
 }
 
 fn Reader.read_correction(edit self, sheet: Sheet, row: Row) {
+  claim if succeeds { @has_added(old self, sheet, row, :corrections) }
+
   name = sheet.cell(row, :batch)
   batch = @batches.find(name) else fail row.mistake("There's no batch “{name}” to correct.")
   before = copy @latest[batch]
@@ -142,6 +194,14 @@ fn Reader.read_correction(edit self, sheet: Sheet, row: Row) {
 }
 
 fn Reader.add_report(edit self, sheet: Sheet, row: Row, batch: Size, district: Size, kind: Size) {
+  claim if succeeds {
+    @keeps(old self)
+      and @reports.size == old @reports.size + 1
+      and @reports.last() is some(added)
+      and (added.batch, added.district, added.kind) == (batch, district, kind)
+      and has_figures_of(added, @candidates, sheet, row)
+  }
+
   time = @read_time(sheet, row)
   votes = @candidates.map(name => sheet.number(row, name))
   ballots = read_total(sheet, row, votes.sum(each => each))
@@ -165,6 +225,8 @@ fn read_total(sheet: Sheet, row: Row, votes: Int) -> Ballots {
 }
 
 fn Reader.read_estimate(edit self, sheet: Sheet, row: Row) {
+  claim if succeeds { @has_added(old self, sheet, row, :expected) }
+
   district = @read_district(sheet, row)
   since = if sheet.cell(row, :time).is_empty() { from_the_start } else { @read_time(sheet, row) }
   role = if sheet.has(:expected) { Role.expected } else { :total }
@@ -186,6 +248,9 @@ fn Reader.read_district(edit self, sheet: Sheet, row: Row) -> Size {
 }
 
 fn Reader.read_time(edit self, sheet: Sheet, row: Row) -> Time {
+  claim identical(self, Reader { ..old self, has_dates: @has_dates })
+  claim if succeeds { clock.read_stamp(sheet.cell(row, :time))?.time == result }
+
   cell = sheet.cell(row, :time)
   stamp = clock.read_stamp(cell)
     else fail row.mistake("“{cell}” isn't a time such as 21:05, 9:05 pm or 2026-11-03 21:05.")
@@ -198,6 +263,19 @@ fn Reader.read_time(edit self, sheet: Sheet, row: Row) -> Time {
 }
 
 fn Reader.count(self) -> Count {
+  claim result.candidates == @candidates and result.reports.size == @reports.size
+  claim every sheet: Sheet {
+    every row: Row {
+      if @holds_report(sheet, row) { has_report(result, sheet, row) }
+    }
+  }
+
+  claim every sheet: Sheet {
+    every row: Row {
+      if @holds_estimate(sheet, row) { has_estimate(result, sheet, row) }
+    }
+  }
+
   Count {
     candidates: @candidates,
     districts: List.filled_by(@districts.spellings.size, i => District {
@@ -208,5 +286,61 @@ fn Reader.count(self) -> Count {
     batches: @batches.spellings,
     // The sort is stable, so a correction stays after an original that has the same time.
     reports: @reports.sorted_by(report => report.time),
+  }
+}
+
+spec fn Reader.holds_report(self, sheet: Sheet, row: Row) -> Bool {
+  any report in @reports {
+    has_figures_of(report, @candidates, sheet, row)
+      and is_named(@batches.spellings, report.batch, sheet.cell(row, :batch))
+      and is_named(@districts.spellings, report.district, sheet.cell(row, :district))
+      and is_named(@kinds.spellings, report.kind, sheet.cell(row, :kind))
+  }
+}
+
+spec fn Reader.holds_estimate(self, sheet: Sheet, row: Row) -> Bool {
+  any district, name in @districts.spellings {
+    key_of(name) == key_of(sheet.cell(row, :district))
+      and @estimates.get(district) is some(estimates)
+      and any estimate in estimates { is_estimate_of(estimate, sheet, row) }
+  }
+}
+
+spec fn Reader.holds(self, sheet: Sheet, row: Row, box: Box) -> Bool {
+  if box == :expected { @holds_estimate(sheet, row) } else { @holds_report(sheet, row) }
+}
+
+// Nothing that had been read has been changed.
+spec fn Reader.keeps(self, before: Reader) -> Bool {
+  identical(@problems, before.problems)
+    and identical(@candidates, before.candidates)
+    and before.reports.is_prefix_of(@reports)
+    and before.batches.spellings.is_prefix_of(@batches.spellings)
+    and before.districts.spellings.is_prefix_of(@districts.spellings)
+    and before.kinds.spellings.is_prefix_of(@kinds.spellings)
+    and every district, earlier in before.estimates {
+      @estimates.get(district) is some(estimates) and earlier.is_prefix_of(estimates)
+    }
+}
+
+spec fn Reader.has_added(self, before: Reader, sheet: Sheet, row: Row, box: Box) -> Bool {
+  @keeps(before)
+    and @holds(sheet, row, box)
+    and @reports.size == before.reports.size + (if box == :expected { 0 } else { 1 })
+}
+
+spec fn Reader.has_taken_in(self, before: Reader, sheet: Sheet, rows: [Row], box: Box) -> Bool {
+  @keeps(before)
+    and (every row in rows { @holds(sheet, row, box) })
+    and @reports.size == before.reports.size + (if box == :expected { 0 } else { rows.size })
+}
+
+proof fn rows_stay(now: Reader, before: Reader) {
+  claim if now.keeps(before) {
+    every sheet: Sheet {
+      every row: Row {
+        if before.holds_report(sheet, row) { now.holds_report(sheet, row) }
+      }
+    }
   }
 }

@@ -29,6 +29,16 @@ pub data Sheet { line: Size = 1, columns: List<Column> = [], rows: List<Row> = [
 pub fn key_of(name: Str) -> Text { unicode.name_key(name.words().list().join(" ")) }
 
 pub fn read_sheet(text: Str) -> Sheet {
+  // Every line is one of the rows, unless it has no cells or just the headings.
+  claim if succeeds {
+    every i, line in lines_in(text) {
+      split_line(line, csv.guess_separator(text)) returns cells
+        and (cells.is_empty()
+          or cells == result.columns.map(column => column.heading)
+          or result.rows.has(Row { line: i + 1, text: line, cells }))
+    }
+  }
+
   rows = split_rows(text)
   header = rows.first() else return Sheet {}
   columns = header.cells.map(heading => Column { heading, role: role_of(heading) })
@@ -41,9 +51,16 @@ pub fn read_sheet(text: Str) -> Sheet {
 // Each line is split by itself. CSV lets a quoted cell run on to later lines, but then a stray
 // quote in one note would swallow every row up to the next one.
 fn split_rows(text: Str) -> List<Row> {
+  claim if succeeds {
+    has_rows_of(result, lines_in(text), csv.guess_separator(text))
+  }
+
   separator = csv.guess_separator(text)
+  lines = lines_in(text)
   var rows = List<Row>()
-  for i, line in lines_in(text) {
+  for i, line in lines {
+    invariant has_rows_of(rows, lines[..i], separator)
+
     cells = split_line(line, separator) catch e {
       fail Mistake { line: i + 1, message: complaint_about(e.kind) }
     }
@@ -52,6 +69,13 @@ fn split_rows(text: Str) -> List<Row> {
   }
 
   rows
+}
+
+spec fn has_rows_of(rows: [Row], lines: [Text], separator: csv.Separator) -> Bool {
+  every i, line in lines {
+    split_line(line, separator) returns cells
+      and (cells.is_empty() or rows.has(Row { line: i + 1, text: line, cells }))
+  }
 }
 
 fn lines_in(text: Str) -> List<Text> {

@@ -1,0 +1,63 @@
+// What it means for a pasted row to be in a count. The reader is proved against these.
+import ../clock
+import ../rules/count { Count, Estimate, Report, from_the_start }
+import ./sheet { Role, Row, Sheet, key_of, read_sheet }
+import ./source { Source }
+
+// There's just one report for each row of batches or corrections, and each estimate is there too.
+pub spec fn has_every_row(count: Count, source: Source) -> Bool {
+  read_sheet(source.batches) returns batches
+    and read_sheet(source.corrections) returns corrections
+    and read_sheet(source.expected) returns expected
+    and count.candidates == batches.headings(:candidate)
+    and count.reports.size == batches.rows.size + corrections.rows.size
+    and (every row in batches.rows { has_report(count, batches, row) })
+    and (every row in corrections.rows { has_report(count, corrections, row) })
+    and (every row in expected.rows { has_estimate(count, expected, row) })
+}
+
+pub spec fn has_report(count: Count, sheet: Sheet, row: Row) -> Bool {
+  any report in count.reports {
+    has_figures_of(report, count.candidates, sheet, row)
+      and is_named(count.batches, report.batch, sheet.cell(row, :batch))
+      and is_named(count.districts.map(it => it.name), report.district, sheet.cell(row, :district))
+      and is_named(count.kinds, report.kind, sheet.cell(row, :kind))
+  }
+}
+
+pub spec fn has_estimate(count: Count, sheet: Sheet, row: Row) -> Bool {
+  any district in count.districts {
+    key_of(district.name) == key_of(sheet.cell(row, :district))
+      and any estimate in district.estimates { is_estimate_of(estimate, sheet, row) }
+  }
+}
+
+pub spec fn has_figures_of(report: Report, candidates: [Text], sheet: Sheet, row: Row) -> Bool {
+  clock.read_stamp(sheet.cell(row, :time))?.time == report.time
+    and report.votes.size == candidates.size
+    and every i, name in candidates {
+      sheet.number(row, name) returns votes and votes == report.votes[i]
+    }
+}
+
+// An empty cell doesn't name anything, so it fits any name.
+pub spec fn is_named(names: [Text], position: Size, cell: Str) -> Bool {
+  cell.is_empty() or (position < names.size and key_of(names[position]) == key_of(cell))
+}
+
+// An estimate has a number only if its row gives that number.
+pub spec fn is_estimate_of(estimate: Estimate, sheet: Sheet, row: Row) -> Bool {
+  time = sheet.cell(row, :time)
+  role = if sheet.has(:expected) { Role.expected } else { Role.total }
+  (if time.is_empty() {
+    estimate.since == from_the_start
+  } else {
+    clock.read_stamp(time)?.time == estimate.since
+  })
+    and match estimate.ballots {
+      some(ballots) => sheet.headings(role).first() is some(heading)
+        and sheet.number(row, heading) returns given
+        and given == ballots
+      none => sheet.cell(row, role).lower_ascii() is "" | "?" | "unknown"
+    }
+}
