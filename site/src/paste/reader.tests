@@ -1,3 +1,4 @@
+import ../rules/ledger { Ledger, Tally }
 import ../rules/samples { Draw, report }
 
 const header = "Time,Batch,District,Type,Ash,Birch,Blank\n"
@@ -171,6 +172,82 @@ test "reports read back from the rows that they're written as" (first: Draw, res
   })
 
   expect rows.sorted() == written.sorted()
+}
+
+test "a correction in the same minute as its batch replaces it" {
+  count = count_in(Source { batches: one_batch, corrections: fix_header + "22:00,N1,4,6,0" })
+  expect Ledger(count).tally_at(22 * clock.hour) == Tally { votes: [4, 6], counted: [10] }
+}
+
+type Gap = comma | tab | semicolon
+type Rank = Int where 0 <= it <= 9
+
+// The proofs take the count as it was read, so this goes from the pasted text to the totals. Each
+// row's rank says where in its table it's pasted, and the times run through midnight.
+test "pasted rows in any order add up as a clerk's would, blanks and refilings too" (
+  first: (Draw, Rank),
+  rest: List<(Draw, Rank)>,
+  gap: Gap,
+) {
+  times = ["22:00", "11:00 pm", "23:59:59", "0:00", "3:00 am", "16:59"]
+  seconds = [79_200, 82_800, 86_399, 86_400, 97_200, 147_540]
+  var batches = List<(Rank, Text)>(), corrections = List<(Rank, Text)>(), told = List<Draw>()
+  for (draw, rank) in ([first] + rest).sorted_by(it => it.0.time) {
+    earlier = told.filter(it => it.batch == draw.batch)
+    if earlier.size > 1 and earlier.last()?.time == draw.time { continue }
+    (ash, birch, time) = (draw.votes[0], draw.votes[1], times[draw.time])
+    if earlier.is_empty() {
+      batches.push((rank, "{time}|B{draw.batch}|D{draw.district}|{ash}|{birch}|{draw.blank}"))
+    } else {
+      total = ash + birch + draw.blank
+      corrections.push((rank, "{total}|{birch}|{ash}|d{draw.district}|b{draw.batch}|{time}"))
+    }
+
+    told.push(draw)
+  }
+
+  ledger = Ledger(count_in(Source {
+    batches: pasted("Time|Batch|Ward|Ash|Birch|Blank", batches, gap),
+    corrections: pasted("Total|Birch|Ash|Ward|Batch|Time", corrections, gap),
+  }))
+
+  for step, second in seconds {
+    sheets = Map.of(told.filter(it => it.time <= step), it => (it.batch, it)).values()
+    tally = ledger.tally_at(second)
+    expect tally.votes == [sheets.sum(it => it.votes[0]), sheets.sum(it => it.votes[1])]
+    for i, district in ledger.count.districts {
+      local = sheets.filter(it => "d{it.district}" == district.name.lower_ascii())
+      expect tally.counted[i] == local.sum(it => it.votes[0] + it.votes[1] + it.blank)
+    }
+  }
+}
+
+fn pasted(headings: Str, rows: [(Rank, Text)], gap: Gap) -> Text {
+  text = "{headings}\n{rows.sorted_by(row => row.0).map(row => row.1).join("\n")}"
+  text.replace("|", match gap {
+    :comma => ","
+    :tab => "\t"
+    :semicolon => "; "
+  })
+}
+
+test "whatever two notes hold, both rows are counted or the count is refused" {
+  notes: List<Text> = [
+    "", "a", "\"a", "a\"", "\"a\"", "\"a,", "\"", "\"\"", "\"a\"\"", " \"a", "a\\",
+  ]
+  (one, other, end) = (notes[each(0..notes.size)], notes[each(0..notes.size)], each("\n", "\r"))
+  rows = "23:00,N1,1,2,0,{one}{end}23:30,N1,3,4,0,{other}"
+  source = Source { batches: one_batch, corrections: "Time,Batch,Ash,Birch,Blank,Note{end}{rows}" }
+  match read_count(source) {
+    :sound(count) => expect count.reports.map(report => report.votes[0]) == [60, 1, 3]
+    :flawed(_) => expect one.has('"') or other.has('"')
+  }
+}
+
+test "a batch too large to add up exactly is refused" {
+  expect problems_in(header + "22:00,N1,North,Mail,999999999,0,0").is_empty()
+  expect problems_in(header + "22:00,N1,North,Mail,999999999,0,1")
+    == ["batches 2: That's too many ballots for one batch."]
 }
 
 test "no text makes the reader panic" (batches: Text, corrections: Text, expected: Text) {
