@@ -213,6 +213,15 @@ pub proof fn the_marker_is_exact(night: Night) {
   }
 }
 
+// The headline and the totals beside it leave out no report or revision.
+pub proof fn closes_on_everything(night: Night) {
+  spec last = night.closing().time
+  claim every report in night.ledger.count.reports { report.time <= last }
+  claim every district in night.ledger.count.districts {
+    every estimate in district.estimates { estimate.since <= last }
+  }
+}
+
 // The chart starts from nothing, so no lead or call is there from the start.
 pub proof fn opens_on_nothing(night: Night) {
   spec opening = night.moments[0]

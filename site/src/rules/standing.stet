@@ -135,6 +135,14 @@ spec fn left_in(count: Count, district: Size, time: Time) -> Int {
   (count.districts[district].expected_at(time) else 0) - count.total(:ballots_in(district), time)
 }
 
+// The chart's line and the explanation's margins are the difference between two totals.
+pub proof fn margin_is_true(standing: Standing, count: Count, pair: Pair) {
+  require is_true_of(standing, count), max(pair.upper, pair.lower) < count.candidates.size
+  claim standing.margin(pair)
+    == count.total(:votes(pair.upper), standing.time)
+      - count.total(:votes(pair.lower), standing.time)
+}
+
 // The brief's rule, in terms of the reports alone. Whatever says "beyond reach" is proved against
 // it.
 pub spec fn is_beyond_reach(count: Count, candidate: Size, time: Time) -> Bool {
