@@ -115,9 +115,6 @@ pub proof fn is_fair_at_every_second(spell: Spell, night: Night, time: Time) {
 
   at = night.moment_at(time)
   moment = night.moments[at]
-  prove identical(shown_at(night.moments, :clock, time), some(moment))
   moment_at_is_true(night, time)
   reach_follows_the_rule(moment, night.ledger.count)
-  reach_follows_the_rule(Standing { ..moment, time }, night.ledger.count)
-  prove spell.reach == moment.reach()
 }

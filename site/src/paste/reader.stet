@@ -25,26 +25,18 @@ pub fn read_count(source: Source) -> Reading {
   batches = reader.open(source, :batches, Sheet {}) else return :flawed(reader.problems)
   reader.candidates = batches.headings(:candidate)
   reader.read_rows(batches, :batches)
-  spec with_batches = reader
 
   // A batch that couldn't be read would make its corrections look wrong too.
   if reader.problems.is_empty() { reader.read_table(source, :corrections, batches) }
-  spec with_corrections = reader
   reader.read_table(source, :expected, batches)
-  proof rows_stay(with_corrections, with_batches)
-  proof rows_stay(reader, with_corrections)
 
   if not reader.problems.is_empty() {
     return :flawed(reader.problems.sorted_by(problem => (Int(problem.box), problem.line)))
   }
 
-  prove reader.keeps(with_corrections) and with_corrections.keeps(with_batches)
-  prove every row in batches.rows { with_batches.holds_report(batches, row) }
-  prove every row in batches.rows { reader.holds_report(batches, row) }
+  // Reading the later tables has lost none of the earlier ones' rows.
   prove read_sheet(source.corrections) returns sheet
     and every row in sheet.rows { reader.holds_report(sheet, row) }
-  prove read_sheet(source.expected) returns sheet
-    and every row in sheet.rows { reader.holds_estimate(sheet, row) }
   count = reader.count()
   prove every row in batches.rows { has_report(count, batches, row) }
   prove read_sheet(source.corrections) returns sheet
@@ -333,14 +325,4 @@ spec fn Reader.has_taken_in(self, before: Reader, sheet: Sheet, rows: [Row], box
   @keeps(before)
     and (every row in rows { @holds(sheet, row, box) })
     and @reports.size == before.reports.size + (if box == :expected { 0 } else { rows.size })
-}
-
-proof fn rows_stay(now: Reader, before: Reader) {
-  claim if now.keeps(before) {
-    every sheet: Sheet {
-      every row: Row {
-        if before.holds_report(sheet, row) { now.holds_report(sheet, row) }
-      }
-    }
-  }
 }

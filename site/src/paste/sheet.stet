@@ -56,11 +56,8 @@ fn split_rows(text: Str) -> List<Row> {
   }
 
   separator = csv.guess_separator(text)
-  lines = lines_in(text)
   var rows = List<Row>()
-  for i, line in lines {
-    invariant has_rows_of(rows, lines[..i], separator)
-
+  for i, line in lines_in(text) {
     cells = split_line(line, separator) catch e {
       fail Mistake { line: i + 1, message: complaint_about(e.kind) }
     }

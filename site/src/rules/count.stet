@@ -131,11 +131,6 @@ pub proof fn each_ballot_counts_once(count: Count, time: Time) {
     == range_list(0, count.batches.size).sum(i => ballots_of(count.standing_report(i, time)))
 
   first_batches_count_once(count, time, count.batches.size)
-  sum_same(
-    districts,
-    i => count.total(:ballots_in(i), time),
-    i => counted_in_first(count, time, count.batches.size, i),
-  )
 }
 
 spec fn counted_in_first(count: Count, time: Time, n: Size, district: Size) -> Int {
@@ -155,10 +150,6 @@ proof fn first_batches_count_once(count: Count, time: Time, n: Size) {
       counted_in_first(count, time, n, i)
         == counted_in_first(count, time, n - 1, i) + worth(last, :ballots_in(i))
     }
-
-    prove districts.sum(i => counted_in_first(count, time, n, i))
-      == districts.sum(i => counted_in_first(count, time, n - 1, i))
-        + districts.sum(i => worth(last, :ballots_in(i)))
   }
 }
 
@@ -167,15 +158,6 @@ spec fn ballots_of(figures: Report?) -> Int { figures?.ballots else 0 }
 proof fn is_in_one_district(figures: Report?, districts: Size) {
   require if figures is some(report) { report.district < districts }
   claim range_list(0, districts).sum(i => worth(figures, :ballots_in(i))) == ballots_of(figures)
-
-  if figures is some(report) {
-    sum_differs_at(
-      range_list(0, districts),
-      report.district,
-      i => worth(figures, :ballots_in(i)),
-      _ => 0,
-    )
-  }
 }
 
 // Another is a total that no ballots could have made, however many corrections there have been.

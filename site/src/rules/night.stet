@@ -51,7 +51,6 @@ fn moment_times(count: Count) -> List<Time> {
   var times: List<Time> = [opening]
   for i, time in news {
     invariant times.size >= 1 and every done in news[..i] { times.has(done) }
-    invariant times[0] == opening
     invariant i == 0 or times[times.size - 1] == news[i - 1]
 
     if time > times[times.size - 1] { times.push(time) }
@@ -168,10 +167,6 @@ pub proof fn a_marked_call_holds(night: Night, time: Time) {
   }
 
   moment_at_is_true(night, time)
-  is_called_by_the_rule(
-    Standing { ..night.moments[night.moment_at(time)], time },
-    night.ledger.count,
-  )
 }
 
 // The candidate is beyond reach at every second from this one on, and wasn't a second earlier.
@@ -205,6 +200,7 @@ pub proof fn the_marker_is_exact(night: Night) {
       if time + 1 == since { not is_beyond_reach(count, winner, time) }
     } by {
       if time + 1 == since {
+        // Nothing is called at the opening, so there's a moment before the marker's.
         prove night.moment_at(time) == first - 1
         moment_at_is_true(night, time)
         is_called_by_the_rule(Standing { ..night.moments[first - 1], time }, count)
@@ -228,7 +224,6 @@ pub proof fn opens_on_nothing(night: Night) {
   claim opening.counted == 0 and opening.votes.all(votes => votes == 0) and opening.lead is none
 
   count = night.ledger.count
-  prove every batch: Int { count.standing_report(batch, opening.time) is none }
   prove every measure: Measure { count.total(measure, opening.time) == 0 }
 }
 
@@ -249,16 +244,11 @@ pub fn Night.turns(self) -> List<Turn> {
   var last_leader: Size? = none
   proof opens_on_nothing(self)
   for moment in 1..@moments.size {
+    // A tie leaves this as it was.
     invariant last_leader == last_leader_in(@moments[..moment])
-    invariant every turn in turns {
-      turn.moment < moment and happens(self, turn.event, turn.moment)
-    }
-
     invariant every turn: Turn {
       if turn.moment < moment and happens(self, turn.event, turn.moment) { turns.has(turn) }
     }
-
-    invariant every i in 1..turns.size { turns[i - 1].moment <= turns[i].moment }
 
     turns += @events_at(moment, last_leader).map(event => Turn { moment, event })
     if @moments[moment].lead is some(lead) { last_leader = lead.leader }

@@ -53,8 +53,6 @@ fn find_lead(votes: [Int]) -> Lead? {
 
   var (first, second) = if votes[0] >= votes[1] { (0, 1) } else { (1, 0) }
   for i in 2..votes.size {
-    invariant 0 <= first < i and 0 <= second < i and first != second
-
     // Of the candidates so far, `first` has the most votes, and `second` the most of the rest.
     invariant votes[second] <= votes[first]
       and every other in 0..i { other == first or votes[other] <= votes[second] }
@@ -172,12 +170,7 @@ pub proof fn is_called_by_the_rule(standing: Standing, count: Count) {
   claim every candidate: Size {
     (standing.uncatchable() == candidate) == is_beyond_reach(count, candidate, standing.time)
   } by {
-    if candidate < count.candidates.size {
-      is_called_exactly(standing, count, candidate)
-      prove every rival in 0..count.candidates.size {
-        standing.votes[rival] == count.total(:votes(rival), standing.time)
-      }
-    }
+    if candidate < count.candidates.size { is_called_exactly(standing, count, candidate) }
   }
 }
 

@@ -31,8 +31,9 @@ pub fn entries_between(ledger: Ledger, from: Time, to: Time) -> [Entry] {
 
   spec entries = ledger.entries
   (first, end) = (ledger.reported_by(from), ledger.reported_by(to))
+
+  // The entries are in time order, so the wanted ones are all together.
   prove every i, entry in entries { (from < entry.report.time <= to) == (first <= i < end) }
-  prove identical(entries[..], entries[..first] + entries[first..end] + entries[end..])
   prove entries[..first].filter(entry => from < entry.report.time <= to).is_empty()
   prove entries[end..].filter(entry => from < entry.report.time <= to).is_empty()
   prove identical(
