@@ -64,40 +64,93 @@ Where the brief is silent, the page does this:
 - **A time with no date is on election evening from 17:00, and otherwise on the next day.** Give
   dates to all of the times or to none. They're taken as written, with no zone or clock change.
 - **By ballots counted, the line steps back** when a correction takes ballots away.
+- **Each row is one line.** A quote has to close on the line that opens it, even in a note, since a
+  stray one would swallow the rows after it.
+- **A row that can be read in two ways is refused.** `1,200,600` under `Ash,Birch,Type` may be 1,200
+  and 600 with no type, or 1 and 200 of type 600. Write `1200,600` or `1, 200, 600`, or use tabs. A
+  row that has both a stray comma and a required cell missing may still look sound.
 - **A count with any mistake isn't charted.** The editor lists the lines to mend. It keeps unfinished
-  text when it's closed, but not across a reload. The browser keeps one count of your own.
+  text when it's closed, but not across a reload. The browser keeps one count of your own. If that
+  can't be read, the page opens on an invented count, and yours waits in the editor.
 
 ## What's proved
 
-These hold for every count that has been read in, and for every time. The claims are in
-site/src/rules.
+These hold for every pasted text, every count and every time. They're about calls that return, so
+they don't rule out a panic.
+
+**Reading** (paste/)
+
+- Every line of a table is one of its rows, unless it has no cells or repeats the headings
+  (`read_sheet`).
+- Either the count is refused with a reason, or every row is in it (`read_count`). It then has as
+  many reports as rows of batches and corrections, and each row has a report with its time, its votes
+  and the names that it gives. Each row of expected ballots has its estimate.
+
+These stop at the cell. The claims and the code use the same functions to split a text into lines and
+cells, find a column, read a number or a time, and match names, and those are only tested.
+
+**Totals** (rules/)
 
 - Each candidate's votes, and each district's counted ballots, are the sum over the batches of the
-  last figures reported for each by then (`Ledger.tally_at`).
-- The leader, the lead and the outstanding ballots follow from those totals and from each district's
-  latest estimate (`standing_at`).
-- A lead is called exactly when the outstanding ballots are known and it exceeds them
-  (`is_called_exactly`). A called leader stays ahead even if a rival gets every ballot that's still
-  expected (`a_called_lead_holds`).
-- Every report and revision has a moment in the list that the chart is drawn from, and nothing
-  changes between one moment and the next (`Night`, `a_moment_lasts`).
-- The marker's moment begins the unbroken call that lasts to the latest report, and there's none if
-  the count ends uncalled (`Night.decided_at`).
-- Each cell of a swing is the change in that district's margin for that ballot type, and the cells
-  add up to the change in the whole margin (`swing_between`).
+  last figures reported for each by then (`Ledger.tally_at`). The claim adds up the reports' own
+  fields (`worth`), and shares no arithmetic with the code.
+- Across the districts, each batch's ballots are counted just once (`each_ballot_counts_once`). No
+  candidate's total is negative or more than the ballots counted (`votes_come_from_ballots`).
+- The leader, the lead, a margin and the outstanding ballots follow from those totals and from each
+  district's latest estimate (`standing_at`, `margin_is_true`).
+- Every report and revision has a moment in the list that the chart is drawn from. The first moment is
+  before them all and has nothing counted, and the last has them all (`Night`, `opens_on_nothing`,
+  `closes_on_everything`).
+- The moment that's looked up for a time has the true state at that time (`moment_at_is_true`).
+- The chart has as many places for bars as there are reports (`Track.new`).
 
-The proofs are about calls that return. They share one small function with the code, `Report.amount`,
-which says what a single report adds to a total. That's tested against a separate model.
+**Beyond reach.** `is_beyond_reach` states rule 2 from the reports and estimates alone.
+
+- A lead is called exactly when that rule holds (`is_called_by_the_rule`). A called leader stays ahead
+  even if a rival gets every ballot that's still expected (`a_called_lead_holds`).
+- From the marker's time on, its candidate is beyond reach at every second, and wasn't a second before
+  (`the_marker_is_exact`). There's no marker if the count ends uncalled (`Night.decided_at`).
+- The headline says "passed beyond reach", with that candidate and time, exactly when the count ends
+  called. Otherwise it says that there's a tie, or gives the lead and whether it can be caught or
+  can't be called (`verdict_on`). How a time is written is only tested.
+- The turning points are all of the changes of lead, calls and withdrawn calls, in order, and nothing
+  else (`Night.turns`). Each has a stretch for the cursors that ends on it, and for a call, that
+  stretch begins before the call changed (`chapters_of`).
+- By the clock, the leader's lane has "beyond reach" at just those seconds when the rule holds, and
+  "unknown" at just those when the outstanding ballots are. By ballots, each place has the state of
+  the latest moment that had counted no more than that (`spells_of`, `is_fair_at_every_second`). This
+  is in seconds and ballots, and scaling it to the window is only tested (`bands_in`).
+- The explanation's sentence about a call is there exactly when the call changed between the cursors.
+  It names who is beyond reach, or else who no longer is (`change_of_call`).
+
+**Swings** (rules/swing.stet)
+
+- Each cell is the change in that district's margin for that ballot type. A row's total is the change
+  in the district's whole margin, and a column's in the ballot type's. The cells add up to the change
+  in the whole margin (`swing_between`, `Swing.in_district`, `Swing.in_kind`).
+- The reports that the explanation counts are just those after A, up to and including B
+  (`entries_between`).
+
+## What's checked as it runs
+
+A count's reports and estimates are in time order, each report names a batch, a district and a type
+that exist, and no batch has more votes than ballots. The proofs rely on these, and they're checked
+whenever a count is built.
 
 ## What's only tested
 
-- Reading the pasted text, including its times and the order that they put reports in.
-- The list of turning points, the subtotals of a swing, the sentences and the invented counts.
-- All that's drawn. Page tests read the line, bars, bands, marker and tables back, and compare them
-  with a small count that was worked out by hand.
+- That a sound count is accepted, and that a stray comma or quote is refused.
+- A batch's blank ballots and total, the district or type that a correction keeps, and the order of
+  reports that share a time. Generated rows are pasted in any order, and their totals are compared
+  with a clerk's.
+- Where a comeback is told from, and which district and ballot type the explanation picks out. Both
+  are compared with a clerk's on generated counts.
+- The other sentences and labels, and the invented counts.
+- All that's drawn, including the shaded zones. Page tests read the line, bars, bands, marker and
+  tables back, and compare them with a small count that was worked out by hand.
 - Gestures, keys, the editor, saving, two tabs at once and a phone's width.
-- A count of 5,000 batches from 400 districts. It took under two seconds to open when measured, and dragging
-  at that size is slower than on a small one.
+- A count of 5,000 batches from 400 districts. It took under two seconds to open when measured, and
+  dragging at that size is slower than on a small one.
 
 ## The code
 
@@ -107,7 +160,7 @@ which says what a single report adds to a total. That's tested against a separat
 | paste/, invented/ | Reading the three tables, and writing made-up ones |
 | chart/ | The chart's geometry, views and gestures |
 | panels/, editor/ | The headline, the explanation, the tables and the editor |
-| desk.stet, cursors.stet | Which count is open, and where the cursors are |
+| desk.stet, cursors.stet, chapters.stet | Which count is open, where the cursors are, and where a turning point puts them |
 
 It uses Stet's look, data_table, gestures, code_view, uploads, icons, dialog, menus, toasts and
 tooltips. It leaves these parts:
