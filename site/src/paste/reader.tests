@@ -99,6 +99,14 @@ test "a comma in a number can't push the next number into a column of names" {
     == ["corrections 2: {doubt}"]
 }
 
+test "a comma in a number can't make up for a cell that's missing" {
+  doubt = "Is “1,200” one number or two? Take out its comma, or put a space after the comma."
+  expect problems_in(header + "21:00, N1, North, Mail, 1,200, 600") == ["batches 2: {doubt}"]
+  expect problems_in(header + "21:00,N1,North,Mail,1,200,600,") == ["batches 2: {doubt}"]
+  expect problems_in(one_batch, expected: "District,Expected,Note\nEast,1,200 or so")
+    == ["expected 2: {doubt}"]
+}
+
 test "a name may be a number, so long as its row can be read in only one way" {
   batches = each(
     "Time,Batch,Ward,Ash,Birch,Type\n21:00,1,2,120, 600,3",
