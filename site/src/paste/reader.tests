@@ -142,6 +142,27 @@ test "a row with a comma in a number is refused, however its table is laid out" 
   }
 }
 
+// A row that's spaced may stop at its last figure, and one that isn't keeps its empty cells.
+test "a row is accepted just when each of its numbers is there, and in one piece" {
+  ash = each(120, 1_200, 1_200_300)
+  blank = each("", "3", "300")
+  gap = each(",", ", ")
+  cells: List<(Text, Text)> = [
+    ("Ash", ash.with_commas()),
+    ("Birch", "600"),
+    ("Blank", blank),
+    ("Time{gap}Batch{gap}District", "21:00{gap}N1{gap}North"),
+    ("Note", ""),
+  ]
+
+  for order in orders_of(cells.size) {
+    var row = order.map(i => cells[i].1)
+    while gap == ", " and row.last() == "" { _ = row.pop() }
+    batches = "{order.map(i => cells[i].0).join(gap)}\n{row.join(gap)}"
+    expect problems_in(batches).is_empty() == (ash < 1_000 and blank != "")
+  }
+}
+
 fn orders_of(size: Size) -> List<List<Int>> {
   if size == 0 { return [[]] }
   orders_of(size - 1).flat_map(order => {
