@@ -67,8 +67,9 @@ Where the brief is silent, the page does this:
 - **Each row is one line.** A quote has to close on the line that opens it, even in a note, since a
   stray one would swallow the rows after it.
 - **A row that can be read in two ways is refused.** `1,200,600` under `Ash,Birch,Type` may be 1,200
-  and 600 with no type, or 1 and 200 of type 600. Write `1200,600` or `1, 200, 600`, or use tabs. A
-  row that has both a stray comma and a required cell missing may still look sound.
+  and 600 with no type, or 1 and 200 of type 600. Write `1200,600` or `1, 200, 600`, or use tabs.
+  Under `Ash,Birch,Blank` the same text is taken as three numbers, unless the row has spaces after
+  its other commas, or a comma too many at its end.
 - **A count with any mistake isn't charted.** The editor lists the lines to mend. It keeps unfinished
   text when it's closed, but not across a reload. The browser keeps one count of your own. If that
   can't be read, the page opens on an invented count, and yours waits in the editor.

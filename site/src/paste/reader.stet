@@ -125,7 +125,7 @@ fn Reader.read_row(edit self, sheet: Sheet, row: Row, box: Box) {
   claim if succeeds { @has_added(old self, sheet, row, box) }
 
   sheet.check_width(row)
-  if may_end_early(sheet, box) and sheet.doubtful_number(row) is some(pair) {
+  if sheet.doubtful_number(row, may_end_early(sheet, box)) is some(pair) {
     fail row.mistake(
       "Is “{pair}” one number or two? Take out its comma, or put a space after the comma."
     )

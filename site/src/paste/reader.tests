@@ -114,6 +114,7 @@ test "a name may be a number, so long as its row can be read in only one way" {
     "Time\tBatch\tWard\tAsh\tBirch\tType\n21:00\t1\t2\t120\t600\t3",
     "Time,Ash,Birch,Type,Batch,Ward\n21:00,120,600,3,1,2",
     "Time,Batch,Ward,Type,Ash,Birch,Note\n21:00,1,2,3,120,600",
+    "Time,Batch,Ward,Type,Ash,Birch,,\n21:00,1,2,3,120,600,,",
   )
 
   count = count_in(Source { batches })

@@ -23,7 +23,9 @@ pub fn Role.is_number(self) -> Bool { self is :candidate | :blank | :total | :ex
 
 pub data Column { heading: Text, role: Role }
 pub data Row { line: Size, text: Text, cells: List<Text> }
-pub data Sheet { line: Size = 1, columns: List<Column> = [], rows: List<Row> = [] }
+
+// `line` and `width` are those of the row of headings.
+pub data Sheet { line: Size = 1, width: Int = 0, columns: List<Column> = [], rows: List<Row> = [] }
 
 // Names that differ only in case or spacing are the same name.
 pub fn key_of(name: Str) -> Text { unicode.name_key(name.words().list().join(" ")) }
@@ -45,7 +47,12 @@ pub fn read_sheet(text: Str) -> Sheet {
   check_headings(columns, header.line)
 
   // Someone who pastes each new batch as it comes will often bring the headings along.
-  Sheet { line: header.line, columns, rows: rows.filter(row => row.cells != header.cells) }
+  Sheet {
+    line: header.line,
+    width: header.width(),
+    columns,
+    rows: rows.filter(row => row.cells != header.cells),
+  }
 }
 
 // Each line is split by itself. CSV lets a quoted cell run on to later lines, but then a stray
@@ -145,23 +152,35 @@ pub fn Sheet.check_width(self, row: Row) {
   }
 }
 
-// If a row may leave off its last cell, the one too many can fill that place and go unnoticed. But
-// the split number then pushes digits into the next column of names. So this finds a pair of cells
-// that may be one number, with a name that's a number after them.
-pub fn Sheet.doubtful_number(self, row: Row) -> Text? {
-  var pair: Text? = none
+// The cell too many can go unnoticed if it fills the place of one that's missing. So this finds a
+// pair of cells that may be one number, where something else in the row suggests that they are.
+pub fn Sheet.doubtful_number(self, row: Row, may_end_early: Bool) -> Text? {
   for i, column in @columns {
-    cell = try row.cells.get(i)
-    if column.role.is_number() {
-      joined = "{cell},{try row.cells.get(i + 1)}"
-      if read_ballots(joined) is not none and row.text.contains(joined) { pair = pair else joined }
-    } else if pair is not none {
-      if read_ballots(cell) is not none { return pair }
-      pair = none
-    }
+    if not column.role.is_number() { continue }
+    next = try row.cells.get(i + 1)
+    runs_into_note = @columns.get(i + 1)?.role == Role.note
+    pair = "{row.cells[i]},{if runs_into_note { next.cut(' ').0 } else { next }}"
+    if read_ballots(pair) is none or not row.text.contains(pair) { continue }
+
+    // The row's other commas have spaces after them.
+    is_set_apart = row.text.contains(", {pair}") or row.text.starts_with("{pair}, ")
+    fills_a_name = may_end_early and (runs_into_note or @has_number_for_name(row, i))
+    if is_set_apart or fills_a_name or row.width() > @width { return pair }
   }
 
   none
+}
+
+// A split number pushes digits into the next column of names.
+fn Sheet.has_number_for_name(self, row: Row, after: Size) -> Bool {
+  offset = @columns[after..].find_where(column => not column.role.is_number()) else return false
+  row.cells.get(after + offset) is some(cell) and read_ballots(cell) is not none
+}
+
+// This includes the empty cells that commas mark at the row's end.
+fn Row.width(self) -> Int {
+  (_, tail) = unicode.split_suffix_where(@text, c => c is ',' | ' ')
+  @cells.size + tail.bytes.count(byte => byte == ',')
 }
 
 pub fn Row.mistake(self, message: Str) -> Mistake { Mistake { line: @line, message } }
