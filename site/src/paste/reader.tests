@@ -51,6 +51,14 @@ test "every bad batch is reported, with its line" {
   ]
 }
 
+test "a no-break space, as a web page has, doesn't make a new batch or a new candidate" {
+  rows = "22:00,N 1,North,Mail,60,40,1\n22:00,N\u{a0}1,North,Mail,60,40,1"
+  expect problems_in(header + rows)
+    == ["batches 3: There's already a batch N\u{a0}1. If this replaces it, it's a correction."]
+  batches = "Time,Batch,District,Ash,Birch,Total\u{a0}votes\n22:00,N1,North,60,40,100"
+  expect count_in(Source { batches }).candidates == ["Ash", "Birch"]
+}
+
 test "a correction needs an earlier batch, and all of its columns" {
   rows = "23:00,N9,1,1,0\n21:00,N1,1,1,0\n23:00,N1,1,1,0\n23:00,N1,2,1,0"
   expect problems_in(one_batch, fix_header + rows) == [
