@@ -59,6 +59,25 @@ test "a no-break space, as a web page has, doesn't make a new batch or a new can
   expect count_in(Source { batches }).candidates == ["Ash", "Birch"]
 }
 
+test "a count reads the same, whichever of its spaces is written in another way" {
+  tables: List<Text> = [
+    "Reported at,Batch id,Ward,Ballot type,Ann Ash,Birch,Total votes\n"
+      + "9:05 pm,N 1,Old Town,By mail,60,40,101\n9:10 pm,N 2,Old Town,By mail,6,4,10",
+    "As of,Batch,Type,Ann Ash,Birch,Total ballots\n3:00 am,N 1,By mail,40,60,101",
+    "Ward,Ballots expected\nOld Town,200",
+  ]
+
+  whole = tables.join("|")
+  at = each(0..whole.size)
+  if whole[at] != ' ' { return }
+  space = each("  ", "\u{a0}", "\u{202f}", " \u{2009}")
+  changed = "{whole[..at]}{space}{whole[at + 1..]}".split('|').list()
+  count = count_in(Source { batches: changed[0], corrections: changed[1], expected: changed[2] })
+  plain = count_in(Source { batches: tables[0], corrections: tables[1], expected: tables[2] })
+  expect count.reports == plain.reports
+  expect count.districts.map(it => it.estimates) == plain.districts.map(it => it.estimates)
+}
+
 test "a correction needs an earlier batch, and all of its columns" {
   rows = "23:00,N9,1,1,0\n21:00,N1,1,1,0\n23:00,N1,1,1,0\n23:00,N1,2,1,0"
   expect problems_in(one_batch, fix_header + rows) == [
