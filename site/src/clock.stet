@@ -1,5 +1,6 @@
 // Times as people write and read them. They're taken as written, with no time zone.
 import time as calendar
+import unicode
 import ./rules/count { Time }
 
 pub const minute = 60
@@ -18,24 +19,27 @@ pub fn read_stamp(text: Str) -> Stamp? {
     return Stamp { time, has_date: false }
   }
 
-  (date, some(rest)) = text.cut(if text.has('T') { 'T' } else { ' ' }) else return none
+  plain = evenly_spaced(text)
+  (date, some(rest)) = plain.cut(if plain.has('T') { 'T' } else { ' ' }) else return none
   midnight = (try calendar.Date.parse(date)).day_number() * day
   Stamp { time: midnight + (try read_time_of_day(rest)), has_date: true }
 }
 
 // Returns the seconds since midnight.
 pub fn read_time_of_day(text: Str) -> Int? {
-  plain = text.lower_ascii().replace(".m.", "m").replace("\u{202f}", " ")
+  plain = evenly_spaced(text).lower_ascii().replace(".m.", "m")
   for (suffix, offset) in [("am", 0), ("pm", 12 * hour)] {
-    if plain.trim().strip_suffix(suffix) is some(digits) {
+    if plain.strip_suffix(suffix) is some(digits) {
       seconds = try read_digits(digits.trim())
       if not (hour <= seconds < 13 * hour) { return none }
       return seconds % (12 * hour) + offset
     }
   }
 
-  read_digits(plain.trim())
+  read_digits(plain)
 }
+
+fn evenly_spaced(text: Str) -> Text { unicode.words(text).join(" ") }
 
 fn read_digits(text: Str) -> Int? {
   parts = text.split(':').list()

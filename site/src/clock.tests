@@ -14,6 +14,7 @@ test "a date fixes the day" {
   stamp = read_stamp("2026-11-04 18:30") else panic("that's a time")
   expect stamp.has_date and day_of(stamp.time) == "4 Nov" and time_of_day(stamp.time) == "18:30"
   expect time_in("2026-11-03T18:30") == stamp.time - day
+  expect time_in("2026-11-04\u{a0}6:30\u{202f}PM") == stamp.time
 }
 
 test "anything else is refused" {

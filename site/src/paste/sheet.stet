@@ -28,7 +28,7 @@ pub data Row { line: Size, text: Text, cells: List<Text> }
 pub data Sheet { line: Size = 1, width: Int = 0, columns: List<Column> = [], rows: List<Row> = [] }
 
 // Names that differ only in case or spacing are the same name.
-pub fn key_of(name: Str) -> Text { unicode.name_key(name.words().list().join(" ")) }
+pub fn key_of(name: Str) -> Text { unicode.name_key(unicode.words(name).join(" ")) }
 
 pub fn read_sheet(text: Str) -> Sheet {
   // Every line is one of the rows, unless it has no cells or just the headings.
@@ -101,7 +101,7 @@ fn complaint_about(kind: csv.ErrorKind) -> Text {
 }
 
 fn role_of(heading: Str) -> Role {
-  Role.all.first_where(role => role.headings.has(heading.lower_ascii())) else :candidate
+  Role.all.first_where(role => role.headings.has(key_of(heading))) else :candidate
 }
 
 fn check_headings(columns: [Column], line: Size) {
@@ -187,7 +187,7 @@ pub fn Row.mistake(self, message: Str) -> Mistake { Mistake { line: @line, messa
 
 // Reads "12400", "12,400" or "12 400".
 fn read_ballots(cell: Str) -> Ballots? {
-  commas = cell.replace(" ", ",").replace("\u{a0}", ",").replace("\u{202f}", ",")
+  commas = unicode.words(cell).join(",")
   groups = commas.split(',').list()
   is_grouped = 1 <= groups[0].size <= 3 and groups[1..].all(group => group.size == 3)
   if groups.size > 1 and not is_grouped { return none }
