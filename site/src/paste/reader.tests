@@ -105,6 +105,11 @@ test "estimates can't conflict" {
   ]
 }
 
+test "a district's subtotal isn't counted as another of its batches" {
+  expect problems_in(one_batch + "\n22:00,Total,North,,60,40,1")
+    == ["batches 3: Leave out the row of totals."]
+}
+
 test "a quote in one row's note can't swallow the rows after it" {
   unclosed = "A quote isn't closed on this line. Keep each row on one line, with its note."
   batches = "Time,Batch,District,Ash,Birch\n21:00,N1,North,120,60\n22:00,S1,South,50,90"
