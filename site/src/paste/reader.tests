@@ -110,6 +110,22 @@ test "a district's subtotal isn't counted as another of its batches" {
     == ["batches 3: Leave out the row of totals."]
 }
 
+test "a row of totals is refused, whichever table and column has its label" {
+  label = each("Total", "TOTALS", "Subtotal", "Grand  Total", "Total:")
+  (batch, district, kind) =
+    each((label, "North", "Mail"), ("N2", label, ""), ("N2", "North", label))
+  refusal = "Leave out the row of totals."
+  expect problems_in("{one_batch}\n22:00,{batch},{district},{kind},60,40,1")
+    == ["batches 3: {refusal}"]
+  expect problems_in(one_batch, "{header}23:00,{batch},{district},{kind},60,40,1")
+    == ["corrections 2: {refusal}"]
+  expect problems_in(one_batch, expected: "District,Expected\n{label},5")
+    == ["expected 2: {refusal}"]
+
+  // These aren't labels.
+  expect problems_in(header + "22:00,Mail total,Totalton,Mail,60,40,1").is_empty()
+}
+
 test "a quote in one row's note can't swallow the rows after it" {
   unclosed = "A quote isn't closed on this line. Keep each row on one line, with its note."
   batches = "Time,Batch,District,Ash,Birch\n21:00,N1,North,120,60\n22:00,S1,South,50,90"
