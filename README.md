@@ -70,6 +70,8 @@ Where the brief is silent, the page does this:
   and 600 with no type, or 1 and 200 of type 600. Write `1200,600` or `1, 200, 600`, or use tabs.
   Under `Ash,Birch,Blank` the same text is taken as three numbers, unless the row has spaces after
   its other commas, or a comma too many at its end.
+- **A row of totals is refused,** if its batch, district or type is just “Total”, “Subtotal” or
+  “Grand total”. Under any other name it's counted as a batch.
 - **A count with any mistake isn't charted.** The editor lists the lines to mend. It keeps unfinished
   text when it's closed, but not across a reload. The browser keeps one count of your own. If that
   can't be read, the page opens on an invented count, and yours waits in the editor.

@@ -125,6 +125,7 @@ fn Reader.read_row(edit self, sheet: Sheet, row: Row, box: Box) {
   claim if succeeds { @has_added(old self, sheet, row, box) }
 
   sheet.check_width(row)
+  if sheet.is_row_of_totals(row) { fail row.mistake("Leave out the row of totals.") }
   if sheet.doubtful_number(row, may_end_early(sheet, box)) is some(pair) {
     fail row.mistake(
       "Is “{pair}” one number or two? Take out its comma, or put a space after the comma."
@@ -235,7 +236,6 @@ fn Reader.read_estimate(edit self, sheet: Sheet, row: Row) {
 fn Reader.read_district(edit self, sheet: Sheet, row: Row) -> Size {
   name = sheet.cell(row, :district)
   if name.is_empty() { fail row.mistake("This row has no district.") }
-  if name.lower_ascii() == "total" { fail row.mistake("Leave out the row of totals.") }
   @districts.find_or_add(name)
 }
 

@@ -145,6 +145,14 @@ pub fn Sheet.number(self, row: Row, heading: Str) -> Ballots {
   read_ballots(cell) else fail row.mistake("“{cell}” under {heading} isn't a number of ballots.")
 }
 
+const words_for_total: List<Text> = ["total", "totals", "subtotal", "subtotals", "grand total"]
+
+pub fn Sheet.is_row_of_totals(self, row: Row) -> Bool {
+  [Role.batch, Role.district, Role.kind].any(role => {
+    words_for_total.has(key_of(@cell(row, role).cut(':').0))
+  })
+}
+
 // An unquoted 1,200 makes two cells, and pushes the row's last number out or into its note.
 pub fn Sheet.check_width(self, row: Row) {
   if row.cells.size > @columns.size or read_ballots(@cell(row, :note)) is not none {
