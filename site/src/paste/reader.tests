@@ -91,6 +91,13 @@ test "a correction needs an earlier batch, and all of its columns" {
   expect problems_in(one_batch, "Time,Batch,Ash,Birch")[0].contains("a Blank or a Total column")
 }
 
+test "a correction can't drop its batch's spoiled ballots by leaving out their column" {
+  batches = "Time,Batch,District,Ash,Birch,Blank,Spoiled\n21:00,N1,North,120,60,5,70"
+  expect problems_in(batches, fix_header + "23:00,N1,121,59,5") == [
+    "corrections 1: A correction replaces its whole batch, so it needs a Total column, or all of Blank, Spoiled.",
+  ]
+}
+
 test "a total has to agree with its row" {
   expect problems_in("Time,Batch,Ward,A,B,Total\n22:00,1,N,5,5,9\n22:00,2,N,5,5,11")
     == ["batches 2: The row adds up to 10, but its total is 9."]
