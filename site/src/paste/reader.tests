@@ -98,6 +98,22 @@ test "a correction can't drop its batch's spoiled ballots by leaving out their c
   ]
 }
 
+test "a correction that repeats its batch's figures changes nothing, or is refused for its columns" {
+  cells: List<(Text, Int)> = [("Blank", 1), ("Spoiled", 20), ("Overvotes", 300), ("Total", 501)]
+  kept = cells.filter(_ => each(true, false))
+  (headings, numbers) = (kept.map(it => it.0).join(","), kept.map(it => "{it.1}").join(","))
+  reading = read_count(Source {
+    batches: "Time,Batch,Ward,Ash,Birch,Blank,Spoiled,Overvotes\n21:00,N1,North,120,60,1,20,300",
+    corrections: "Time,Batch,Ash,Birch,{headings}\n23:00,N1,120,60,{numbers}",
+  })
+
+  match reading {
+    :sound(count) => expect count.reports.map(report => report.ballots) == [501, 501]
+    :flawed(_) =>
+      expect not (headings == "Total" or headings.starts_with("Blank,Spoiled,Overvotes"))
+  }
+}
+
 test "a total has to agree with its row" {
   expect problems_in("Time,Batch,Ward,A,B,Total\n22:00,1,N,5,5,9\n22:00,2,N,5,5,11")
     == ["batches 2: The row adds up to 10, but its total is 9."]
