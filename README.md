@@ -36,8 +36,9 @@ rows and columns may be in any order.
     Old Town, unknown
 
 `Type`, `Blank`, `Total` and `Note` are optional. Among the batches, a heading that the page doesn't
-know is a candidate, and the editor lists those that it found. A correction may also give a new
-`District` or `Type`. Times can be written as `21:05:30`, `9:05 pm` or `2026-11-03 21:05`.
+know is a candidate, and the editor lists those that it found. A correction gives its batch's
+whole figures, with a `Total` or each column of blanks if the batches have either. It may also give a
+new `District` or `Type`. Times can be written as `21:05:30`, `9:05 pm` or `2026-11-03 21:05`.
 
 ## The rules that it keeps
 

@@ -44,6 +44,7 @@ fn objection(sheet: Sheet, box: Box, batches: Sheet) -> Text? {
       "The candidates have to be those of the batches: {batches.headings(:candidate).join(", ")}."
     :corrections if counts_blanks(batches) and not counts_blanks(sheet) =>
       "A correction replaces its whole batch, so it needs a Blank or a Total column too."
+    :corrections if leaves_out_blanks(sheet, batches) => "A correction replaces its whole batch, so it needs a Total column, or all of {batches.headings(:blank).join(", ")}."
     :expected if sheet.has(:expected) == sheet.has(:total) =>
       "Give just one column of ballots, with the heading “expected”."
     else => none
@@ -53,3 +54,7 @@ fn objection(sheet: Sheet, box: Box, batches: Sheet) -> Text? {
 fn candidates(sheet: Sheet) -> List<Text> { sheet.headings(:candidate).map(key_of).sorted() }
 
 fn counts_blanks(sheet: Sheet) -> Bool { sheet.has(:blank) or sheet.has(:total) }
+
+fn leaves_out_blanks(sheet: Sheet, batches: Sheet) -> Bool {
+  not sheet.has(:total) and sheet.headings(:blank).size < batches.headings(:blank).size
+}
