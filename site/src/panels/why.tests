@@ -78,6 +78,11 @@ test "a count of several days names them" {
   expect account(tab)[1].starts_with("At 3 Nov 22:00 A was 5 ahead of B. By 5 Nov 22:00, after 1")
 }
 
+test "a count that was given no dates isn't given any" {
+  tab = open_with(Source { batches: "Time,Batch,Ward,A,B\n17:00,1,N,5,0\n16:50,2,N,0,9" })
+  expect account(tab)[1].starts_with("At 17:00 A was 5 ahead of B. By 16:50, after 1")
+}
+
 test "a copied explanation says if its count is invented" {
   tab = open_tab("/")
   tab.click("Copy the explanation")
