@@ -6,8 +6,10 @@ import ./rules/night { Night }
 
 pub fn name(night: Night, candidate: Size) -> Text { night.count().candidates[candidate] }
 
-// A count that lasts a whole day or more has to say which day it means.
-pub fn is_long(night: Night) -> Bool { night.closing().time - night.opening().time >= clock.day }
+// A count that lasts a whole day or more has to say which day it means, if it was told.
+pub fn is_long(night: Night) -> Bool {
+  night.count().has_dates and night.closing().time - night.opening().time >= clock.day
+}
 
 pub fn when(night: Night, time: Time) -> Text {
   if is_long(night) {

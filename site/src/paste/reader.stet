@@ -278,6 +278,7 @@ fn Reader.count(self) -> Count {
     batches: @batches.spellings,
     // The sort is stable, so a correction stays after an original that has the same time.
     reports: @reports.sorted_by(report => report.time),
+    has_dates: @has_dates == true,
   }
 }
 

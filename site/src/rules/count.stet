@@ -81,6 +81,8 @@ pub data Count {
   kinds: List<Text>,
   batches: List<Text>,
   reports: List<Report>,
+  // Without dates, a time's day is only election day or the next.
+  has_dates: Bool = false,
 }
   where candidates.size >= 2 and is_in_order(reports) and every report in reports {
     report.batch < batches.size
