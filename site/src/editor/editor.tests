@@ -56,6 +56,26 @@ test "a misspelled district is pointed out" {
   ]
 }
 
+test "an estimate from the afternoon, which is read as the next day's, is pointed out" {
+  tab = open_with(village)
+  tab.click("Edit my count")
+  expected = "District,Expected,Time\nNorth,450,16:00\nNorth,5000,21:30\nSouth,550"
+  paste_over(tab, "Expected ballots", expected)
+  expect findings(tab)[1..] == [
+    "The daytime estimate for North is read as the day after the election. Give no time to one from before the count.",
+  ]
+}
+
+test "evening times that lack their pm, and are read as the next morning's, are pointed out" {
+  tab = open_tab("/")
+  tab.click("Paste a count")
+  tab.paste("Batches", "Time,Batch,Ward,Ash,Birch\n9:05,1,North,10,60\n3:00,2,North,200,10")
+  tab.paste("Expected ballots", "Ward,Expected\nNorth,280")
+  expect findings(tab)[1..] == [
+    "Every report is read as the day after the election. Write an evening time as 21:05 or 9:05 pm.",
+  ]
+}
+
 test "a half-filled editor keeps its text when it's closed, until that's discarded" {
   tab = open_tab("/")
   tab.click("Paste a count")
