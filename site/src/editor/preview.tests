@@ -1,0 +1,30 @@
+import ../paste/reader { read_count }
+import ../paste/source { Source }
+
+fn written(hour: Int, has_twelve_hours: Bool) -> Text {
+  "{if has_twelve_hours { (hour + 11) % 12 + 1 } else { hour % 24 }}:05"
+}
+
+// The hours are counted from the midnight that begins election day.
+test "times from the polls' opening to the next dawn are on their true day, or there's a warning" {
+  (estimated, first, last) = (each(6..30), each(17..24), each(24..30))
+  has_twelve_hours = each(false, true)
+  times = [estimated, first, last].map(hour => written(hour, has_twelve_hours))
+  :sound(count) = read_count(Source {
+    batches: "Time,Batch,Ward,A,B\n{times[1]},1,N,5,0\n{times[2]},2,N,0,9",
+    expected: "Ward,Expected,Time\nN,20,{times[0]}",
+  }) else panic("the count is sound")
+
+  read = [count.districts[0].estimates[0].since, count.reports[0].time, count.reports[1].time]
+  is_true = read.map(time => time / clock.hour) == [estimated, first, last]
+  expect doubts_about(count).is_empty() == is_true
+}
+
+test "a count with dates leaves no doubt about the day" {
+  :sound(count) = read_count(Source {
+    batches: "Time,Batch,Ward,A,B\n2026-11-04 9:05,1,N,5,0",
+    expected: "Ward,Expected,Time\nN,20,2026-11-03 16:00",
+  }) else panic("the count is sound")
+
+  expect doubts_about(count).is_empty()
+}
