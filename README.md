@@ -63,7 +63,8 @@ Where the brief is silent, the page does this:
 - **A swing has what came after A, up to and including B.** A correction adds just the difference
   that it made.
 - **A time with no date is on election evening from 17:00, and otherwise on the next day.** Give
-  dates to all of the times or to none. They're taken as written, with no zone or clock change.
+  dates to all of the times or to none. They're taken as written, with no zone or clock change. The
+  editor warns if no report is in the evening, or if an estimate's time is from 06:00 to 16:59.
 - **By ballots counted, the line steps back** when a correction takes ballots away.
 - **Each row is one line.** A quote has to close on the line that opens it, even in a note, since a
   stray one would swallow the rows after it.

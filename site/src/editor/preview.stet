@@ -33,5 +33,27 @@ pub fn doubts_about(count: Count) -> List<Text> {
   }
 
   if not unreported.is_empty() { doubts.push("There's no batch from {listed(unreported)}.") }
+  if count.has_dates { doubts } else { doubts + doubts_about_days(count) }
+}
+
+// From this hour on, a time that's read as the next day's may have been meant for election day.
+const next_morning = clock.day + 6 * clock.hour
+
+fn doubts_about_days(count: Count) -> List<Text> {
+  var doubts = List<Text>()
+  if count.reports.all(report => report.time >= clock.day) {
+    doubts.push(
+      "Every report is read as the day after the election. Write an evening time as 21:05 or 9:05 pm."
+    )
+  }
+
+  late = count.districts.filter(it => it.estimates.any(estimate => estimate.since >= next_morning))
+  if not late.is_empty() {
+    doubts.push(
+      "The daytime estimate for {listed(late.map(it => it.name))} is read as the day after the election. "
+        + "Give no time to one from before the count."
+    )
+  }
+
   doubts
 }
