@@ -92,6 +92,15 @@ test "a half-filled editor keeps its text when it's closed, until that's discard
   expect tab.value("Batches") == ""
 }
 
+test "Escape and then Tab leaves a table, and the editor stays open" {
+  tab = open_with(village)
+  tab.click("Edit my count")
+  tab.press_in("Batches", "escape")
+  expect tab.count(css("dialog")) == 1
+  tab.press("tab")
+  expect tab.is_focused("Open a file of corrections") and tab.value("Batches") == village.batches
+}
+
 test "an edited count starts afresh, even with fewer candidates and districts" {
   tab = open_with(village)
   tab.type("Candidate below", "Cedar")
