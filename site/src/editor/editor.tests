@@ -101,6 +101,22 @@ test "Escape and then Tab leaves a table, and the editor stays open" {
   expect tab.is_focused("Open a file of corrections") and tab.value("Batches") == village.batches
 }
 
+test "the keys alone reach each of the editor's controls, in either direction" {
+  key = each("tab", "shift+tab")
+  tab = open_with(village)
+  tab.click("Edit my count")
+  tables = Box.all.map(box => box.label)
+  var unreached = tables + ["Fill with an example", "Delete my count", "Close", "Chart this count"]
+  for _ in 0..16 {
+    if tables.any(label => tab.is_focused(label)) { tab.press("escape") }
+    tab.press(key)
+    expect tab.count(css("dialog")) == 1
+    unreached.retain(label => not tab.is_focused(label))
+  }
+
+  expect unreached == []
+}
+
 test "an edited count starts afresh, even with fewer candidates and districts" {
   tab = open_with(village)
   tab.type("Candidate below", "Cedar")
