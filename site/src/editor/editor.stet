@@ -34,7 +34,8 @@ pub view Editor() {
       <div>
         <h2>"Your count"</h2>
         <p class="muted">
-          "Paste from a spreadsheet, with the headings. It stays in this browser."
+          "Paste from a spreadsheet, with the headings. It stays in this browser. "
+          "To leave a table by keyboard, press Escape and then Tab."
         </p>
       </div>
       <button class="small" on.click={draft.fill_with_example()}>"Fill with an example"</button>
@@ -82,6 +83,8 @@ view PasteBox(box: Box) {
       aria-label={box.label}
       aria-invalid={not @mine.is_empty()}
       placeholder={example(box)}
+      // Escape frees Tab to leave the field, so here it mustn't close the dialog.
+      on.keydown.escape={event.prevent_default()}
     />
     <ul class="problems">
       for i, problem in @mine[..min(@mine.size, most_problems_listed)] key i {
