@@ -177,3 +177,12 @@ test "a count is still charted if the browser has no room to keep it" {
   tab.click("Chart this count")
   expect tab.texts(css("h1")) == [called]
 }
+
+test "a reload asks first if it would lose a count that's half typed" {
+  tab = open_tab("/")
+  tab.click("Paste a count")
+  tab.type("Batches", "Time,Batch")
+  tab.click("Close")
+  tab.reload()
+  expect tab.browser_messages() == ["Leave site?"]
+}
