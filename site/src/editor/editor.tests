@@ -186,3 +186,19 @@ test "a reload asks first if it would lose a count that's half typed" {
   tab.reload()
   expect tab.browser_messages() == ["Leave site?"]
 }
+
+test "the browser asks before leaving exactly when what was typed doesn't come back" {
+  set_time_limit(120s)
+
+  (is_edited, ending, is_full) =
+    (each(false, true), each("Close", "Chart this count"), each(false, true))
+  tab = open_with(village)
+  tab.set_storage_full(is_full)
+  tab.click("Edit my count")
+  if is_edited { tab.type("Contest", "Recount") }
+  typed = tab.value("Contest")
+  tab.click(ending)
+  tab.reload()
+  tab.click("Edit my count")
+  expect tab.browser_messages().is_empty() == (tab.value("Contest") == typed)
+}
