@@ -1,4 +1,5 @@
 // What's in the editor. Closing the editor keeps it, so that a slip of the hand loses no work.
+import router
 import extra/code_view { CodeField, Mark }
 import widgets/dialog
 import widgets/toasts
@@ -27,6 +28,12 @@ pub live reading: Reading = read_count(@source)
 pub live is_changed = @source != @base
 pub live is_blank = Box.all.all(box => @source.text(box).is_blank())
 pub live is_behind_another_tab = @base != desk.own
+
+task guard_unsaved_work {
+  run while @is_changed or desk.has_failed_to_save
+
+  await router.ask_before_leaving("Leave without saving your count?")
+}
 
 pub fn open() {
   if not @is_changed { start_from_saved() }
