@@ -28,6 +28,14 @@ test "a saved count that can't be read isn't charted, and is still there to mend
   expect tab.value("Batches") == village.batches and tab.count(css(".problems li")) == 1
 }
 
+test "the page says so when it shows an invented count in place of one's own" {
+  tab = open_with(Source { ..village, corrections: "nonsense" })
+  expect tab.texts(css(".alert p"))
+    == ["Your saved count has lines to mend, so this is an invented one."]
+  tab.click("Mend my count")
+  expect tab.value("Corrections") == "nonsense"
+}
+
 test "the page fits a phone, with each district's figures under their own headings" {
   tab = open_with(village)
   tab.resize(390, 800)
