@@ -36,6 +36,19 @@ test "the page says so when it shows an invented count in place of one's own" {
   expect tab.value("Corrections") == "nonsense"
 }
 
+test "whatever is saved is either charted or has a notice, and never both" {
+  saved = each(
+    Source {},
+    village,
+    Source { ..village, batches: "" },
+    Source { ..village, expected: "North,450" },
+  )
+
+  tab = open_with(saved)
+  is_charted = tab.texts(css(".contest")) == [village.title]
+  expect tab.is_visible("Mend my count") == (saved != (Source {}) and not is_charted)
+}
+
 test "the page fits a phone, with each district's figures under their own headings" {
   tab = open_with(village)
   tab.resize(390, 800)
