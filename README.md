@@ -76,7 +76,7 @@ Where the brief is silent, the page does this:
   “Grand total”. Under any other name it's counted as a batch.
 - **A count with any mistake isn't charted.** The editor lists the lines to mend. It keeps unfinished
   text when it's closed, and the browser asks before a reload loses it. The browser keeps one count of your own. If that
-  can't be read, the page opens on an invented count, and yours waits in the editor.
+  can't be read, the page says so and opens on an invented count, and yours waits in the editor.
 
 ## What's proved
 

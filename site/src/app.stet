@@ -25,6 +25,12 @@ view Page() {
       </button>
     </header>
     <main>
+      if desk.is_own_flawed {
+        <div class="alert warning">
+          <p>"Your saved count has lines to mend, so this is an invented one."</p>
+          <button class="small" on.click={draft.open()}>"Mend my count"</button>
+        </div>
+      }
       <Summary/>
       <Turns/>
       <div class="board">

@@ -15,6 +15,7 @@ var chosen: Story? = none
 pub live own: Source = @saved.value
 live own_count = count_in(@own)
 pub live has_own = @own_count is not none
+pub live is_own_flawed = not @has_own and @own != (Source {})
 pub live has_failed_to_save = @saved.has_failed
 
 pub live story: Story? = if @chosen is none and not @has_own { :mayor } else { @chosen }
