@@ -61,3 +61,30 @@ test "a correction's bar is the difference that it made, and the tallest in view
     == [(1, -60, true), (2, -30, false)]
   expect outline(bars) == "M-2.56,50V96.00H41.44V50ZM53.00,50V73.00H97.00V50Z"
 }
+
+fn bars_seen(night: Night, track: Track, window: Span) -> List<Size> {
+  bars = bars_in(night, track, Pair { upper: 0, lower: 1 }, window)
+  bars.filter(bar => bar.span.meets(Span { from: 0.0, to: 100.0 })).map(bar => bar.entry)
+}
+
+test "by ballots, batches have bars though a correction in the same minute takes more away" {
+  night = Night(count_of([
+    report(0, 0, [600, 400, 0]),
+    report(60, 1, [10, 90, 0]),
+    report(60, 2, [30, 70, 0]),
+    report(60, 0, [300, 200, 0]),
+  ]))
+
+  track = Track(night, :ballots)
+  expect bars_seen(night, track, track.whole) == [0, 1, 2, 3]
+}
+
+test "a small batch's large neighbors still have bars when it's magnified" {
+  night = Night(count_of([
+    report(0, 0, [600, 400, 0]),
+    report(60, 1, [1, 0, 0]),
+    report(120, 2, [300, 700, 0]),
+  ]))
+
+  expect bars_seen(night, Track(night, :ballots), Span { from: 999.0, to: 1002.0 }) == [0, 1, 2]
+}
