@@ -88,3 +88,19 @@ test "a small batch's large neighbors still have bars when it's magnified" {
 
   expect bars_seen(night, Track(night, :ballots), Span { from: 999.0, to: 1002.0 }) == [0, 1, 2]
 }
+
+test "every report has a bar in the whole night, and wherever its own stretch is magnified" (
+  evening: Evening,
+  axis: Axis,
+) {
+  night = Night(evening.count())
+  track = Track(night, axis)
+  expect bars_seen(night, track, track.whole).size == night.ledger.entries.size
+  for i, slot in track.slots {
+    if slot.width() == 0.0 { continue }
+    for percent in [0.0, 50.0, 99.0] {
+      window = Span { from: slot.place_at(percent), to: slot.place_at(percent + 1.0) }
+      expect window.to <= track.whole.to and bars_seen(night, track, window).has(i)
+    }
+  }
+}
