@@ -33,7 +33,8 @@ pub fn bars_in(night: Night, track: Track, pair: Pair, window: Span) -> List<Bar
   for i, entry in night.ledger.entries {
     if not track.slots[i].meets(window) { continue }
     (from, to) = (window.percent(track.slots[i].from), window.percent(track.slots[i].to))
-    half = max((to - from) * 0.44, thinnest_bar / 2.0)
+    gap = min(to - from, 100.0) * 0.06
+    half = max((to - from) / 2.0 - gap, thinnest_bar / 2.0)
     span = Span { from: (from + to) / 2.0 - half, to: (from + to) / 2.0 + half }
     net = entry.change(:margin(pair))
     bars.push(Bar { entry: i, net, is_correction: entry.is_correction(), span, height: 0.0 })

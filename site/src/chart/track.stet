@@ -48,12 +48,15 @@ pub fn Track.new(night: Night, axis: Axis) -> Track {
   claim result.slots.size == night.ledger.entries.size
 
   places = night.moments.map(moment => F64(axis.place_of(moment)))
-  furthest = places.max() else panic("a night has an opening moment")
+  slots = if axis == :clock { slots_by_clock(night) } else { slots_by_ballots(night) }
+
+  // By ballots, a moment's batches go past its place if a correction then takes some away.
+  ends = places + slots.map(slot => slot.to)
+  furthest = ends.max() else panic("a night has an opening moment")
   length = max(furthest - places[0], 1.0)
 
   // The margin on the right keeps the last moment clear of the frame.
   whole = Span { from: places[0], to: places[0] + length * 1.03 }
-  slots = if axis == :clock { slots_by_clock(night) } else { slots_by_ballots(night) }
   Track { axis, whole, places, slots }
 }
 
