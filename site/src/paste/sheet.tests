@@ -39,3 +39,9 @@ test "lines may end in any way, and quotes keep a comma in its cell" {
   expect sheet.rows.map(row => row.line) == [2, 4]
   expect sheet.rows.flat_map(row => row.cells) == ["1,200", "late, \"wet\"", "7", "5\" tray"]
 }
+
+test "a cell may be quoted after a spaced separator, and an empty cell before it is kept" {
+  gap = each(", ", "; ", "\t")
+  sheet = read_sheet("Ash{gap}Type{gap}Note\n\"1,200\"{gap}{gap}\"late, wet\" ")
+  expect sheet.rows[0].cells == ["1,200", "", "late, wet"]
+}
