@@ -88,7 +88,8 @@ fn lines_in(text: Str) -> List<Text> {
 
 // Empty cells at the end are left off, so a blank line has none.
 fn split_line(line: Str, separator: csv.Separator) -> List<Text> {
-  repaired = csv.repair(line, separator, csv.Leniency { quotes: :allow_bare })
+  leniency = csv.Leniency { quotes: :allow_bare, trim_around_quotes: true }
+  repaired = csv.repair(line, separator, leniency)
   var cells: List<Text> =
     csv.rows(repaired, separator).flat_map(row => row.map(cell => "{unicode.trim(cell)}"))
   while cells.last() == "" { _ = cells.pop() }
