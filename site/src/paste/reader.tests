@@ -178,6 +178,16 @@ test "a comma in a number can't make up for a cell that's missing" {
     == ["expected 2: {doubt}"]
 }
 
+test "a note that's only a number is refused with advice that mends it" {
+  gap = each("\t", ",", "; ")
+  batches = "Time,Batch,District,Ash,Birch,Note\n21:00,N1,North,120,60,4471".replace(",", gap)
+  expect problems_in(batches) == [
+    "batches 2: The note “4471” is only a number, so this row may have a cell too many. If it hasn't, add a word to the note.",
+  ]
+
+  expect problems_in(batches.replace("4471", "Memo 4471")).is_empty()
+}
+
 test "a name may be a number, so long as its row can be read in only one way" {
   batches = each(
     "Time,Batch,Ward,Ash,Birch,Type\n21:00,1,2,120, 600,3",
