@@ -156,8 +156,15 @@ pub fn Sheet.is_row_of_totals(self, row: Row) -> Bool {
 
 // An unquoted 1,200 makes two cells, and pushes the row's last number out or into its note.
 pub fn Sheet.check_width(self, row: Row) {
-  if row.cells.size > @columns.size or read_ballots(@cell(row, :note)) is not none {
+  if row.cells.size > @columns.size {
     fail row.mistake("This row has a cell too many. Is there a comma in a number or a note?")
+  }
+
+  note = @cell(row, :note)
+  if read_ballots(note) is not none {
+    fail row.mistake(
+      "The note “{note}” is only a number, so this row may have a cell too many. If it hasn't, add a word to the note."
+    )
   }
 }
 
