@@ -17,14 +17,11 @@ var texts: List<Text> = ["", "", ""]
 // The saved count that the draft began from.
 var base = Source {}
 
-pub live source = Source {
-  title: @title,
-  batches: @texts[0],
-  corrections: @texts[1],
-  expected: @texts[2],
-}
+// This leaves out the title, so that typing one doesn't read a large count again.
+live tables = Source { batches: @texts[0], corrections: @texts[1], expected: @texts[2] }
 
-pub live reading: Reading = read_count(@source)
+pub live source = Source { ..@tables, title: @title }
+pub live reading: Reading = read_count(@tables)
 pub live is_changed = @source != @base
 pub live is_blank = Box.all.all(box => @source.text(box).is_blank())
 pub live is_behind_another_tab = @base != desk.own

@@ -136,7 +136,9 @@ pub fn Sheet.cell(self, row: Row, role: Role) -> Text {
 }
 
 pub fn Sheet.number(self, row: Row, heading: Str) -> Ballots {
-  position = @columns.find_where(column => key_of(column.heading) == key_of(heading))
+  // Keys are slow to make, and this runs for every number at each key that's typed in the editor.
+  position = @columns.find_where(column => column.heading == heading)
+    else @columns.find_where(column => key_of(column.heading) == key_of(heading))
     else panic("the headings have been checked")
   cell = row.cells.get(position) else ""
   if cell.is_empty() {
@@ -176,7 +178,7 @@ pub fn Sheet.doubtful_number(self, row: Row, may_end_early: Bool) -> Text? {
     next = try row.cells.get(i + 1)
     runs_into_note = @columns.get(i + 1)?.role == Role.note
     pair = "{row.cells[i]},{if runs_into_note { next.cut(' ').0 } else { next }}"
-    if read_ballots(pair) is none or not row.text.contains(pair) { continue }
+    if not row.text.contains(pair) or read_ballots(pair) is none { continue }
 
     // The row's other commas have spaces after them.
     is_set_apart = row.text.contains(", {pair}") or row.text.starts_with("{pair}, ")
