@@ -11,6 +11,21 @@ It's written in Stet, whose pages are experimental. It has been tried only in Ch
     stet prove          # proves the claims
     stet release        # writes the site to site/dist
 
+## Open questions for the owner
+
+Each of these can give a wrong chart today.
+
+- **Should an unknown heading be a candidate?** A column “Ballots counted” or “Registered” is one, and
+  can win. A candidate named Blank or Kind is taken for that column. The editor lists the candidates,
+  but doesn't ask. It could have them ticked.
+- **Should commas be allowed between unspaced numbers?** `1,200,600` under `Ash,Birch,Blank` is three
+  numbers, though it may be two with the blanks left out. Asking for tabs, or for a `Total`, would
+  settle it, but would refuse ordinary CSV files.
+- **Should times with no date be allowed?** A batch at 16:30 is put on the next day, and a correction
+  at 18:00 on the next day is put on election evening. Asking for dates would settle it.
+- **Should a call wait for a list of all the districts?** One that's in no table is left out, so a
+  lead can be called with its ballots still to come. A citywide total could be asked for as a check.
+
 ## Using it
 
 - **Open** one of three invented counts, or **paste a count** of your own.
@@ -36,9 +51,10 @@ rows and columns may be in any order.
     Old Town, unknown
 
 `Type`, `Blank`, `Total` and `Note` are optional. Among the batches, a heading that the page doesn't
-know is a candidate, and the editor lists those that it found. A correction gives its batch's
-whole figures, with a `Total` or each column of blanks if the batches have either. It may also give a
-new `District` or `Type`. Times can be written as `21:05:30`, `9:05 pm` or `2026-11-03 21:05`.
+know is a candidate, and the editor lists those that it found. A correction gives its batch's whole
+figures, with a `Total` or each column of blanks if the batches have either. It may also give a new
+`District` or `Type`. A note can't be just a number. Times can be written as `21:05:30`, `9:05 pm` or
+`2026-11-03 21:05`. Names that differ only in case or spacing are the same name.
 
 ## The rules that it keeps
 
@@ -53,9 +69,8 @@ Where the brief is silent, the page does this:
   its estimate. One district's excess never cancels another's uncounted ballots. To get a call
   again, add a revised estimate.
 - **A call can be withdrawn** by a correction or a revised estimate. The gold marker is the call
-  that has held up to the latest report, and earlier ones stay in the leader's lane and among the
-  turning points. A call is only as good as the estimates, and the page can't know of a district
-  that's in none of the tables.
+  that has held up to the latest report, and earlier ones stay among the turning points, and in the
+  leader's lane by the clock. A call is only as good as the estimates.
 - **A lead is over the nearest rival,** whichever two candidates are plotted. One that only equals
   the outstanding ballots can still be caught. Blank ballots count as counted.
 - **Reports with the same time take effect together,** so the cursors can't part them, though each
@@ -75,8 +90,9 @@ Where the brief is silent, the page does this:
 - **A row of totals is refused,** if its batch, district or type is just “Total”, “Subtotal” or
   “Grand total”. Under any other name it's counted as a batch.
 - **A count with any mistake isn't charted.** The editor lists the lines to mend. It keeps unfinished
-  text when it's closed, and the browser asks before a reload loses it. The browser keeps one count of your own. If that
-  can't be read, the page says so and opens on an invented count, and yours waits in the editor.
+  text when it's closed, and the browser asks before a reload loses it. The browser keeps one count of
+  your own. If that can't be read, the page says so and opens on an invented count, and yours waits
+  in the editor.
 
 ## What's proved
 
@@ -92,7 +108,8 @@ they don't rule out a panic.
   and the names that it gives. Each row of expected ballots has its estimate.
 
 These stop at the cell. The claims and the code use the same functions to split a text into lines and
-cells, find a column, read a number or a time, and match names, and those are only tested.
+cells, find a column, read a number or a time, and match names, and those are only tested. It's also
+only tested that a district has no estimate but those that were pasted.
 
 **Totals** (rules/)
 
@@ -107,7 +124,8 @@ cells, find a column, read a number or a time, and match names, and those are on
   before them all and has nothing counted, and the last has them all (`Night`, `opens_on_nothing`,
   `closes_on_everything`).
 - The moment that's looked up for a time has the true state at that time (`moment_at_is_true`).
-- The chart has as many places for bars as there are reports (`Track.new`).
+- The chart has as many places for bars as there are reports (`Track.new`). That each bar can be seen
+  is only tested.
 
 **Beyond reach.** `is_beyond_reach` states rule 2 from the reports and estimates alone.
 
@@ -125,8 +143,9 @@ cells, find a column, read a number or a time, and match names, and those are on
   "unknown" at just those when the outstanding ballots are. By ballots, each place has the state of
   the latest moment that had counted no more than that (`spells_of`, `is_fair_at_every_second`). This
   is in seconds and ballots, and scaling it to the window is only tested (`bands_in`).
-- The explanation's sentence about a call is there exactly when the call changed between the cursors.
-  It names who is beyond reach, or else who no longer is (`change_of_call`).
+- The explanation's sentence about a call is there exactly when the call at B differs from that at A.
+  It names who is beyond reach, or else who no longer is (`change_of_call`). So it says nothing of a
+  call that was both made and withdrawn between them.
 
 **Swings** (rules/swing.stet)
 
@@ -144,7 +163,7 @@ whenever a count is built.
 
 ## What's only tested
 
-- That a sound count is accepted, and that a stray comma or quote is refused.
+- That a sound count is accepted, and that a stray comma, a stray quote or a row of totals is refused.
 - A batch's blank ballots and total, the district or type that a correction keeps, and the order of
   reports that share a time. Generated rows are pasted in any order, and their totals are compared
   with a clerk's.
@@ -153,7 +172,7 @@ whenever a count is built.
 - The other sentences and labels, and the invented counts.
 - All that's drawn, including the shaded zones. Page tests read the line, bars, bands, marker and
   tables back, and compare them with a small count that was worked out by hand.
-- Gestures, keys, the editor, saving, two tabs at once and a phone's width.
+- Gestures, keys, the editor and its warnings, saving, two tabs at once and a phone's width.
 - A count of 5,000 batches from 400 districts. It took under two seconds to open when measured, and
   dragging at that size is slower than on a small one.
 
