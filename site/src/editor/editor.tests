@@ -202,3 +202,10 @@ test "the browser asks before leaving exactly when what was typed doesn't come b
   tab.click("Edit my count")
   expect tab.browser_messages().is_empty() == (tab.value("Contest") == typed)
 }
+
+test "a column of registered voters isn't charted as a candidate" {
+  tab = open_tab("/")
+  tab.click("Paste a count")
+  tab.paste("Batches", "Time,Batch,District,Registered,Ash,Birch\n21:00,N1,North,400,120,60")
+  expect tab.is_disabled("Chart this count")
+}
