@@ -26,9 +26,14 @@ pub const village = Source {
   expected: "District,Expected\nNorth,450\nSouth,550",
 }
 
+// Any heading that has no mark is saved as a candidate.
 pub fn open_with(source: Source) -> BrowserTab {
+  open_with_saved(json.encode(source.with_rest_as_candidates()))
+}
+
+pub fn open_with_saved(text: Str) -> BrowserTab {
   tab = open_blank_tab()
   tab.visit("/")
-  tab.store(:local, "count", json.encode(source))
+  tab.store(:local, "count", text)
   tab
 }

@@ -5,6 +5,7 @@ import widgets/dialog
 import widgets/toasts
 import ../desk
 import ../invented/stories { Story }
+import ../paste/marks { Choice }
 import ../paste/reader { Reading, read_count }
 import ../paste/source { Box, Source }
 
@@ -13,12 +14,13 @@ var title = ""
 
 // The three tables, in the order of Box's cases.
 var texts: List<Text> = ["", "", ""]
+var choices: List<Choice> = []
 
 // The saved count that the draft began from.
 var base = Source {}
 
 // This leaves out the title, so that typing one doesn't read a large count again.
-live tables = Source { batches: @texts[0], corrections: @texts[1], expected: @texts[2] }
+live tables = Source { batches: @texts[0], corrections: @texts[1], expected: @texts[2], marks: @choices }
 
 pub live source = Source { ..@tables, title: @title }
 pub live reading: Reading = read_count(@tables)
@@ -44,6 +46,7 @@ pub fn set_title(title: Str) { @title = title }
 fn fill(source: Source) {
   @title = source.title
   @texts = Box.all.map(box => "{source.text(box)}")
+  @choices = source.marks
 }
 
 fn start_from_saved() {

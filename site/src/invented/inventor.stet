@@ -53,7 +53,7 @@ pub fn invent(outline: Outline) -> Source {
     batches: "{header}\n{first_reports.map(batch => row_for(batch, outline)).join("\n")}\n",
     corrections,
     expected: write_estimates(outline, true_batches),
-  }
+  }.with_rest_as_candidates()
 }
 
 fn draw_batches(outline: Outline) -> List<Batch> {

@@ -55,6 +55,19 @@ pub fn read_sheet(text: Str) -> Sheet {
   }
 }
 
+// These need marks. They're found even if the table has mistakes in it.
+pub fn unknown_headings(text: Str) -> List<Text> {
+  separator = csv.guess_separator(text)
+  for line in lines_in(text) {
+    cells = split_line(line, separator) catch _ { return [] }
+    if not cells.is_empty() {
+      return cells.filter(it => it != "" and role_of(it) == :candidate)
+    }
+  }
+
+  []
+}
+
 // Each line is split by itself. CSV lets a quoted cell run on to later lines, but then a stray
 // quote in one note would swallow every row up to the next one.
 fn split_rows(text: Str) -> List<Row> {

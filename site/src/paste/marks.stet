@@ -1,0 +1,21 @@
+// What the person said about the headings that the page doesn't know.
+import json { Json }
+import ./sheet { key_of }
+
+pub table Mark | label: Str {
+  candidate    | "Candidate"
+  blank        | "Blank ballots"
+  total        | "Total ballots"
+  left_out     | "Leave out"
+}
+
+pub Mark is Json
+
+// The heading is kept as its `key_of`, so that its mark lasts through a change of case or spacing.
+pub data Choice { heading: Text, mark: Mark }
+pub Choice is Json
+
+pub fn mark_of(heading: Str, marks: [Choice]) -> Mark? {
+  name = key_of(heading)
+  marks.last_where(choice => choice.heading == name)?.mark
+}
