@@ -3,6 +3,7 @@
 import ../clock
 import ../rules/count { Ballots, Count, District, Estimate, Report, Time, from_the_start }
 import ./headings { check_columns, may_end_early }
+import ./marks { Mark, mark_of }
 import ./readings {
   has_estimate, has_every_row, has_figures_of, has_report, is_estimate_of, is_named,
 }
@@ -19,6 +20,11 @@ pub fn read_count(source: Source) -> Reading {
   claim match result {
     :sound(count) => has_every_row(count, source)
     :flawed(problems) => not problems.is_empty()
+  }
+
+  // Nobody is a candidate unless the person said so.
+  claim if result is :sound(count) {
+    every name in count.candidates { mark_of(name, source.marks) == Mark.candidate }
   }
 
   var reader = Reader {}
