@@ -15,9 +15,6 @@ It's written in Stet, whose pages are experimental. It has been tried only in Ch
 
 Each of these can give a wrong chart today.
 
-- **Should an unknown heading be a candidate?** A column “Ballots counted” or “Registered” is one, and
-  can win. A candidate named Blank or Kind is taken for that column. The editor lists the candidates,
-  but doesn't ask. It could have them ticked.
 - **Should commas be allowed between unspaced numbers?** `1,200,600` under `Ash,Birch,Blank` is three
   numbers, though it may be two with the blanks left out. Asking for tabs, or for a `Total`, would
   settle it, but would refuse ordinary CSV files.
@@ -50,11 +47,26 @@ rows and columns may be in any order.
     Harbor, 11650, 02:30
     Old Town, unknown
 
-`Type`, `Blank`, `Total` and `Note` are optional. Among the batches, a heading that the page doesn't
-know is a candidate, and the editor lists those that it found. A correction gives its batch's whole
-figures, with a `Total` or each column of blanks if the batches have either. It may also give a new
-`District` or `Type`. A note can't be just a number. Times can be written as `21:05:30`, `9:05 pm` or
+`Type`, `Blank`, `Total` and `Note` are optional. A correction gives its batch's whole figures, with a
+`Total` or each column of blanks if the batches have either. It may also give a new `District` or
+`Type`. A note can't be just a number. Times can be written as `21:05:30`, `9:05 pm` or
 `2026-11-03 21:05`. Names that differ only in case or spacing are the same name.
+
+The editor asks what each heading among the batches is, unless the page knows it. The count can't be
+charted until each is marked, and at least two are candidates.
+
+| Mark | The column |
+|-|-|
+| Candidate | has a candidate's votes. One button gives this mark to all that are still waiting |
+| Blank ballots, Total ballots | follows the rules for `Blank` or `Total` |
+| Leave out | may hold anything, and may be missing from the corrections |
+
+- A mark applies to the same heading among the corrections, but not among the expected ballots.
+- Marks can be changed, last through edits and are saved with the count. Charting a count forgets the
+  mark of a heading that its batches no longer have.
+- The example comes marked, and so does a count that was saved before there were marks.
+- A heading that the page knows, such as Blank, Kind or Ward, keeps its meaning. So a candidate named
+  Blank needs an initial, as in `J. Blank`.
 
 ## The rules that it keeps
 
@@ -62,6 +74,8 @@ figures, with a `Total` or each column of blanks if the batches have either. It 
    from its own time on.
 2. A lead is called beyond reach only while it exceeds all outstanding ballots, and never when their
    number is unknown.
+3. In a newly pasted count, nobody is a candidate unless you said so.
+4. A column that you leave out changes no total and no call.
 
 Where the brief is silent, the page does this:
 
@@ -86,7 +100,8 @@ Where the brief is silent, the page does this:
 - **A row that can be read in two ways is refused.** `1,200,600` under `Ash,Birch,Type` may be 1,200
   and 600 with no type, or 1 and 200 of type 600. Write `1200,600` or `1, 200, 600`, or use tabs.
   Under `Ash,Birch,Blank` the same text is taken as three numbers, unless the row has spaces after
-  its other commas, or a comma too many at its end.
+  its other commas, or a comma too many at its end. That also goes for a left-out column in place of
+  `Blank`. Like any other cell, a left-out one needs quotes if it holds the separator.
 - **A row of totals is refused,** if its batch, district or type is just “Total”, “Subtotal” or
   “Grand total”. Under any other name it's counted as a batch.
 - **A count with any mistake isn't charted.** The editor lists the lines to mend. It keeps unfinished
@@ -106,9 +121,11 @@ they don't rule out a panic.
 - Either the count is refused with a reason, or every row is in it (`read_count`). It then has as
   many reports as rows of batches and corrections, and each row has a report with its time, its votes
   and the names that it gives. Each row of expected ballots has its estimate.
+- Each candidate is a heading that was marked as one, so a column that's left out never is
+  (`read_count`). That the editor passes on just the marks that you chose is only tested.
 
 These stop at the cell. The claims and the code use the same functions to split a text into lines and
-cells, find a column, read a number or a time, and match names, and those are only tested. It's also
+cells, find a column or its mark, read a number or a time, and match names, and those are only tested. It's also
 only tested that a district has no estimate but those that were pasted.
 
 **Totals** (rules/)
@@ -164,6 +181,9 @@ whenever a count is built.
 ## What's only tested
 
 - That a sound count is accepted, and that a stray comma, a stray quote or a row of totals is refused.
+- That a left-out column changes no figure, wherever it is and whatever it holds, and that a column
+  marked as blanks or as the total is read as `Blank` or `Total` is.
+- That a count saved before there were marks gets its candidates marked.
 - A batch's blank ballots and total, the district or type that a correction keeps, and the order of
   reports that share a time. Generated rows are pasted in any order, and their totals are compared
   with a clerk's.

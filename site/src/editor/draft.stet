@@ -1,12 +1,13 @@
 // What's in the editor. Closing the editor keeps it, so that a slip of the hand loses no work.
 import router
-import extra/code_view { CodeField, Mark }
+import extra/code_view { CodeField }
 import widgets/dialog
 import widgets/toasts
 import ../desk
 import ../invented/stories { Story }
-import ../paste/marks { Choice }
+import ../paste/marks { Choice, Mark, mark_of }
 import ../paste/reader { Reading, read_count }
+import ../paste/sheet { key_of, unknown_headings }
 import ../paste/source { Box, Source }
 
 pub var is_open = false
@@ -14,16 +15,31 @@ var title = ""
 
 // The three tables, in the order of Box's cases.
 var texts: List<Text> = ["", "", ""]
+
+// This keeps the mark of a heading that has gone, since it may only be half retyped.
 var choices: List<Choice> = []
+
+pub live questions: List<Text> = unknown_headings(@texts[0])
+
+// Only the marks that the editor shows are applied, and saved.
+live marks: List<Choice> = @questions.filter_map(heading => {
+  Choice { heading: key_of(heading), mark: try mark_of(heading, @choices) }
+})
 
 // The saved count that the draft began from.
 var base = Source {}
 
 // This leaves out the title, so that typing one doesn't read a large count again.
-live tables = Source { batches: @texts[0], corrections: @texts[1], expected: @texts[2], marks: @choices }
+live tables = Source {
+  batches: @texts[0],
+  corrections: @texts[1],
+  expected: @texts[2],
+  marks: @marks,
+}
 
 pub live source = Source { ..@tables, title: @title }
 pub live reading: Reading = read_count(@tables)
+pub live waiting: List<Text> = @tables.unmarked()
 pub live is_changed = @source != @base
 pub live is_blank = Box.all.all(box => @source.text(box).is_blank())
 pub live is_behind_another_tab = @base != desk.own
@@ -42,6 +58,12 @@ pub fn open() {
 pub fn close() { @is_open = false }
 
 pub fn set_title(title: Str) { @title = title }
+
+pub fn set_mark(heading: Str, mark: Mark) {
+  @choices.push(Choice { heading: key_of(heading), mark })
+}
+
+pub fn mark_rest_as_candidates() { @choices += @tables.with_rest_as_candidates().marks }
 
 fn fill(source: Source) {
   @title = source.title
@@ -104,7 +126,7 @@ pub action read_file(box: Box, file: File) {
 }
 
 // This view is here because only a var's own file can tie a field to it.
-pub view Field(box: Box, marks: [Mark], ...CodeField) {
+pub view Field(box: Box, marks: [code_view.Mark], ...CodeField) {
   // allow(old-index): the three texts never change places.
   <CodeField value={edit @texts[Int(box)]} marks={marks} .../>
 }

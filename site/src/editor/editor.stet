@@ -8,6 +8,7 @@ import ../paste/source { Box, Source }
 import ../words
 import ./draft
 import ./preview { describe, doubts_about }
+import ./questions { Questions }
 
 const most_problems_listed = 4
 
@@ -94,6 +95,7 @@ view PasteBox(box: Box) {
         <li>"And {@mine.size - most_problems_listed} more."</li>
       }
     </ul>
+    if box == :batches and not draft.questions.is_empty() { <Questions/> }
   </section>
 }
 
@@ -105,6 +107,11 @@ view Status() {
     } else if not @problems.is_empty() {
       <p class="danger">
         "Mend {words.many(@problems.size, "line", "lines")} to chart this count."
+      </p>
+    }
+    if not draft.waiting.is_empty() {
+      <p class="warning">
+        "Mark each column to chart this count. Waiting: {draft.waiting.join(", ")}."
       </p>
     }
     if draft.is_behind_another_tab {

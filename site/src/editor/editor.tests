@@ -5,19 +5,21 @@ import ../fixture { open_with, village }
 with test_tabs
 
 const called = "Ash passed beyond reach at 03:00"
+pub const mark_rest = "Mark the rest as candidates"
 
 fn paste_village(tab: BrowserTab) {
   tab.click("Paste a count")
   tab.type("Contest", village.title)
   for box in Box.all { tab.paste(box.label, village.text(box).replace(",", "\t")) }
+  tab.click(mark_rest)
 }
 
-fn paste_over(tab: BrowserTab, label: Str, text: Str) {
+pub fn paste_over(tab: BrowserTab, label: Str, text: Str) {
   tab.type(label, "")
   tab.paste(label, text)
 }
 
-fn findings(tab: BrowserTab) -> List<Text> { tab.texts(css(".problems li, .findings p")) }
+pub fn findings(tab: BrowserTab) -> List<Text> { tab.texts(css(".problems li, .findings p")) }
 
 test "a count that's pasted from a spreadsheet is charted, and is still there after a reload" {
   tab = open_tab("/")
@@ -71,6 +73,7 @@ test "evening times that lack their pm, and are read as the next morning's, are 
   tab.click("Paste a count")
   tab.paste("Batches", "Time,Batch,Ward,Ash,Birch\n9:05,1,North,10,60\n3:00,2,North,200,10")
   tab.paste("Expected ballots", "Ward,Expected\nNorth,280")
+  tab.click(mark_rest)
   expect findings(tab)[1..] == [
     "Every report is read as the day after the election. Write an evening time as 21:05 or 9:05 pm.",
   ]
@@ -98,7 +101,7 @@ test "Escape and then Tab leaves a table, and the editor stays open" {
   tab.press_in("Batches", "escape")
   expect tab.count(css("dialog")) == 1
   tab.press("tab")
-  expect tab.is_focused("Open a file of corrections") and tab.value("Batches") == village.batches
+  expect tab.is_focused("Ash") and tab.value("Batches") == village.batches
 }
 
 test "the keys alone reach each of the editor's controls, in either direction" {
@@ -106,8 +109,9 @@ test "the keys alone reach each of the editor's controls, in either direction" {
   tab = open_with(village)
   tab.click("Edit my count")
   tables = Box.all.map(box => box.label)
-  var unreached = tables + ["Fill with an example", "Delete my count", "Close", "Chart this count"]
-  for _ in 0..16 {
+  var unreached = tables
+    + ["Ash", "Cedar", "Fill with an example", "Delete my count", "Close", "Chart this count"]
+  for _ in 0..19 {
     if tables.any(label => tab.is_focused(label)) { tab.press("escape") }
     tab.press(key)
     expect tab.count(css("dialog")) == 1
@@ -126,6 +130,7 @@ test "an edited count starts afresh, even with fewer candidates and districts" {
   paste_over(tab, "Batches", "Time,Batch,Ward,Yes,No\n2026-11-03 19:10,1,Town,2,5")
   tab.type("Corrections", "")
   paste_over(tab, "Expected ballots", "Ward,Expected\nTown,9")
+  tab.click(mark_rest)
   tab.click("Chart this count")
   expect tab.texts(css("h1, .why h2")) == ["No passed beyond reach at 19:10", "3 votes toward No"]
   expect tab.texts(css(".split-table tbody tr")) == ["All districts +3 +3", "Town +3 +3"]
@@ -152,6 +157,7 @@ test "a file fills its table, and one that isn't text is refused" {
   tab.add_file("night.csv", "text/csv", "\u{feff}{village.batches}".bytes)
   tab.add_file("night.xlsx", "text/csv", [0xff, 0xfe, 0x00])
   tab.type(css(".box.batches input[type=file]"), "night.csv")
+  tab.click(mark_rest)
   expect findings(tab)[0].starts_with("5 batches and 0 corrections")
   tab.type(css(".box.batches input[type=file]"), "night.xlsx")
   expect tab.is_visible("That file isn't UTF-8 text. Save it as CSV, or paste its cells.")

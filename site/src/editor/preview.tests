@@ -10,10 +10,12 @@ test "times from the polls' opening to the next dawn are on their true day, or t
   (estimated, first, last) = (each(6..30), each(17..24), each(24..30))
   has_twelve_hours = each(false, true)
   times = [estimated, first, last].map(hour => written(hour, has_twelve_hours))
-  :sound(count) = read_count(Source {
-    batches: "Time,Batch,Ward,A,B\n{times[1]},1,N,5,0\n{times[2]},2,N,0,9",
-    expected: "Ward,Expected,Time\nN,20,{times[0]}",
-  }) else panic("the count is sound")
+  :sound(count) = read_count(
+    Source {
+      batches: "Time,Batch,Ward,A,B\n{times[1]},1,N,5,0\n{times[2]},2,N,0,9",
+      expected: "Ward,Expected,Time\nN,20,{times[0]}",
+    }.with_rest_as_candidates()
+  ) else panic("the count is sound")
 
   read = [count.districts[0].estimates[0].since, count.reports[0].time, count.reports[1].time]
   is_true = read.map(time => time / clock.hour) == [estimated, first, last]
@@ -21,10 +23,12 @@ test "times from the polls' opening to the next dawn are on their true day, or t
 }
 
 test "a count with dates leaves no doubt about the day" {
-  :sound(count) = read_count(Source {
-    batches: "Time,Batch,Ward,A,B\n2026-11-04 9:05,1,N,5,0",
-    expected: "Ward,Expected,Time\nN,20,2026-11-03 16:00",
-  }) else panic("the count is sound")
+  :sound(count) = read_count(
+    Source {
+      batches: "Time,Batch,Ward,A,B\n2026-11-04 9:05,1,N,5,0",
+      expected: "Ward,Expected,Time\nN,20,2026-11-03 16:00",
+    }.with_rest_as_candidates()
+  ) else panic("the count is sound")
 
   expect doubts_about(count).is_empty()
 }

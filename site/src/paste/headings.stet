@@ -38,9 +38,11 @@ fn objection(sheet: Sheet, box: Box, batches: Sheet) -> Text? {
   }
 
   match box {
+    // The editor asks about these, and any of them may yet be a candidate.
+    :batches if sheet.has(:unmarked) => none
     :batches if sheet.headings(:candidate).size < 2 => "Give at least two candidates a column."
     :batches if sheet.rows.is_empty() => "Paste at least one batch under the headings."
-    :corrections if candidates(sheet) != candidates(batches) =>
+    :corrections if sheet.has(:unmarked) or candidates(sheet) != candidates(batches) =>
       "The candidates have to be those of the batches: {batches.headings(:candidate).join(", ")}."
     :corrections if counts_blanks(batches) and not counts_blanks(sheet) =>
       "A correction replaces its whole batch, so it needs a Blank or a Total column too."

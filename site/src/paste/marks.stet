@@ -1,12 +1,12 @@
 // What the person said about the headings that the page doesn't know.
 import json { Json }
-import ./sheet { key_of }
+import ./sheet { Role, key_of }
 
-pub table Mark | label: Str {
-  candidate    | "Candidate"
-  blank        | "Blank ballots"
-  total        | "Total ballots"
-  left_out     | "Leave out"
+pub table Mark | label: Str      | role: Role {
+  candidate    | "Candidate"     | :candidate
+  blank        | "Blank ballots" | :blank
+  total        | "Total ballots" | :total
+  left_out     | "Leave out"     | :left_out
 }
 
 pub Mark is Json

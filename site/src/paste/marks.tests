@@ -61,3 +61,25 @@ test "a heading that's marked as blanks or as the total is read just as Blank or
     (found, usual) => expect found == usual
   }
 }
+
+test "a known heading keeps its meaning, and no mark reaches the expected ballots" {
+  mark = Mark.all[each(0..Mark.all.size)]
+  source = Source { batches: "Time,Batch,Ward,A. Blank,Birch,Blank,Cast\n21:00,N1,North,9,6,1,0" }
+  expect read_with("Blank", mark, source) == read_count(source.with_rest_as_candidates())
+
+  :flawed(problems) = read_with("Cast", mark, Source { ..source, expected: "Ward,Cast\nNorth,5" })
+    else panic("the count is flawed")
+  expect problems.last()?.message == "The column “Cast” doesn't belong in this table."
+}
+
+test "a comma in a number is still noticed in or beside a column that's left out" {
+  table = each(
+    "Scanner,Ash,Birch,Type\n21:00,N1,North,1,200,120,60",
+    "Ash,Birch,Type,Scanner\n21:00,N1,North,1,200,600",
+    "Ash,Birch,Scanner\n21:00, N1, North, 1,200, 600",
+  )
+
+  :flawed(problems) = read_with("Scanner", :left_out, Source { batches: "Time,Batch,Ward,{table}" })
+    else panic("the count is flawed")
+  expect problems[0].message.starts_with("Is “1,200” one number or two?")
+}

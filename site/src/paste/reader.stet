@@ -7,11 +7,11 @@ import ./marks { Mark, mark_of }
 import ./readings {
   has_estimate, has_every_row, has_figures_of, has_report, is_estimate_of, is_named,
 }
-import ./sheet { Role, Row, Sheet, key_of, read_sheet }
+import ./sheet { Role, Row, Sheet, key_of }
 import ./source { Box, Source }
 
 pub data Problem { box: Box, line: Size, message: Text }
-pub type Reading = sound(Count) | flawed(List<Problem>)
+pub type Reading = sound(Count) | flawed(List<Problem>) | unmarked
 
 const words_for_unknown: List<Text> = ["", "?", "unknown"]
 
@@ -20,6 +20,7 @@ pub fn read_count(source: Source) -> Reading {
   claim match result {
     :sound(count) => has_every_row(count, source)
     :flawed(problems) => not problems.is_empty()
+    :unmarked => source.sheet(:batches) returns sheet and sheet.has(:unmarked)
   }
 
   // Nobody is a candidate unless the person said so.
@@ -29,6 +30,7 @@ pub fn read_count(source: Source) -> Reading {
 
   var reader = Reader {}
   batches = reader.open(source, :batches, Sheet {}) else return :flawed(reader.problems)
+  if batches.has(:unmarked) { return :unmarked }
   reader.candidates = batches.headings(:candidate)
   reader.read_rows(batches, :batches)
 
@@ -41,11 +43,11 @@ pub fn read_count(source: Source) -> Reading {
   }
 
   // Reading the later tables has lost none of the earlier ones' rows.
-  prove read_sheet(source.corrections) returns sheet
+  prove source.sheet(:corrections) returns sheet
     and every row in sheet.rows { reader.holds_report(sheet, row) }
   count = reader.count()
   prove every row in batches.rows { has_report(count, batches, row) }
-  prove read_sheet(source.corrections) returns sheet
+  prove source.sheet(:corrections) returns sheet
     and every row in sheet.rows { has_report(count, sheet, row) }
   :sound(count)
 }
@@ -83,15 +85,13 @@ type Reader {
 
 fn Reader.open(edit self, source: Source, box: Box, batches: Sheet) -> Sheet? {
   claim if result is some(sheet) {
-    identical(self, old self)
-      and read_sheet(source.text(box)) returns whole
-      and identical(sheet, whole)
+    identical(self, old self) and source.sheet(box) returns whole and identical(sheet, whole)
   } else {
     not @problems.is_empty()
   }
 
   {
-    sheet = read_sheet(source.text(box))
+    sheet = source.sheet(box)
     check_columns(sheet, box, batches)
     some(sheet)
   } catch mistake {
@@ -102,7 +102,7 @@ fn Reader.open(edit self, source: Source, box: Box, batches: Sheet) -> Sheet? {
 
 fn Reader.read_table(edit self, source: Source, box: Box, batches: Sheet) {
   claim if @problems.is_empty() {
-    read_sheet(source.text(box)) returns sheet and @has_taken_in(old self, sheet, sheet.rows, box)
+    source.sheet(box) returns sheet and @has_taken_in(old self, sheet, sheet.rows, box)
   }
 
   if @open(source, box, batches) is some(sheet) { @read_rows(sheet, box) }

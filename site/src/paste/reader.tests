@@ -5,15 +5,20 @@ const header = "Time,Batch,District,Type,Ash,Birch,Blank\n"
 const one_batch = header + "22:00,N1,North,Mail,60,40,1"
 const fix_header = "Time,Batch,Ash,Birch,Blank\n"
 
+fn read_marked(source: Source) -> Reading { read_count(source.with_rest_as_candidates()) }
+
 fn count_in(source: Source) -> Count {
-  match read_count(source) {
+  match read_marked(source) {
     :sound(count) => count
+    :unmarked => panic("every heading has a mark")
     :flawed(problems) => panic("line {problems[0].line}: {problems[0].message}")
   }
 }
 
 fn problems_in(batches: Str, corrections: Str = "", expected: Str = "") -> List<Text> {
-  :flawed(problems) = read_count(Source { batches, corrections, expected }) else return []
+  reading = read_marked(Source { batches, corrections, expected })
+  if reading is :sound(_) { return [] }
+  :flawed(problems) = reading else panic("every heading has a mark")
   problems.map(problem => "{problem.box.name} {problem.line}: {problem.message}")
 }
 
@@ -102,7 +107,7 @@ test "a correction that repeats its batch's figures changes nothing, or is refus
   cells: List<(Text, Int)> = [("Blank", 1), ("Spoiled", 20), ("Overvotes", 300), ("Total", 501)]
   kept = cells.filter(_ => each(true, false))
   (headings, numbers) = (kept.map(it => it.0).join(","), kept.map(it => "{it.1}").join(","))
-  reading = read_count(Source {
+  reading = read_marked(Source {
     batches: "Time,Batch,Ward,Ash,Birch,Blank,Spoiled,Overvotes\n21:00,N1,North,120,60,1,20,300",
     corrections: "Time,Batch,Ash,Birch,{headings}\n23:00,N1,120,60,{numbers}",
   })
@@ -111,6 +116,7 @@ test "a correction that repeats its batch's figures changes nothing, or is refus
     :sound(count) => expect count.reports.map(report => report.ballots) == [501, 501]
     :flawed(_) =>
       expect not (headings == "Total" or headings.starts_with("Blank,Spoiled,Overvotes"))
+    :unmarked => panic("every heading has a mark")
   }
 }
 
@@ -349,9 +355,10 @@ test "whatever two notes hold, both rows are counted or the count is refused" {
   (one, other, end) = (notes[each(0..notes.size)], notes[each(0..notes.size)], each("\n", "\r"))
   rows = "23:00,N1,1,2,0,{one}{end}23:30,N1,3,4,0,{other}"
   source = Source { batches: one_batch, corrections: "Time,Batch,Ash,Birch,Blank,Note{end}{rows}" }
-  match read_count(source) {
+  match read_marked(source) {
     :sound(count) => expect count.reports.map(report => report.votes[0]) == [60, 1, 3]
     :flawed(_) => expect one.has('"') or other.has('"')
+    :unmarked => panic("every heading has a mark")
   }
 }
 
@@ -363,6 +370,7 @@ test "a batch too large to add up exactly is refused" {
 
 test "no text makes the reader panic" (batches: Text, corrections: Text, expected: Text) {
   _ = read_count(Source { batches, corrections, expected })
-  _ = read_count(Source { batches: one_batch, corrections: fix_header + corrections, expected })
-  _ = read_count(Source { batches: header + batches, expected: "Ward,Expected\n" + expected })
+  _ = read_marked(Source { batches, corrections, expected })
+  _ = read_marked(Source { batches: one_batch, corrections: fix_header + corrections, expected })
+  _ = read_marked(Source { batches: header + batches, expected: "Ward,Expected\n" + expected })
 }

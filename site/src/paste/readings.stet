@@ -1,14 +1,14 @@
 // What it means for a pasted row to be in a count. The reader is proved against these.
 import ../clock
 import ../rules/count { Count, Estimate, Report, from_the_start }
-import ./sheet { Role, Row, Sheet, key_of, read_sheet }
+import ./sheet { Role, Row, Sheet, key_of }
 import ./source { Source }
 
 // There's just one report for each row of batches or corrections, and each estimate is there too.
 pub spec fn has_every_row(count: Count, source: Source) -> Bool {
-  read_sheet(source.batches) returns batches
-    and read_sheet(source.corrections) returns corrections
-    and read_sheet(source.expected) returns expected
+  source.sheet(:batches) returns batches
+    and source.sheet(:corrections) returns corrections
+    and source.sheet(:expected) returns expected
     and count.candidates == batches.headings(:candidate)
     and count.reports.size == batches.rows.size + corrections.rows.size
     and (every row in batches.rows { has_report(count, batches, row) })

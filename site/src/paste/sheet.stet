@@ -2,11 +2,12 @@
 import csv
 import unicode
 import ../rules/count { Ballots }
+import ./marks { Choice, Mark, mark_of }
 
 // Something wrong with a pasted line, in words for the person who pasted it.
 pub data Mistake { line: Size, message: Text }
 
-// What a column holds. Any heading that isn't listed here is a candidate's name.
+// What a column holds. Any heading that isn't listed here goes by its mark.
 pub table Role | headings: List<Text> {
   time         | ["time", "reported", "reported at", "timestamp", "as of"]
   batch        | ["batch", "batch id", "id"]
@@ -17,9 +18,14 @@ pub table Role | headings: List<Text> {
   expected     | ["expected", "expected ballots", "ballots expected"]
   note         | ["note", "notes", "reason", "comment"]
   candidate    | []
+  left_out     | []
+  unmarked     | []
 }
 
 pub fn Role.is_number(self) -> Bool { self is :candidate | :blank | :total | :expected }
+
+// A split number in a column that's left out would still push the other cells along.
+fn Role.may_be_number(self) -> Bool { @is_number() or self == :left_out }
 
 pub data Column { heading: Text, role: Role }
 pub data Row { line: Size, text: Text, cells: List<Text> }
@@ -30,20 +36,24 @@ pub data Sheet { line: Size = 1, width: Int = 0, columns: List<Column> = [], row
 // Names that differ only in case or spacing are the same name.
 pub fn key_of(name: Str) -> Text { unicode.name_key(unicode.words(name).join(" ")) }
 
-pub fn read_sheet(text: Str) -> Sheet {
+pub fn read_sheet(text: Str, marks: [Choice] = []) -> Sheet {
   // Every line is one of the rows, unless it has no cells or just the headings.
   claim if succeeds {
     every i, line in lines_in(text) {
-      split_line(line, csv.guess_separator(text)) returns cells
+      split_line(line, separator_in(text)) returns cells
         and (cells.is_empty()
           or cells == result.columns.map(column => column.heading)
           or result.rows.has(Row { line: i + 1, text: line, cells }))
     }
   }
 
+  claim if succeeds {
+    every name in result.headings(:candidate) { mark_of(name, marks) == Mark.candidate }
+  }
+
   rows = split_rows(text)
   header = rows.first() else return Sheet {}
-  columns = header.cells.map(heading => Column { heading, role: role_of(heading) })
+  columns = header.cells.map(heading => Column { heading, role: role_of(heading, marks) })
   check_headings(columns, header.line)
 
   // Someone who pastes each new batch as it comes will often bring the headings along.
@@ -57,11 +67,11 @@ pub fn read_sheet(text: Str) -> Sheet {
 
 // These need marks. They're found even if the table has mistakes in it.
 pub fn unknown_headings(text: Str) -> List<Text> {
-  separator = csv.guess_separator(text)
+  separator = separator_in(text)
   for line in lines_in(text) {
     cells = split_line(line, separator) catch _ { return [] }
     if not cells.is_empty() {
-      return cells.filter(it => it != "" and role_of(it) == :candidate)
+      return cells.filter(it => it != "" and known_role(it) is none)
     }
   }
 
@@ -71,11 +81,9 @@ pub fn unknown_headings(text: Str) -> List<Text> {
 // Each line is split by itself. CSV lets a quoted cell run on to later lines, but then a stray
 // quote in one note would swallow every row up to the next one.
 fn split_rows(text: Str) -> List<Row> {
-  claim if succeeds {
-    has_rows_of(result, lines_in(text), csv.guess_separator(text))
-  }
+  claim if succeeds { has_rows_of(result, lines_in(text), separator_in(text)) }
 
-  separator = csv.guess_separator(text)
+  separator = separator_in(text)
   var rows = List<Row>()
   for i, line in lines_in(text) {
     cells = split_line(line, separator) catch e {
@@ -93,6 +101,14 @@ spec fn has_rows_of(rows: [Row], lines: [Text], separator: csv.Separator) -> Boo
     split_line(line, separator) returns cells
       and (cells.is_empty() or rows.has(Row { line: i + 1, text: line, cells }))
   }
+}
+
+// The guess goes by the rows too, where a cell such as `, "a, b; c"` can mislead it.
+fn separator_in(text: Str) -> csv.Separator {
+  guess = csv.guess_separator(text)
+  header = lines_in(text).first_where(line => line.bytes.any(c => c is 'a'..='z' | 'A'..='Z'))
+    else return guess
+  if header.has(guess) { guess } else { csv.guess_separator(header) }
 }
 
 fn lines_in(text: Str) -> List<Text> {
@@ -114,8 +130,12 @@ fn complaint_about(kind: csv.ErrorKind) -> Text {
   "A quote isn't closed on this line. Keep each row on one line, with its note."
 }
 
-fn role_of(heading: Str) -> Role {
-  Role.all.first_where(role => role.headings.has(key_of(heading))) else :candidate
+fn role_of(heading: Str, marks: [Choice]) -> Role {
+  known_role(heading) else mark_of(heading, marks)?.role else :unmarked
+}
+
+fn known_role(heading: Str) -> Role? {
+  Role.all.first_where(role => role.headings.has(key_of(heading)))
 }
 
 fn check_headings(columns: [Column], line: Size) {
@@ -124,7 +144,7 @@ fn check_headings(columns: [Column], line: Size) {
       fail Mistake { line, message: "Column {i + 1} has no heading." }
     }
 
-    may_repeat = column.role is :candidate | :blank
+    may_repeat = column.role is :candidate | :blank | :left_out | :unmarked
     earlier = columns[..i].first_where(other => {
       key_of(other.heading) == key_of(column.heading)
         or (other.role == column.role and not may_repeat)
@@ -187,7 +207,7 @@ pub fn Sheet.check_width(self, row: Row) {
 // pair of cells that may be one number, where something else in the row suggests that they are.
 pub fn Sheet.doubtful_number(self, row: Row, may_end_early: Bool) -> Text? {
   for i, column in @columns {
-    if not column.role.is_number() { continue }
+    if not column.role.may_be_number() { continue }
     next = try row.cells.get(i + 1)
     runs_into_note = @columns.get(i + 1)?.role == Role.note
     pair = "{row.cells[i]},{if runs_into_note { next.cut(' ').0 } else { next }}"
@@ -204,7 +224,7 @@ pub fn Sheet.doubtful_number(self, row: Row, may_end_early: Bool) -> Text? {
 
 // A split number pushes digits into the next column of names.
 fn Sheet.has_number_for_name(self, row: Row, after: Size) -> Bool {
-  offset = @columns[after..].find_where(column => not column.role.is_number()) else return false
+  offset = @columns[after..].find_where(column => not column.role.may_be_number()) else return false
   row.cells.get(after + offset) is some(cell) and read_ballots(cell) is not none
 }
 

@@ -1,7 +1,7 @@
 test "a table reads the same with tabs, commas or semicolons" {
   gap = each("\t", ",", "; ")
   sheet = read_sheet("\nWard{gap}Ash{gap}Spoiled\r\n\r\n Old Town{gap}7{gap}1{gap}\r\n")
-  expect sheet.columns.map(column => column.role) == [:district, :candidate, :blank]
+  expect sheet.columns.map(column => column.role) == [:district, :unmarked, :blank]
   expect sheet.line == 2
     and sheet.rows
       == [Row { line: 4, text: " Old Town{gap}7{gap}1{gap}", cells: ["Old Town", "7", "1"] }]
@@ -44,4 +44,9 @@ test "a cell may be quoted after a spaced separator, and an empty cell before it
   gap = each(", ", "; ", "\t")
   sheet = read_sheet("Ash{gap}Type{gap}Note\n\"1,200\"{gap}{gap}\"late, wet\" ")
   expect sheet.rows[0].cells == ["1,200", "", "late, wet"]
+}
+
+test "what the cells hold can't change the separator that the headings have" {
+  sheet = read_sheet("\u{a0}\nWard, Scanner\nNorth, \"a, b; c\"\nSouth, \"a, b; c\"")
+  expect sheet.rows.flat_map(row => row.cells) == ["North", "a, b; c", "South", "a, b; c"]
 }

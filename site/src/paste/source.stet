@@ -1,7 +1,7 @@
 // A count as it was pasted. This is what's saved, so that it can always be edited again.
 import json { Json }
 import ./marks { Choice, mark_of }
-import ./sheet { key_of, unknown_headings }
+import ./sheet { Sheet, key_of, read_sheet, unknown_headings }
 
 pub data Source {
   title: Text = "",
@@ -50,4 +50,9 @@ pub fn Source.text(self, box: Box) -> Str {
     :corrections => @corrections
     :expected => @expected
   }
+}
+
+// The marks are for the batches and their corrections.
+pub fn Source.sheet(self, box: Box) -> Sheet {
+  if box == :expected { read_sheet(@expected) } else { read_sheet(@text(box), marks: @marks) }
 }
