@@ -374,3 +374,10 @@ test "no text makes the reader panic" (batches: Text, corrections: Text, expecte
   _ = read_marked(Source { batches: one_batch, corrections: fix_header + corrections, expected })
   _ = read_marked(Source { batches: header + batches, expected: "Ward,Expected\n" + expected })
 }
+
+test "a batch from the afternoon isn't put after the evening's, on the next day" {
+  batches = "Time, Batch, District, Ash, Birch\n16:30, N1, North, 10, 60\n18:00, S1, South, 90, 10"
+  expect problems_in(batches) == [
+    "batches 2: “16:30” could be on election day or the next. Give every time a date, as in 2026-11-03 16:30.",
+  ]
+}
