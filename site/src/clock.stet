@@ -14,6 +14,9 @@ pub data Stamp { time: Time, has_date: Bool }
 
 // Reads "21:05", "9:05 pm" or "2026-11-03 21:05:30".
 pub fn read_stamp(text: Str) -> Stamp? {
+  // A time with no date is never put on either day's afternoon, since it could be on the other's.
+  claim if result is some(stamp) and not stamp.has_date { 17 * hour <= stamp.time < 36 * hour }
+
   if read_time_of_day(text) is some(seconds) {
     time = if seconds < night_begins { seconds + day } else { seconds }
     return Stamp { time, has_date: false }

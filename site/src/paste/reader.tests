@@ -381,3 +381,33 @@ test "a batch from the afternoon isn't put after the evening's, on the next day"
     "batches 2: “16:30” could be on election day or the next. Give every time a date, as in 2026-11-03 16:30.",
   ]
 }
+
+test "in any table, a time needs a date just when it's in the afternoon" {
+  (hour, (minutes, seconds)) = (each(0..24), each(("00", 0), ("30", 1_800), ("59:59", 3_599)))
+  time = each(
+    "{hour}:{minutes}",
+    "{(hour + 11) % 12 + 1}:{minutes} {if hour < 12 { "am" } else { "pm" }}",
+  )
+  (box, date) = (Box.all[each(0..3)], each("", "2026-11-04 "))
+  dusk = if date == "" { "17:00" } else { "2026-11-03 17:00" }
+  source = Source {
+    batches: "{header}{if box == :batches { date + time } else { dusk }},N1,North,Mail,6,4,0",
+    corrections: if box == :corrections { "{fix_header}{date}{time},N1,4,6,0" } else { "" },
+    expected: if box == :expected { "Ward,Expected,Time\nNorth,10,{date}{time}" } else { "" },
+  }
+
+  if date == "" and 12 <= hour < 17 {
+    [problem] = problems_in(source.batches, source.corrections, source.expected)[..] else {
+      panic("{time} has to be the one line to mend")
+    }
+
+    expect problem.starts_with("{box.name} 2: ") and problem.contains("Give every time a date")
+  } else {
+    count = count_in(source)
+    read =
+      count.districts[0].estimates.first()?.since else count.reports[count.reports.size - 1].time
+    is_next_day = date != "" or hour < 12
+    since_dusk = (hour - 17) * clock.hour + seconds + (if is_next_day { clock.day } else { 0 })
+    expect clock.read_stamp(dusk)?.time == read - since_dusk
+  }
+}
