@@ -18,8 +18,6 @@ Each of these can give a wrong chart today.
 - **Should commas be allowed between unspaced numbers?** `1,200,600` under `Ash,Birch,Blank` is three
   numbers, though it may be two with the blanks left out. Asking for tabs, or for a `Total`, would
   settle it, but would refuse ordinary CSV files.
-- **Should times with no date be allowed?** A batch at 16:30 is put on the next day, and a correction
-  at 18:00 on the next day is put on election evening. Asking for dates would settle it.
 - **Should a call wait for a list of all the districts?** One that's in no table is left out, so a
   lead can be called with its ballots still to come. A citywide total could be asked for as a check.
 
@@ -91,9 +89,11 @@ Where the brief is silent, the page does this:
   has its own bar.
 - **A swing has what came after A, up to and including B.** A correction adds just the difference
   that it made.
-- **A time with no date is on election evening from 17:00, and otherwise on the next day.** Give
-  dates to all of the times or to none. They're taken as written, with no zone or clock change. The
-  editor warns if no report is in the evening, or if an estimate's time is from 06:00 to 16:59.
+- **A time with no date is on election evening from 17:00, and on the next day before noon.** One
+  from 12:00 to 16:59:59 is a line to mend. **A count that runs past the next noon needs dates,** since
+  without them a correction at 18:00 on the next day is put on election evening. Give dates to all of
+  the times or to none. They're taken as written, with no zone or clock change. The editor warns if no
+  report is in the evening, or if an estimate's time is from 06:00 to 11:59.
 - **By ballots counted, the line steps back** when a correction takes ballots away.
 - **Each row is one line.** A quote has to close on the line that opens it, even in a note, since a
   stray one would swallow the rows after it.
@@ -123,6 +123,8 @@ they don't rule out a panic.
   and the names that it gives. Each row of expected ballots has its estimate.
 - Each candidate is a heading that was marked as one, so a column that's left out never is
   (`read_count`). That the editor passes on just the marks that you chose is only tested.
+- A time with no date is never put before 17:00 on election day, or at noon on the next or later
+  (`read_stamp`). That an afternoon time is refused, and not moved, is only tested.
 
 These stop at the cell. The claims and the code use the same functions to split a text into lines and
 cells, find a column or its mark, read a number or a time, and match names, and those are only tested. It's also

@@ -1,6 +1,7 @@
+import json
 import test_tabs { css, open_tab }
 import ./clock
-import ./fixture { open_with, village }
+import ./fixture { open_with, open_with_saved, village }
 import ./paste/source { Source }
 
 with test_tabs
@@ -34,6 +35,14 @@ test "the page says so when it shows an invented count in place of one's own" {
     == ["Your saved count has lines to mend, so this is an invented one."]
   tab.click("Mend my count")
   expect tab.value("Corrections") == "nonsense"
+}
+
+test "a count that was saved with an afternoon time has the notice, and waits in the editor" {
+  expected = "District, Expected, Time\nNorth, 900, 16:00"
+  tab = open_with_saved(json.fill(`{"batches":?,"expected":?}`, village.batches, expected))
+  tab.click("Mend my count")
+  expect tab.value("Expected ballots") == expected and tab.value("Ash") == "candidate"
+  expect tab.texts(css(".box.expected .problems li"))[0].contains("Give every time a date")
 }
 
 test "whatever is saved is either charted or has a notice, and never both" {

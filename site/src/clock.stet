@@ -7,8 +7,10 @@ pub const minute = 60
 pub const hour = 60 * minute
 pub const day = 24 * hour
 
-// No results come while the polls are open, so an earlier time of day is on the day after.
+// A night runs from the first of these through midnight to the second. Only a date can place a time
+// that's between them.
 const night_begins = 17 * hour
+const night_ends = 12 * hour
 
 pub data Stamp { time: Time, has_date: Bool }
 
@@ -18,6 +20,7 @@ pub fn read_stamp(text: Str) -> Stamp? {
   claim if result is some(stamp) and not stamp.has_date { 17 * hour <= stamp.time < 36 * hour }
 
   if read_time_of_day(text) is some(seconds) {
+    if night_ends <= seconds < night_begins { return none }
     time = if seconds < night_begins { seconds + day } else { seconds }
     return Stamp { time, has_date: false }
   }

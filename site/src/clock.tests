@@ -1,13 +1,15 @@
 fn time_in(text: Str) -> Time? { read_stamp(text)?.time }
 
-test "a night runs from five in the evening through midnight" {
+test "a night runs from five in the evening until the next noon" {
   expect time_in("17:00") == 17 * hour and time_in("23:59:59") == day - 1
-  expect time_in("0:00") == day and time_in("16:59") == day + 17 * hour - minute
+  expect time_in("0:00") == day and time_in("11:59:59") == day + 12 * hour - 1
+  expect time_in(each("12:00", "4:59 pm", "16:59:59")) is none
 }
 
 test "twelve-hour times are read, with midnight as 12 am" {
   expect time_in("9:05 pm") == time_in("21:05") and time_in("3:00A.M.") == time_in("03:00")
-  expect time_in("12:10 AM") == time_in("00:10") and time_in("12:10 pm") == time_in("12:10")
+  expect time_in("12:10 AM") == time_in("00:10")
+  expect read_time_of_day("12:10 pm") == 12 * hour + 10 * minute
 }
 
 test "a date fixes the day" {

@@ -2,7 +2,7 @@ import ./paste/reader { read_count }
 import ./paste/source { Source }
 
 test "a time is shown with no date, whenever the count was pasted with none" {
-  times: List<Text> = ["17:00", "17:00:01", "23:59", "00:00", "16:45", "16:59:59"]
+  times: List<Text> = ["17:00", "17:00:01", "23:59", "00:00", "11:45", "11:59:59"]
   (one, other, revised) = (times[each(0..6)], times[each(0..6)], times[each(0..6)])
   :sound(count) = read_count(
     Source {

@@ -13,7 +13,7 @@ import ./questions { Questions }
 const most_problems_listed = 4
 
 table hint(box: Box) -> Str {
-  :batches     => "A column for each candidate. Type, Blank and Total are optional. Times before 17:00 are the next day's, unless they have dates."
+  :batches     => "A column for each candidate. Type, Blank and Total are optional. Without dates, times run from 17:00 until noon the next day."
   :corrections => "Optional. The batch's whole new figures. Add District or Type to refile it."
   :expected    => "Each district's total. To revise one, add a row with a time."
 }

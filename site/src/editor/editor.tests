@@ -58,14 +58,30 @@ test "a misspelled district is pointed out" {
   ]
 }
 
-test "an estimate from the afternoon, which is read as the next day's, is pointed out" {
+test "an estimate from the morning, which is read as the next day's, is pointed out" {
   tab = open_with(village)
   tab.click("Edit my count")
-  expected = "District,Expected,Time\nNorth,450,16:00\nNorth,5000,21:30\nSouth,550"
+  expected = "District,Expected,Time\nNorth,450,11:00\nNorth,5000,21:30\nSouth,550"
   paste_over(tab, "Expected ballots", expected)
   expect findings(tab)[1..] == [
     "The daytime estimate for North is read as the day after the election. Give no time to one from before the count.",
   ]
+}
+
+test "an afternoon time is a line to mend, and with dates the count is charted in order" {
+  tab = open_tab("/")
+  tab.click("Paste a count")
+  batches = "Time, Batch, District, Ash, Birch\n16:30, N1, North, 10, 60\n18:00, S1, South, 90, 10"
+  tab.paste("Batches", batches)
+  tab.paste("Expected ballots", "District, Expected\nNorth, 70\nSouth, 100")
+  tab.click(mark_rest)
+  expect findings(tab)[0].starts_with("Line 2: “16:30”") and tab.is_disabled("Chart this count")
+
+  paste_over(tab, "Batches", batches.replace("\n", "\n2026-11-03 "))
+  tab.click("Chart this count")
+  expect tab.texts(css("h1")) == ["Ash passed beyond reach at 18:00"]
+  expect tab.texts(css(".detail"))[0].starts_with("The lead was then 30 votes, with no ballots left")
+  expect tab.texts(css(".explanation"))[0].starts_with("At 16:30 Birch was 50 ahead of Ash.")
 }
 
 test "evening times that lack their pm, and are read as the next morning's, are pointed out" {

@@ -6,17 +6,20 @@ fn written(hour: Int, has_twelve_hours: Bool) -> Text {
 }
 
 // The hours are counted from the midnight that begins election day.
-test "times from the polls' opening to the next dawn are on their true day, or there's a warning" {
+test "times from the polls' opening to the next dawn are on their true day, or are pointed out" {
   (estimated, first, last) = (each(6..30), each(17..24), each(24..30))
   has_twelve_hours = each(false, true)
   times = [estimated, first, last].map(hour => written(hour, has_twelve_hours))
-  :sound(count) = read_count(
+  reading = read_count(
     Source {
       batches: "Time,Batch,Ward,A,B\n{times[1]},1,N,5,0\n{times[2]},2,N,0,9",
       expected: "Ward,Expected,Time\nN,20,{times[0]}",
     }.with_rest_as_candidates()
-  ) else panic("the count is sound")
+  )
 
+  expect (reading is :flawed(_))
+    == times.any(time => "12:00" <= time.pad_start(5, fill: '0') < "17:00")
+  :sound(count) = reading else return
   read = [count.districts[0].estimates[0].since, count.reports[0].time, count.reports[1].time]
   is_true = read.map(time => time / clock.hour) == [estimated, first, last]
   expect doubts_about(count).is_empty() == is_true

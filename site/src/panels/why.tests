@@ -79,8 +79,8 @@ test "a count of several days names them" {
 }
 
 test "a count that was given no dates isn't given any" {
-  tab = open_with(Source { batches: "Time,Batch,Ward,A,B\n17:00,1,N,5,0\n16:50,2,N,0,9" })
-  expect account(tab)[1].starts_with("At 17:00 A was 5 ahead of B. By 16:50, after 1")
+  tab = open_with(Source { batches: "Time,Batch,Ward,A,B\n17:00,1,N,5,0\n11:50,2,N,0,9" })
+  expect account(tab)[1].starts_with("At 17:00 A was 5 ahead of B. By 11:50, after 1")
 }
 
 test "a copied explanation says if its count is invented" {

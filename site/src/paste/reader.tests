@@ -306,8 +306,8 @@ test "pasted rows in any order add up as a clerk's would, blanks and refilings t
   rest: List<(Draw, Rank)>,
   gap: Gap,
 ) {
-  times = ["22:00", "11:00 pm", "23:59:59", "0:00", "3:00 am", "16:59"]
-  seconds = [79_200, 82_800, 86_399, 86_400, 97_200, 147_540]
+  times = ["22:00", "11:00 pm", "23:59:59", "0:00", "3:00 am", "11:59"]
+  seconds = [79_200, 82_800, 86_399, 86_400, 97_200, 129_540]
   var batches = List<(Rank, Text)>(), corrections = List<(Rank, Text)>(), told = List<Draw>()
   for (draw, rank) in ([first] + rest).sorted_by(it => it.0.time) {
     earlier = told.filter(it => it.batch == draw.batch)
