@@ -80,7 +80,8 @@ test "an afternoon time is a line to mend, and with dates the count is charted i
   paste_over(tab, "Batches", batches.replace("\n", "\n2026-11-03 "))
   tab.click("Chart this count")
   expect tab.texts(css("h1")) == ["Ash passed beyond reach at 18:00"]
-  expect tab.texts(css(".detail"))[0].starts_with("The lead was then 30 votes, with no ballots left")
+  expect tab.texts(css(".detail"))[0]
+    .starts_with("The lead was then 30 votes, with no ballots left")
   expect tab.texts(css(".explanation"))[0].starts_with("At 16:30 Birch was 50 ahead of Ash.")
 }
 

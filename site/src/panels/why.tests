@@ -93,3 +93,17 @@ test "a count with no ballot types is explained by district alone" {
   tab = open_with(Source { batches: "Time,Batch,Ward,A,B\n21:10,1,N,5,0\n21:20,2,S,9,1" })
   expect account(tab)[1].ends_with("A was 13 ahead of B. A gained most from S (+8).")
 }
+
+// Ash is called at 21:00, with a lead of 140 and 120 ballots left, and that's withdrawn at 22:00.
+const revised = Source {
+  batches: "Time,Batch,Ward,Ash,Birch\n20:00,1,North,60,40\n21:00,2,North,150,30\n23:00,3,North,20,60",
+  expected: "Ward,Expected,Time\nNorth,400\nNorth,700,22:00",
+}
+
+test "a call that was made and withdrawn between the cursors is in the words that are copied" {
+  tab = open_with(revised)
+  set_cursors(tab, "20:00", "23:00")
+  tab.click("Copy the explanation")
+  expect account(tab)[1].ends_with(". The call for Ash was withdrawn at 22:00.")
+  expect tab.copied() == "Untitled count: {account(tab)[1]}"
+}
