@@ -1,7 +1,7 @@
 // A swing in plain sentences, which an official can read out or paste into a reply.
 import ../rules/count { Pair, Time }
 import ../rules/ledger { Entry }
-import ../rules/night { Night }
+import ../rules/night { Night, is_withdrawn_at }
 import ../rules/standing {
   Standing, is_beyond_reach, is_called_by_the_rule, is_true_of, standing_at,
 }
@@ -9,6 +9,18 @@ import ../rules/swing { Swing, entries_between, swing_between }
 import ../words { favored, many, name, when }
 
 pub fn explain(night: Night, pair: Pair, from: Time, to: Time) -> List<Text> {
+  // No call that was withdrawn after A, up to and including B, is passed over.
+  claim every who: Size {
+    every time: Time {
+      if from < time <= to and is_withdrawn_at(night.ledger.count, who, time) {
+        any sentence in result {
+          sentence == "The call for {name(night, who)} was withdrawn at {when(night, time)}."
+            or sentence.contains(" calls were withdrawn, the last at ")
+        }
+      }
+    }
+  }
+
   if from == to {
     return ["Both cursors are at {when(night, to)}, when {position(night, pair, to)}."]
   }

@@ -36,3 +36,48 @@ test "the explanation quotes the kind and the district that a clerk finds gave t
   district = greater("North", districts[0], "South", districts[1], "")
   expect quoted == "{gainer} gained most from {kind} and, by district, from {district}."
 }
+
+// Who a clerk finds to be beyond reach, from the sheets and the estimates.
+fn clerks_call(count: Count, time: Time) -> Size? {
+  sheets = sheets_at(count, time)
+  var left = 0
+  for i, district in count.districts {
+    expected = try (try district.estimates.last_where(it => it.since <= time)).ballots
+    counted = sheets.filter(it => it.district == i).sum(it => it.ballots)
+    if counted > expected { return none }
+    left += expected - counted
+  }
+
+  votes = [0, 1, 2].map(i => sheets.sum(it => it.votes[i]))
+  votes.find_where(mine => votes.count(other => mine - other > left) == 2)
+}
+
+test "the explanation tells of just the calls that a clerk saw withdrawn" (evening: Evening) {
+  count = evening.count()
+  night = Night(count)
+  for from in -1..=5 {
+    var withdrawn = List<(Size, Time)>()
+    for to in from + 1..=6 {
+      if clerks_call(count, to - 1) is some(who) and clerks_call(count, to) != who {
+        withdrawn.push((who, to))
+      }
+
+      sentences = explain(night, Pair { upper: 2, lower: 0 }, from, to)
+      told = sentences.filter(sentence => sentence.contains("withdrawn"))
+      (who, time) = withdrawn.last() else {
+        expect told.is_empty()
+        continue
+      }
+
+      sentence = if withdrawn.size == 1 {
+        "The call for {count.candidates[who]} was withdrawn at {when(night, time)}."
+      } else {
+        "{withdrawn.size} calls were withdrawn, the last at {when(night, time)}."
+      }
+
+      // Only the sentence about how the call stands at B may follow it.
+      after = if clerks_call(count, from) == clerks_call(count, to) { 0 } else { 1 }
+      expect told == [sentence] and sentences[sentences.size - 1 - after] == sentence
+    }
+  }
+}

@@ -299,3 +299,10 @@ pub spec fn happens(night: Night, event: Event, moment: Size) -> Bool {
 spec fn last_leader_in(moments: [Standing]) -> Size? {
   moments.last_where(moment => moment.lead is not none)?.lead?.leader
 }
+
+// The candidate was beyond reach a second before this one, and now isn't.
+pub spec fn is_withdrawn_at(count: Count, who: Size, time: Time) -> Bool {
+  not is_beyond_reach(count, who, time) and any before: Time {
+    before + 1 == time and is_beyond_reach(count, who, before)
+  }
+}
