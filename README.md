@@ -74,6 +74,7 @@ charted until each is marked, and at least two are candidates.
    number is unknown.
 3. In a newly pasted count, nobody is a candidate unless you said so.
 4. A column that you leave out changes no total and no call.
+5. An explanation never passes over a call that was withdrawn between its cursors.
 
 Where the brief is silent, the page does this:
 
@@ -82,7 +83,8 @@ Where the brief is silent, the page does this:
   again, add a revised estimate.
 - **A call can be withdrawn** by a correction or a revised estimate. The gold marker is the call
   that has held up to the latest report, and earlier ones stay among the turning points, and in the
-  leader's lane by the clock. A call is only as good as the estimates.
+  leader's lane by the clock. The explanation names a call that was withdrawn after A, up to and
+  including B, or counts them if there were several. A call is only as good as the estimates.
 - **A lead is over the nearest rival,** whichever two candidates are plotted. One that only equals
   the outstanding ballots can still be caught. Blank ballots count as counted.
 - **Reports with the same time take effect together,** so the cursors can't part them, though each
@@ -162,9 +164,12 @@ only tested that a district has no estimate but those that were pasted.
   "unknown" at just those when the outstanding ballots are. By ballots, each place has the state of
   the latest moment that had counted no more than that (`spells_of`, `is_fair_at_every_second`). This
   is in seconds and ballots, and scaling it to the window is only tested (`bands_in`).
-- The explanation's sentence about a call is there exactly when the call at B differs from that at A.
-  It names who is beyond reach, or else who no longer is (`change_of_call`). So it says nothing of a
-  call that was both made and withdrawn between them.
+- The explanation's sentence about who is beyond reach is there exactly when the call at B differs
+  from that at A. It names who is, or else who no longer is (`change_of_call`).
+- If a call was withdrawn at any second after A, up to and including B, the explanation gives its
+  candidate and time, or says that several were (`explain`). The list that it's written from has just
+  those withdrawals (`Night.withdrawals`). How many it says, which it calls the last, and that it's
+  silent when there are none, are only tested, against a clerk's on generated counts.
 
 **Swings** (rules/swing.stet)
 

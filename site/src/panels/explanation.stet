@@ -42,6 +42,7 @@ pub fn explain(night: Night, pair: Pair, from: Time, to: Time) -> List<Text> {
     },
     notable_reports(night, pair, entries),
     revisions(night, from, to),
+    withdrawn_calls(night, from, to),
     change_of_call(night, standing_at(night.ledger, from), standing_at(night.ledger, to)),
   ]
 
@@ -129,6 +130,16 @@ fn revisions(night: Night, from: Time, to: Time) -> Text? {
   [before, after] = [from, to].map(time => words.known(district.expected_at(time)).lower_ascii())
     else panic("there are two times")
   "The ballots expected from {district.name} went from {before} to {after}."
+}
+
+fn withdrawn_calls(night: Night, from: Time, to: Time) -> Text? {
+  withdrawals = night.withdrawals(from, to)
+  last = try withdrawals.last()
+  if withdrawals.size == 1 {
+    return "The call for {name(night, last.candidate)} was withdrawn at {when(night, last.time)}."
+  }
+
+  "{withdrawals.size.with_commas()} calls were withdrawn, the last at {when(night, last.time)}."
 }
 
 fn change_of_call(night: Night, before: Standing, after: Standing) -> Text? {

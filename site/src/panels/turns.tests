@@ -41,6 +41,7 @@ test "a raised estimate withdraws the call, and the page says why" {
   expect tab.texts(css(".explanation")) == [
     "At 03:00 Ash was 270 ahead of Birch. No batch or correction followed by 03:30. "
       + "The ballots expected from South went from 550 to 700. "
+      + "The call for Ash was withdrawn at 03:30. "
       + "With 400 ballots outstanding, Ash was no longer beyond reach.",
   ]
 }

@@ -107,3 +107,24 @@ test "a call that was made and withdrawn between the cursors is in the words tha
   expect account(tab)[1].ends_with(". The call for Ash was withdrawn at 22:00.")
   expect tab.copied() == "Untitled count: {account(tab)[1]}"
 }
+
+test "a call that's withdrawn at B is told before how it stands, and one at A isn't told" {
+  tab = open_with(revised)
+  set_cursors(tab, "21:00", "22:00")
+  expect account(tab)[1].ends_with(
+    "The call for Ash was withdrawn at 22:00. With 420 ballots outstanding, Ash was no longer beyond reach."
+  )
+
+  set_cursors(tab, "22:00", "23:00")
+  expect account(tab)[1].ends_with("moved 40 votes toward Birch.")
+}
+
+test "several withdrawn calls are counted" {
+  tab = open_with(Source {
+    ..revised,
+    expected: "{revised.expected}\nNorth,300,22:15\nNorth,700,22:30",
+  })
+
+  set_cursors(tab, "20:00", "23:00")
+  expect account(tab)[1].ends_with(". 2 calls were withdrawn, the last at 22:30.")
+}

@@ -300,6 +300,49 @@ spec fn last_leader_in(moments: [Standing]) -> Size? {
   moments.last_where(moment => moment.lead is not none)?.lead?.leader
 }
 
+pub data Withdrawal { candidate: Size, time: Time }
+
+// The calls that were withdrawn after one time, up to and including another.
+pub fn Night.withdrawals(self, from: Time, to: Time) -> List<Withdrawal> {
+  claim every it: Withdrawal {
+    result.has(it) == (from < it.time <= to and is_withdrawn_at(@ledger.count, it.candidate, it.time))
+  }
+
+  prove every it: Withdrawal {
+    is_withdrawn_at(@ledger.count, it.candidate, it.time) == (@moments[@moment_at(it.time)].time == it.time and happens(self, :call_withdrawn(it.candidate), @moment_at(it.time)))
+  } by {
+    withdrawals_are_turns(self, it.candidate, it.time)
+  }
+
+  @turns().filter_map(turn => {
+    time = @moments[turn.moment].time
+    if turn.event is :call_withdrawn(candidate) and from < time <= to {
+      some(Withdrawal { candidate, time })
+    } else {
+      none
+    }
+  })
+}
+
+// A call is only ever withdrawn at a moment, since nothing changes between them.
+proof fn withdrawals_are_turns(night: Night, who: Size, time: Time) {
+  spec moment = night.moment_at(time)
+  claim is_withdrawn_at(night.ledger.count, who, time)
+    == (night.moments[moment].time == time and happens(night, :call_withdrawn(who), moment))
+
+  count = night.ledger.count
+  opens_on_nothing(night)
+  moment_at_is_true(night, time)
+  is_called_by_the_rule(Standing { ..night.moments[moment], time }, count)
+  is_called_by_the_rule(night.moments[moment], count)
+  if time > Int.min_value() {
+    before = night.moments[night.moment_at(time - 1)]
+    moment_at_is_true(night, time - 1)
+    is_called_by_the_rule(Standing { ..before, time: time - 1 }, count)
+    is_called_by_the_rule(before, count)
+  }
+}
+
 // The candidate was beyond reach a second before this one, and now isn't.
 pub spec fn is_withdrawn_at(count: Count, who: Size, time: Time) -> Bool {
   not is_beyond_reach(count, who, time) and any before: Time {
