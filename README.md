@@ -11,16 +11,6 @@ It's written in Stet, whose pages are experimental. It has been tried only in Ch
     stet prove          # proves the claims
     stet release        # writes the site to site/dist
 
-## Open questions for the owner
-
-Each of these can give a wrong chart today.
-
-- **Should commas be allowed between unspaced numbers?** `1,200,600` under `Ash,Birch,Blank` is three
-  numbers, though it may be two with the blanks left out. Asking for tabs, or for a `Total`, would
-  settle it, but would refuse ordinary CSV files.
-- **Should a call wait for a list of all the districts?** One that's in no table is left out, so a
-  lead can be called with its ballots still to come. A citywide total could be asked for as a check.
-
 ## Using it
 
 - **Open** one of three invented counts, or **paste a count** of your own.
@@ -85,6 +75,9 @@ Where the brief is silent, the page does this:
   that has held up to the latest report, and earlier ones stay among the turning points, and in the
   leader's lane by the clock. The explanation names a call that was withdrawn after A, up to and
   including B, or counts them if there were several. A call is only as good as the estimates.
+- **A call covers only the districts in the tables.** One that's in no table is left out, and no
+  citywide total is asked for. So the text under a call, and the editor's summary, say how many
+  districts the three tables name.
 - **A lead is over the nearest rival,** whichever two candidates are plotted. One that only equals
   the outstanding ballots can still be caught. Blank ballots count as counted.
 - **Reports with the same time take effect together,** so the cursors can't part them, though each
@@ -156,7 +149,9 @@ only tested that a district has no estimate but those that were pasted.
   (`the_marker_is_exact`). There's no marker if the count ends uncalled (`Night.decided_at`).
 - The headline says "passed beyond reach", with that candidate and time, exactly when the count ends
   called. Otherwise it says that there's a tie, or gives the lead and whether it can be caught or
-  can't be called (`verdict_on`). How a time is written is only tested.
+  can't be called (`verdict_on`). The text under a call ends with the number of the count's
+  districts. How a time is written, and that the count has no district that no table names, are only
+  tested.
 - The turning points are all of the changes of lead, calls and withdrawn calls, in order, and nothing
   else (`Night.turns`). Each has a stretch for the cursors that ends on it, and for a call, that
   stretch begins before the call changed (`chapters_of`).

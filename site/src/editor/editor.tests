@@ -25,7 +25,7 @@ test "a count that's pasted from a spreadsheet is charted, and is still there af
   tab = open_tab("/")
   paste_village(tab)
   expect findings(tab) == [
-    "5 batches and 1 correction, from 21:00 to 04:00 the next day. Candidates: Ash, Birch, Cedar.",
+    "5 batches and 1 correction, from 21:00 to 04:00 the next day. The tables name 2 districts. Candidates: Ash, Birch, Cedar.",
   ]
 
   tab.click("Chart this count")

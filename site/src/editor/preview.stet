@@ -15,6 +15,7 @@ pub fn describe(count: Count) -> Text {
   corrections = many(count.reports.size - count.batches.size, "correction", "corrections")
   "{many(count.batches.size, "batch", "batches")} and {corrections}, "
     + "from {clock.time_of_day(first.time)} to {clock.time_of_day(last.time)}{later}. "
+    + "The tables name {many(count.districts.size, "district", "districts")}. "
     + "Candidates: {count.candidates.join(", ")}."
 }
 

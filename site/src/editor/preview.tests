@@ -35,3 +35,15 @@ test "a count with dates leaves no doubt about the day" {
 
   expect doubts_about(count).is_empty()
 }
+
+test "the summary counts a district that only one of the tables names" {
+  :sound(count) = read_count(
+    Source {
+      batches: "Time,Batch,Ward,A,B\n21:00,1,North,5,0\n21:00,2,NORTH,5,0",
+      corrections: "Time,Batch,Ward,A,B\n22:00,1,East,5,0",
+      expected: "Ward,Expected\nWest,20",
+    }.with_rest_as_candidates()
+  ) else panic("the count is sound")
+
+  expect describe(count).contains(" The tables name 3 districts. ")
+}

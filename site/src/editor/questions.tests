@@ -53,6 +53,7 @@ test "a count waits until each unknown heading is marked, and is then charted by
   for _ in 0..2 {
     expect result(tab) == ["Ash passed beyond reach at 22:00", "Ash", "170", "Birch", "150"]
     expect closing_figures(tab) == ["170", "150", "7", "327", "8", "Ash by 20", "Yes"]
+    expect tab.texts(css(".detail"))[0].ends_with("This covers only the 2 districts in the tables.")
     tab.reload()
   }
 }
@@ -92,6 +93,7 @@ test "a column can be marked as the total, and there still have to be two candid
   tab.click("Chart this count")
   expect tab.texts(css("h1")) == ["Ash passed beyond reach at 21:00"]
   expect closing_figures(tab) == ["120", "60", "5", "185", "15", "Ash by 60", "Yes"]
+  expect tab.texts(css(".detail"))[0].ends_with("This covers only the 1 district in the tables.")
 
   tab.click("Edit my count")
   paste_over(tab, "Batches", rows.replace("185", "179"))

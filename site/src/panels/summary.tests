@@ -12,10 +12,20 @@ test "the headline says when the lead passed beyond reach, beside the latest tot
     "Village reeve",
     "Ash passed beyond reach at 03:00",
     "The lead was then 270 votes, with 250 ballots left to count. "
-      + "It has exceeded the outstanding ballots ever since, up to 04:00.",
+      + "It has exceeded the outstanding ballots ever since, up to 04:00. "
+      + "This covers only the 2 districts in the tables.",
   ]
 
   expect tab.texts(css(".totals div")) == ["Ash 520 59.4%", "Birch 300 34.3%", "Cedar 55 6.3%"]
+}
+
+test "a call counts each district that any table names, and counts it once" {
+  // East is where S1 was refiled, and West has no batch.
+  expect verdict_for(Source {
+    batches: "Time,Batch,Ward,A,B\n21:00,N1,North,50,0\n22:00,S1,South,5,5",
+    corrections: "Time,Batch,Ward,A,B\n23:00,S1,East,5,5",
+    expected: "Ward,Expected,Time\nNORTH,50\nSouth,10\nSouth,0,23:00\nEast,10\nWest,3",
+  })[1].ends_with(" This covers only the 4 districts in the tables.")
 }
 
 test "a lead that only equals the outstanding ballots can still be caught" {

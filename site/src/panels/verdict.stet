@@ -22,6 +22,11 @@ pub fn verdict_on(night: Night) -> Verdict {
     }
   }
 
+  // A call says how many districts it covers.
+  claim if any who: Size { is_beyond_reach(count, who, last.time) } {
+    result.detail.ends_with(" This covers only the {many(count.districts.size, "district", "districts")} in the tables.")
+  }
+
   // Otherwise it's one of these, and none of them is a call.
   claim if every who: Size { not is_beyond_reach(count, who, last.time) } {
     match last.lead {
@@ -40,10 +45,11 @@ pub fn verdict_on(night: Night) -> Verdict {
   leader = name(night, lead.leader)
   if night.decided_at() is some(moment) {
     then = night.moments[moment]
+    districts = many(night.count().districts.size, "district", "districts")
     proof the_marker_is_exact(night)
     return Verdict {
       headline: "{leader} passed beyond reach at {when(night, then.time)}",
-      detail: why_decided(night, then),
+      detail: "{why_decided(night, then)} This covers only the {districts} in the tables.",
     }
   }
 
