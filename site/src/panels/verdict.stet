@@ -24,7 +24,9 @@ pub fn verdict_on(night: Night) -> Verdict {
 
   // A call says how many districts it covers.
   claim if any who: Size { is_beyond_reach(count, who, last.time) } {
-    result.detail.ends_with(" This covers only the {many(count.districts.size, "district", "districts")} in the tables.")
+    result.detail.ends_with(
+      " This covers only the {many(count.districts.size, "district", "districts")} in the tables."
+    )
   }
 
   // Otherwise it's one of these, and none of them is a call.

@@ -305,11 +305,14 @@ pub data Withdrawal { candidate: Size, time: Time }
 // The calls that were withdrawn after one time, up to and including another.
 pub fn Night.withdrawals(self, from: Time, to: Time) -> List<Withdrawal> {
   claim every it: Withdrawal {
-    result.has(it) == (from < it.time <= to and is_withdrawn_at(@ledger.count, it.candidate, it.time))
+    result.has(it)
+      == (from < it.time <= to and is_withdrawn_at(@ledger.count, it.candidate, it.time))
   }
 
   prove every it: Withdrawal {
-    is_withdrawn_at(@ledger.count, it.candidate, it.time) == (@moments[@moment_at(it.time)].time == it.time and happens(self, :call_withdrawn(it.candidate), @moment_at(it.time)))
+    is_withdrawn_at(@ledger.count, it.candidate, it.time)
+      == (@moments[@moment_at(it.time)].time == it.time
+        and happens(self, :call_withdrawn(it.candidate), @moment_at(it.time)))
   } by {
     withdrawals_are_turns(self, it.candidate, it.time)
   }
@@ -345,7 +348,6 @@ proof fn withdrawals_are_turns(night: Night, who: Size, time: Time) {
 
 // The candidate was beyond reach a second before this one, and now isn't.
 pub spec fn is_withdrawn_at(count: Count, who: Size, time: Time) -> Bool {
-  not is_beyond_reach(count, who, time) and any before: Time {
-    before + 1 == time and is_beyond_reach(count, who, before)
-  }
+  not is_beyond_reach(count, who, time)
+    and any before: Time { before + 1 == time and is_beyond_reach(count, who, before) }
 }
