@@ -58,10 +58,5 @@ pub fn listed(names: [Text]) -> Text {
   }
 }
 
-// The style sheet has eight colors, and gives a candidate theirs by this number.
-pub fn hue(candidate: Size?) -> Int {
-  if candidate is some(position) { position % 8 + 1 } else { 0 }
-}
-
 expect listed(["A", "B", "C"]) == "A, B and C"
 expect listed(["A", "B", "C", "D"]) == "A, B and 2 others"

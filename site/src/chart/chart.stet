@@ -84,7 +84,7 @@ view ZoomButtons() {
 
 view Side(label: Str, candidate: Size, on.choose: Size) {
   <select
-    class="candidate-{words.hue(candidate)}"
+    class="candidate-{lens.hue(candidate)}"
     aria-label={label}
     value={candidate}
     on.change={on.choose(value)}

@@ -17,7 +17,7 @@ pub view MarginPlot() {
   <div class="plot">
     for margin in multiples_in(@plot.scale, round_step(@plot.scale.width() / 7.0)) {
       <div
-        class="level candidate-{words.hue(words.favored(lens.pair, margin))}"
+        class="level candidate-{lens.hue(words.favored(lens.pair, margin))}"
         class.even={margin == 0}
         style.top="{@plot.y(margin)}%"
       >
@@ -36,20 +36,20 @@ pub view MarginPlot() {
       <clipPath id="below-even"><rect y={@zero} width="100" height={100.0 - @zero}/></clipPath>
       <path class="zone" d={@plot.upper_zone}/>
       <path class="zone" d={@plot.lower_zone}/>
-      <g class="above candidate-{words.hue(lens.pair.upper)}">
+      <g class="above candidate-{lens.hue(lens.pair.upper)}">
         <path class="area" d={@plot.area}/>
         <path class="line" d={@plot.line}/>
       </g>
-      <g class="below candidate-{words.hue(lens.pair.lower)}">
+      <g class="below candidate-{lens.hue(lens.pair.lower)}">
         <path class="area" d={@plot.area}/>
         <path class="line" d={@plot.line}/>
       </g>
     </svg>
     if @zero > 0.0 {
-      <span class="side top candidate-{words.hue(lens.pair.upper)}">"↑ {@upper} ahead"</span>
+      <span class="side top candidate-{lens.hue(lens.pair.upper)}">"↑ {@upper} ahead"</span>
     }
     if @zero < 100.0 {
-      <span class="side bottom candidate-{words.hue(lens.pair.lower)}">"↓ {@lower} ahead"</span>
+      <span class="side bottom candidate-{lens.hue(lens.pair.lower)}">"↓ {@lower} ahead"</span>
     }
     <Corrections/>
     <Call/>
@@ -92,7 +92,7 @@ pub view LeaderLane() {
     <span class="lane-name">"Leader"</span>
     for i, band in bands_in(desk.night, lens.track, lens.window) key i {
       <div
-        class="band {band.spell.reach.name} candidate-{words.hue(band.spell.leader)}"
+        class="band {band.spell.reach.name} candidate-{lens.hue(band.spell.leader)}"
         style.left="{band.span.from.round_to(2)}%"
         style.width="{band.span.width().round_to(2)}%"
       >
@@ -118,11 +118,11 @@ pub view BatchLane() {
       aria-label="What each report did to the margin"
     >
       <path
-        class="bars candidate-{words.hue(lens.pair.upper)}"
+        class="bars candidate-{lens.hue(lens.pair.upper)}"
         d={outline(@bars.filter(bar => bar.net > 0))}
       />
       <path
-        class="bars candidate-{words.hue(lens.pair.lower)}"
+        class="bars candidate-{lens.hue(lens.pair.lower)}"
         d={outline(@bars.filter(bar => bar.net < 0))}
       />
       <path class="bars candidate-0" d={outline(@bars.filter(bar => bar.net == 0))}/>
@@ -141,7 +141,7 @@ view BarLabel(bar: Bar) {
 
   <div class="bar-label" class.under={bar.net >= 0} style.left="{from}%" style.width="{to - from}%">
     <span>{desk.night.count().batches[report.batch]}</span>
-    <b class="candidate-{words.hue(words.favored(lens.pair, bar.net))}">
+    <b class="candidate-{lens.hue(words.favored(lens.pair, bar.net))}">
       "+{bar.net.abs().with_commas()}"
     </b>
   </div>

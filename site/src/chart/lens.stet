@@ -1,5 +1,6 @@
 // How the open count is being looked at.
 import ../desk
+import ../hues { hue_of }
 import ../rules/count { Pair, Time }
 import ./track { Axis, Span, Track, between }
 import ./zoom
@@ -56,6 +57,11 @@ pub fn compare(upper: Size, lower: Size) {
   } else {
     Pair { upper, lower }
   }
+}
+
+// Every part of the page takes a candidate's color from here.
+pub fn hue(candidate: Size?) -> Int {
+  if candidate is some(position) { hue_of(position, @pair) } else { 0 }
 }
 
 // Zooms in on two candidates between two times. Neither changes sides if they're already shown.

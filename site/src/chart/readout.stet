@@ -26,7 +26,7 @@ pub view Readout(position: Size) {
 }
 
 view Margin(votes: Int) {
-  <b class="candidate-{words.hue(words.favored(lens.pair, votes))}">
+  <b class="candidate-{lens.hue(words.favored(lens.pair, votes))}">
     {words.margin(desk.night, lens.pair, votes)}
   </b>
 }

@@ -38,7 +38,7 @@ pub view Split(swing: Swing) {
 
 // Votes toward the upper candidate have a plus, and those toward the lower have a minus.
 pub view Net(votes: Int, heat: F64 = 0.0) {
-  <span class="net candidate-{words.hue(words.favored(lens.pair, votes))}" style.--heat={heat}>
+  <span class="net candidate-{lens.hue(words.favored(lens.pair, votes))}" style.--heat={heat}>
     {words.signed(votes)}
   </span>
 }

@@ -1,6 +1,7 @@
 // The whole race at each of the two cursors.
 import fields
 import extra/data_table
+import ../chart/lens
 import ../cursors
 import ../desk
 import ../rules/standing { Reach, Standing, standing_at }
@@ -46,7 +47,7 @@ pub view Standings() {
     <data_table.Table table={@table} label="Totals at the cursors" cards={false} class="figures">
       view cell(line, field) {
         if field == "label" and line.candidate is some(candidate) {
-          <b class="tinted candidate-{words.hue(candidate)}">{line.label}</b>
+          <b class="tinted candidate-{lens.hue(candidate)}">{line.label}</b>
         } else {
           {@table.cell_text(line, field)}
         }

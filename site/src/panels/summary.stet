@@ -1,3 +1,4 @@
+import ../chart/lens
 import ../desk
 import ../words
 import ./verdict { verdict_on }
@@ -19,7 +20,7 @@ pub view Summary() {
     </div>
     <dl class="totals">
       for candidate in @ranked {
-        <div class="candidate-{words.hue(candidate)}">
+        <div class="candidate-{lens.hue(candidate)}">
           <dt>{words.name(desk.night, candidate)}</dt>
           <dd>{@votes[candidate].with_commas()}</dd>
           <dd class="share">{share(@votes[candidate], @votes.sum())}</dd>

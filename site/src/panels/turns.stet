@@ -24,7 +24,7 @@ view TurnButton(chapter: Chapter) {
   }
 
   <button
-    class="small candidate-{words.hue(who)}"
+    class="small candidate-{lens.hue(who)}"
     aria-pressed={cursors.stretch.from == chapter.from and cursors.stretch.to == chapter.to}
     on.click={open(chapter)}
   >

@@ -21,7 +21,7 @@ pub view Why() {
         <Icon name={icons.clipboard}/><span class="wide-only">"Copy"</span>
       </button>
     </div>
-    <h2 class="candidate-{words.hue(words.favored(lens.pair, @moved.net()))}">
+    <h2 class="candidate-{lens.hue(words.favored(lens.pair, @moved.net()))}">
       if @moved.net() == 0 { "No swing" } else { {toward(desk.night, lens.pair, @moved.net())} }
     </h2>
     <p class="explanation">{@sentences.join(" ")}</p>
