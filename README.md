@@ -80,6 +80,8 @@ Where the brief is silent, the page does this:
   districts the three tables name.
 - **A lead is over the nearest rival,** whichever two candidates are plotted. One that only equals
   the outstanding ballots can still be caught. Blank ballots count as counted.
+- **The first ten candidates have a color each.** Any others share the ninth's and the tenth's, and one
+  of them changes color, all over the page, while it's plotted against a rival who has the same.
 - **Reports with the same time take effect together,** so the cursors can't part them, though each
   has its own bar.
 - **A swing has what came after A, up to and including B.** A correction adds just the difference
@@ -174,6 +176,12 @@ only tested that a district has no estimate but those that were pasted.
 - The reports that the explanation counts are just those after A, up to and including B
   (`entries_between`).
 
+**Colors** (hues.stet)
+
+- The two plotted candidates have different color numbers (`plotted_candidates_differ`), and the first
+  ten candidates keep theirs whoever is plotted (`hue_of`). That the numbers are different colors, and
+  that each part of the page uses them, is only tested.
+
 ## What's checked as it runs
 
 A count's reports and estimates are in time order, each report names a batch, a district and a type
@@ -206,6 +214,7 @@ whenever a count is built.
 | paste/, invented/ | Reading the three tables, and writing made-up ones |
 | chart/ | The chart's geometry, views and gestures |
 | panels/, editor/ | The headline, the explanation, the tables and the editor |
+| hues.stet | The candidates' colors |
 | desk.stet, cursors.stet, chapters.stet | Which count is open, where the cursors are, and where a turning point puts them |
 
 It uses Stet's look, data_table, gestures, code_view, uploads, icons, dialog, menus, toasts and

@@ -17,6 +17,8 @@
 .candidate-6 { --hue: light-dark(#4d7c0f, #a9dd62); }
 .candidate-7 { --hue: light-dark(#86592d, #dcb48c); }
 .candidate-8 { --hue: light-dark(#a21caf, #ee96f7); }
+.candidate-9 { --hue: light-dark(#6b0012, #ff4d6a); }
+.candidate-10 { --hue: light-dark(#004a12, #1fbf3a); }
 
 .page {
   max-width: 100rem;

@@ -35,3 +35,15 @@ test "the first and ninth candidates differ in color, and each has one color all
   expect hues_of(tab, ".split-table .net", showing: "+") == ash
   expect hues_of(tab, ".split-table .net", showing: "−") == ivy
 }
+
+test "two candidates who would share a color differ once they're plotted together" with test_tabs {
+  tab = open_with(crowded)
+  tab.type("Candidate above", "Kapok")
+  expect hues_of(tab, ".below") == [9] and hues_of(tab, ".above") == [10]
+  for part in [".totals div", ".standings b"] {
+    expect hues_of(tab, part, showing: "Ivy") == [9]
+      and hues_of(tab, part, showing: "Kapok") == [10]
+  }
+
+  expect hues_of(tab, ".split-table .net", showing: "−") == [9]
+}
