@@ -334,13 +334,10 @@ proof fn withdrawals_are_turns(night: Night, who: Size, time: Time) {
     == (night.moments[moment].time == time and happens(night, :call_withdrawn(who), moment))
 
   count = night.ledger.count
-  opens_on_nothing(night)
   moment_at_is_true(night, time)
   is_called_by_the_rule(Standing { ..night.moments[moment], time }, count)
-  is_called_by_the_rule(night.moments[moment], count)
   if time > Int.min_value() {
     before = night.moments[night.moment_at(time - 1)]
-    moment_at_is_true(night, time - 1)
     is_called_by_the_rule(Standing { ..before, time: time - 1 }, count)
     is_called_by_the_rule(before, count)
   }
