@@ -115,17 +115,18 @@ they don't rule out a panic.
 
 - Every line of a table is one of its rows, unless it has no cells or repeats the headings
   (`read_sheet`).
-- Either the count is refused with a reason, or every row is in it (`read_count`). It then has as
-  many reports as rows of batches and corrections, and each row has a report with its time, its votes
-  and the names that it gives. Each row of expected ballots has its estimate.
+- Either the count is refused with a reason or for a heading with no mark, or every row is in it
+  (`read_count`). It then has as many reports as rows of batches and corrections, and each row has a
+  report with its time, its votes and the names that it gives. Each row of expected ballots has its
+  estimate.
 - Each candidate is a heading that was marked as one, so a column that's left out never is
   (`read_count`). That the editor passes on just the marks that you chose is only tested.
 - A time with no date is never put before 17:00 on election day, or at noon on the next or later
   (`read_stamp`). That an afternoon time is refused, and not moved, is only tested.
 
 These stop at the cell. The claims and the code use the same functions to split a text into lines and
-cells, find a column or its mark, read a number or a time, and match names, and those are only tested. It's also
-only tested that a district has no estimate but those that were pasted.
+cells, find a column or its mark, read a number or a time, and match names, and those are only
+tested. It's also only tested that a district has no estimate but those that were pasted.
 
 **Totals** (rules/)
 
@@ -180,7 +181,7 @@ only tested that a district has no estimate but those that were pasted.
 
 - The two plotted candidates have different color numbers (`plotted_candidates_differ`), and the first
   ten candidates keep theirs whoever is plotted (`hue_of`). That the numbers are different colors, and
-  that each part of the page uses them, is only tested.
+  that the totals, the chart, the turning points and the split use them, is only tested.
 
 ## What's checked as it runs
 

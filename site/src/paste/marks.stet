@@ -15,6 +15,7 @@ pub Mark is Json
 pub data Choice { heading: Text, mark: Mark }
 pub Choice is Json
 
+// A later choice replaces an earlier one.
 pub fn mark_of(heading: Str, marks: [Choice]) -> Mark? {
   name = key_of(heading)
   marks.last_where(choice => choice.heading == name)?.mark

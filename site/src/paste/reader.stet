@@ -11,6 +11,8 @@ import ./sheet { Role, Row, Sheet, key_of }
 import ./source { Box, Source }
 
 pub data Problem { box: Box, line: Size, message: Text }
+
+// A count is unmarked while one of its unknown headings has no mark.
 pub type Reading = sound(Count) | flawed(List<Problem>) | unmarked
 
 const words_for_unknown: List<Text> = ["", "?", "unknown"]
