@@ -30,15 +30,22 @@ rows and columns may be in any order.
     Time, Batch, Okafor, Lindqvist, Blank, Note               ← Corrections
     03:00, H-1, 380, 412, 3, Columns swapped
 
-    District, Expected, Time                                  ← Expected ballots
-    Harbor, 11200
-    Harbor, 11650, 02:30
-    Old Town, unknown
+    District, Type, Expected, Left, Time                      ← Expected ballots
+    Harbor, , 11200
+    Harbor, , 11650, , 02:30
+    Harbor, Mail, , 90, 03:10
+    Old Town, , unknown
+    Old Town, , , finished, 04:00
 
 `Type`, `Blank`, `Total` and `Note` are optional. A correction gives its batch's whole figures, with a
 `Total` or each column of blanks if the batches have either. It may also give a new `District` or
 `Type`. A note can't be just a number. Times can be written as `21:05:30`, `9:05 pm` or
 `2026-11-03 21:05`. Names that differ only in case or spacing are the same name.
+
+The expected ballots need `Expected`, which is a total, or `Left`, which is what's still to count, or
+both columns. `Left` holds a number, `unknown`, or `finished`, which means 0. A row that fills both,
+or a `Left` with no time, is a line to mend, and one that fills neither means unknown. Among the
+batches, Left is a heading like any other, and can be a candidate.
 
 The editor asks what each heading among the batches is, unless the page knows it. The count can't be
 charted until each is marked, and at least two are candidates.
@@ -65,13 +72,33 @@ charted until each is marked, and at least two are candidates.
 3. In a newly pasted count, nobody is a candidate unless you said so.
 4. A column that you leave out changes no total and no call.
 5. An explanation never passes over a call that was withdrawn between its cursors.
+6. No ballots are assumed away. A district never shows fewer than its latest row leaves, and silence
+   about a type is never taken for finished.
+7. A count with no `Left` or `Type` among its expected ballots has the figures and calls that it had
+   before there were such columns.
+
+What a district has left follows from its rows of expected ballots:
+
+- **`Left` is what remains after all reports up to and including its time.** From then on, each batch
+  counts against it by the ballots that the batch has gained since that time, wherever it's now filed.
+  So refiling an earlier batch changes nothing, and ballots that a correction takes away are left
+  again. Below zero, the number is unknown, even after `finished`.
+- **A row with a type** covers only that type, and replaces that type's earlier row. **One with no
+  type** covers the whole district, and replaces all its earlier rows. Two rows for a district at one
+  time, or both with none, are a line to mend unless they name two different types.
+- **Once a district has a row in force for every type,** its number is their sum. That's every type
+  that any table names, including Unstated if a batch has no type.
+- **Until then its whole-district row stands.** The number is unknown if there's none, or if the typed
+  rows leave more ballots than that row does.
+- **A type that's unknown or below zero makes its district unknown.** One type's excess never cancels
+  another's uncounted ballots.
 
 Where the brief is silent, the page does this:
 
 - **The number outstanding is unknown** if any district has no estimate, or has counted more than
   its estimate. One district's excess never cancels another's uncounted ballots. To get a call
-  again, add a revised estimate.
-- **A call can be withdrawn** by a correction or a revised estimate. The gold marker is the call
+  again, add a revised estimate, or what the district has left.
+- **A call can be withdrawn** by a report or a row of expected ballots. The gold marker is the call
   that has held up to the latest report, and earlier ones stay among the turning points, and in the
   leader's lane by the clock. The explanation names a call that was withdrawn after A, up to and
   including B, or counts them if there were several. A call is only as good as the estimates.
