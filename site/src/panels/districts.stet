@@ -4,7 +4,6 @@ import extra/data_table
 import ../cursors
 import ../desk
 import ../rules/count { Time }
-import ../rules/standing { outstanding_in }
 import ../words
 
 data Line { name: Text, counted: Int, expected: Int?, outstanding: Int? }
@@ -59,6 +58,6 @@ fn lines_at(time: Time) -> List<Line> {
     name: districts[i].name,
     counted: counted[i],
     expected: districts[i].expected_at(time),
-    outstanding: outstanding_in(districts[i], counted[i], time),
+    outstanding: desk.night.ledger.backlog.outstanding_in(i, time),
   })
 }

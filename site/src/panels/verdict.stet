@@ -1,7 +1,7 @@
 // The page's headline, which says how the count stands after its latest report.
 import ../rules/night { Night, is_decided_at, the_marker_is_exact }
 import ../rules/standing {
-  Standing, is_beyond_reach, is_called_by_the_rule, is_known, outstanding_in,
+  Standing, is_beyond_reach, is_called_by_the_rule, is_known,
 }
 import ../words { listed, many, name, when }
 
@@ -75,12 +75,11 @@ fn outlook_at(night: Night, now: Standing) -> Text {
   time = when(night, now.time)
   if now.outstanding is some(ballots) { return "That's as of {time}, with {left(ballots)}." }
 
-  counted = night.ledger.tally_at(now.time).counted
   var silent = List<Text>(), overrun = List<Text>()
   for i, district in night.count().districts {
     if district.expected_at(now.time) is none {
       silent.push(district.name)
-    } else if outstanding_in(district, counted[i], now.time) is none {
+    } else if night.ledger.backlog.outstanding_in(i, now.time) is none {
       overrun.push(district.name)
     }
   }

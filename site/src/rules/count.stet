@@ -57,8 +57,13 @@ pub fn amount_of(report: Report?, measure: Measure) -> Int {
 // The time of an estimate that was given with none.
 pub const from_the_start = Int.min_value()
 
-// How many ballots a district expects in all. With no `ballots`, it says that nobody knows.
-pub data Estimate { since: Time = from_the_start, ballots: Ballots? }
+// A row of expected ballots. With no `ballots`, it says that nobody knows.
+pub data Estimate {
+  since: Time = from_the_start,
+  ballots: Ballots?,
+  // The ballots are those that remain after the reports up to `since`, and not a total.
+  is_left: Bool = false,
+}
 
 pub data District { name: Text, estimates: List<Estimate> = [] }
   where every i in 1..estimates.size { estimates[i - 1].since <= estimates[i].since }
@@ -73,6 +78,11 @@ pub fn District.expected_at(self, time: Time) -> Ballots? {
   }
 
   (try @estimates.last_where(estimate => estimate.since <= time)).ballots
+}
+
+// The position of the estimate that's in force at a time.
+pub fn District.in_force(self, time: Time) -> Size? {
+  @estimates.find_last_where(estimate => estimate.since <= time)
 }
 
 pub data Count {

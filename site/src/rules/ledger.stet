@@ -1,10 +1,15 @@
 // Running totals, so that any moment of a count can be looked up without adding it all up again.
+import ./backlog { Backlog }
 import ./count { Count, Measure, Report, Time, amount_of, worth }
 
 // A report, with the figures that it replaces if it's a correction.
 pub data Entry { report: Report, replaced: Report? }
 
 pub fn Entry.is_correction(self) -> Bool { @replaced is not none }
+
+pub fn Entry.touches(self, district: Size) -> Bool {
+  @report.district == district or @replaced?.district == district
+}
 
 // This is negative for a correction that takes ballots away.
 pub fn Entry.added_ballots(self) -> Int { @report.ballots - (@replaced?.ballots else 0) }
@@ -22,6 +27,7 @@ pub data Tally { votes: List<Int>, counted: List<Int> }
 pub type Ledger {
   pub readonly count: Count,
   pub readonly entries: List<Entry>,
+  pub readonly backlog: Backlog,
   // The tally at position n is the sum of the first n entries.
   tallies: List<Tally>,
 }
@@ -42,10 +48,10 @@ pub fn Ledger.new(take count: Count) -> Ledger {
 
   for n, entry in entries { tallies.push(tallies[n].after(entry)) }
 
-  Ledger { count, entries, tallies }
+  Ledger { backlog: Backlog(count), count, entries, tallies }
 }
 
-fn link_corrections(count: Count) -> List<Entry> {
+pub fn link_corrections(count: Count) -> List<Entry> {
   claim are_entries_of(result, count.reports)
 
   var latest: List<Report?> = List.filled(count.batches.size, none)

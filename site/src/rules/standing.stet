@@ -1,5 +1,6 @@
 // How the race stood at one moment: who led, by how much, and whether they could still be caught.
-import ./count { Count, District, Pair, Time }
+import ./backlog { Backlog }
+import ./count { Count, Pair, Time }
 import ./ledger { Ledger }
 
 pub data Lead { leader: Size, votes: Int }
@@ -43,7 +44,7 @@ pub fn standing_at(ledger: Ledger, time: Time) -> Standing {
     votes: tally.votes,
     counted: tally.counted.sum(),
     lead: find_lead(tally.votes),
-    outstanding: add_up_outstanding(ledger.count, tally.counted, time),
+    outstanding: add_up_outstanding(ledger.backlog, time),
   }
 }
 
@@ -68,21 +69,12 @@ fn find_lead(votes: [Int]) -> Lead? {
   Lead { leader: first, votes: votes[first] - votes[second] }
 }
 
-// A district that has counted more than it expected has shown its estimate to be wrong. Nobody
-// knows how many more it has, so its number is unknown, and not zero or negative.
-pub fn outstanding_in(district: District, counted: Int, time: Time) -> Int? {
-  expected = try district.expected_at(time)
-  if counted <= expected { expected - counted } else { none }
-}
-
-fn add_up_outstanding(count: Count, counted: [Int], time: Time) -> Int? {
-  proved require counted.size == count.districts.size
-  proved require every i, ballots in counted { ballots == count.total(:ballots_in(i), time) }
-  claim (result is not none) == is_known(count, time)
-  claim if result is some(ballots) { ballots == left_to_count(count, time) }
+fn add_up_outstanding(backlog: Backlog, time: Time) -> Int? {
+  claim (result is not none) == is_known(backlog.count, time)
+  claim if result is some(ballots) { ballots == left_to_count(backlog.count, time) }
 
   var sum = 0
-  for i, district in count.districts { sum += try outstanding_in(district, counted[i], time) }
+  for i in 0..backlog.count.districts.size { sum += try backlog.outstanding_in(i, time) }
 
   sum
 }

@@ -1,0 +1,66 @@
+import ./samples { Draw, Few, count_of, report, reports_from, sheets_at }
+
+// At 15, North says that it has 50 left. It had counted 100 by then, and counts 30 more at 20.
+fn left_after(correction: Report) -> List<Int?> {
+  backlog = Backlog(
+    count_of(
+      [report(10, 0, [60, 40, 0]), report(20, 1, [20, 5, 0], blank: 5), correction],
+      [Estimate { since: 15, ballots: 50, is_left: true }],
+      [Estimate { since: 15, ballots: 0, is_left: true }],
+    )
+  )
+
+  [backlog.outstanding_in(0, 30), backlog.outstanding_in(1, 30)]
+}
+
+test "a batch counts against what's left by what it has gained since, wherever it's now filed" {
+  expect left_after(report(30, 0, [40, 60, 0])) == [20, 0]
+  expect left_after(report(30, 0, [60, 40, 0], district: 1)) == [20, 0]
+  expect left_after(report(30, 0, [60, 30, 0], district: 1)) == [20, 10]
+  expect left_after(report(30, 0, [0, 0, 0])) == [120, 0]
+  expect left_after(report(30, 0, [60, 60, 0])) == [0, 0]
+  expect left_after(report(30, 0, [60, 61, 0])) == [none, 0]
+  expect left_after(report(30, 1, [20, 10, 0], district: 1)) == [50, none]
+}
+
+pub data Said { time: Few, fives: Few?, is_left: Bool }
+
+pub fn estimates_from(rows: [Said]) -> List<Estimate> {
+  rows.sorted_by(row => row.time).map(row => {
+    Estimate { since: row.time, ballots: row.fives.map(n => n * 5), is_left: row.is_left }
+  })
+}
+
+// The slow model: a clerk compares each sheet with the one that stood at the row's time.
+fn clerks_remainder(count: Count, district: Size, row: Estimate, time: Time) -> Int? {
+  var left: Int = try row.ballots
+  for sheet in sheets_at(count, time) {
+    if sheet.district != district { continue }
+    left -= sheet.ballots
+    if row.is_left {
+      left += sheets_at(count, row.since)
+        .filter(it => it.batch == sheet.batch)
+        .sum(it => it.ballots)
+    }
+  }
+
+  if left < 0 { none } else { left }
+}
+
+fn clerks_number(count: Count, district: Size, time: Time) -> Int? {
+  row = try count.districts[district].estimates.last_where(it => it.since <= time)
+  clerks_remainder(count, district, row, time)
+}
+
+test "what a district has left matches a clerk's at every time" (
+  draws: List<Draw>,
+  north: List<Said>,
+  south: List<Said>,
+) {
+  backlog = Backlog(count_of(reports_from(draws), estimates_from(north), estimates_from(south)))
+  for time in -1..=6 {
+    for district in 0..2 {
+      expect backlog.outstanding_in(district, time) == clerks_number(backlog.count, district, time)
+    }
+  }
+}
