@@ -48,7 +48,11 @@ fn doubts_about_days(count: Count) -> List<Text> {
     )
   }
 
-  late = count.districts.filter(it => it.estimates.any(estimate => estimate.since >= next_morning))
+  // Ballots left are reported during the count, so a morning time is no surprise there.
+  late = count.districts.filter(district => {
+    district.estimates.any(it => it.since >= next_morning and not it.is_left)
+  })
+
   if not late.is_empty() {
     doubts.push(
       "The daytime estimate for {listed(late.map(it => it.name))} is read as the day after the election. "

@@ -47,3 +47,14 @@ test "the summary counts a district that only one of the tables names" {
 
   expect describe(count).contains(" The tables name 3 districts. ")
 }
+
+test "a district that finishes in the morning isn't told to leave out its time" {
+  :sound(count) = read_count(
+    Source {
+      batches: "Time,Batch,Ward,A,B\n21:00,1,North,5,0",
+      expected: "Ward,Left,Time\nNorth,finished,06:30",
+    }.with_rest_as_candidates()
+  ) else panic("the count is sound")
+
+  expect doubts_about(count).is_empty()
+}

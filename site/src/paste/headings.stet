@@ -9,7 +9,7 @@ table needed(box: Box) -> List<Role> {
 }
 
 table allows(box: Box, role: Role) -> Bool {
-  :expected | :district or :expected or :total or :time or :note => true
+  :expected | :district or :expected or :total or :left or :time or :note => true
   :expected | _         => false
   _         | :expected => false
   _         | _         => true
@@ -47,8 +47,10 @@ fn objection(sheet: Sheet, box: Box, batches: Sheet) -> Text? {
     :corrections if counts_blanks(batches) and not counts_blanks(sheet) =>
       "A correction replaces its whole batch, so it needs a Blank or a Total column too."
     :corrections if leaves_out_blanks(sheet, batches) => "A correction replaces its whole batch, so it needs a Total column, or all of {batches.headings(:blank).join(", ")}."
-    :expected if sheet.has(:expected) == sheet.has(:total) =>
+    :expected if sheet.has(:expected) and sheet.has(:total) =>
       "Give just one column of ballots, with the heading “expected”."
+    :expected if not sheet.columns.any(column => column.role.is_number()) =>
+      "Give a column of ballots, with the heading “expected” or “left”."
     else => none
   }
 }

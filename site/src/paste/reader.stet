@@ -230,15 +230,27 @@ fn Reader.read_estimate(edit self, sheet: Sheet, row: Row) {
 
   district = @read_district(sheet, row)
   since = if sheet.cell(row, :time).is_empty() { from_the_start } else { @read_time(sheet, row) }
-  role = if sheet.has(:expected) { Role.expected } else { :total }
-  is_unknown = words_for_unknown.has(sheet.cell(row, role).lower_ascii())
-  ballots = if is_unknown { none } else { some(sheet.number(row, sheet.headings(role)[0])) }
+  is_left = not sheet.cell(row, :left).is_empty()
+  total = if sheet.has(:expected) { Role.expected } else { :total }
+  if is_left and not sheet.cell(row, total).is_empty() {
+    fail row.mistake("Give the ballots expected or the ballots left, but not both.")
+  }
+
+  if is_left and since == from_the_start { fail row.mistake("Ballots left need a time.") }
+  ballots = read_figure(sheet, row, if is_left { :left } else { total })
   edit estimates = @estimates.get_or_insert(district, [])
   if estimates.any(estimate => estimate.since == since) {
     fail row.mistake("{sheet.cell(row, :district)} is listed twice. Give a revision its own time.")
   }
 
-  estimates.push(Estimate { since, ballots })
+  estimates.push(Estimate { since, ballots, is_left })
+}
+
+fn read_figure(sheet: Sheet, row: Row, role: Role) -> Ballots? {
+  word = sheet.cell(row, role).lower_ascii()
+  if words_for_unknown.has(word) { return none }
+  if role == :left and word == "finished" { return 0 }
+  sheet.number(row, sheet.headings(role)[0])
 }
 
 fn Reader.read_district(edit self, sheet: Sheet, row: Row) -> Size {

@@ -134,6 +134,37 @@ test "estimates can't conflict" {
   ]
 }
 
+test "Left holds a number, unknown or finished, and a row that fills neither column is unknown" {
+  rows = "North,,90,21:00\nNorth,,Unknown,22:00\nNorth,,FINISHED,23:00\nNorth,,,\nNorth,7,,23:30"
+  count = count_in(Source {
+    batches: one_batch,
+    expected: "Ward,{each("Expected", "Total")},LEFT,Time\n{rows}",
+  })
+
+  expect count.districts[0].estimates.map(it => (it.ballots, it.is_left))
+    == [(none, false), (90, true), (none, true), (0, true), (7, false)]
+}
+
+test "a row of ballots left needs a time, a sound number and no total" {
+  rows = "South, 480, 20, 00:00\nSouth, , 20,\nSouth, , -5, 00:00\nSouth, finished, , 00:00"
+  more = "South, unknown, 20, 00:00\nSouth, , unknown,"
+  expect problems_in(one_batch, expected: "District, Expected, Left, Time\n{rows}\n{more}") == [
+    "expected 2: Give the ballots expected or the ballots left, but not both.",
+    "expected 3: Ballots left need a time.",
+    "expected 4: “-5” under Left isn't a number of ballots.",
+    "expected 5: “finished” under Expected isn't a number of ballots.",
+    "expected 6: Give the ballots expected or the ballots left, but not both.",
+    "expected 7: Ballots left need a time.",
+  ]
+
+  expect problems_in(one_batch, expected: "District,Time,Left,Note\nEast,22:00,1,200 or so")[0]
+    .contains("one number or two")
+  expect problems_in(one_batch, expected: "District,Time")
+    == ["expected 1: Give a column of ballots, with the heading “expected” or “left”."]
+  expect problems_in(one_batch, expected: "District,Expected,Total,Left")[0]
+    .contains("just one column")
+}
+
 test "a district's subtotal isn't counted as another of its batches" {
   expect problems_in(one_batch + "\n22:00,Total,North,,60,40,1")
     == ["batches 3: Leave out the row of totals."]

@@ -17,12 +17,13 @@ pub table Role | headings: List<Text> {
   total        | ["total", "ballots", "total ballots", "total votes"]
   expected     | ["expected", "expected ballots", "ballots expected"]
   note         | ["note", "notes", "reason", "comment"]
+  left         | []
   candidate    | []
   left_out     | []
   unmarked     | []
 }
 
-pub fn Role.is_number(self) -> Bool { self is :candidate | :blank | :total | :expected }
+pub fn Role.is_number(self) -> Bool { self is :candidate | :blank | :total | :expected | :left }
 
 // A split number in a column that's left out would still push the other cells along.
 fn Role.may_be_number(self) -> Bool { @is_number() or self == :left_out }
@@ -36,7 +37,8 @@ pub data Sheet { line: Size = 1, width: Int = 0, columns: List<Column> = [], row
 // Names that differ only in case or spacing are the same name.
 pub fn key_of(name: Str) -> Text { unicode.name_key(unicode.words(name).join(" ")) }
 
-pub fn read_sheet(text: Str, marks: [Choice] = []) -> Sheet {
+// “Left” is known only among the expected ballots, since elsewhere it may be a candidate.
+pub fn read_sheet(text: Str, marks: [Choice] = [], knows_left: Bool = false) -> Sheet {
   // Every line is one of the rows, unless it has no cells or just the headings.
   claim if succeeds {
     every i, line in lines_in(text) {
@@ -53,7 +55,8 @@ pub fn read_sheet(text: Str, marks: [Choice] = []) -> Sheet {
 
   rows = split_rows(text)
   header = rows.first() else return Sheet {}
-  columns = header.cells.map(heading => Column { heading, role: role_of(heading, marks) })
+  columns =
+    header.cells.map(heading => Column { heading, role: role_of(heading, marks, knows_left) })
   check_headings(columns, header.line)
 
   // Someone who pastes each new batch as it comes will often bring the headings along.
@@ -130,7 +133,8 @@ fn complaint_about(kind: csv.ErrorKind) -> Text {
   "A quote isn't closed on this line. Keep each row on one line, with its note."
 }
 
-fn role_of(heading: Str, marks: [Choice]) -> Role {
+fn role_of(heading: Str, marks: [Choice], knows_left: Bool) -> Role {
+  if knows_left and key_of(heading) == "left" { return :left }
   known_role(heading) else mark_of(heading, marks)?.role else :unmarked
 }
 

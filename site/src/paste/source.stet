@@ -54,5 +54,9 @@ pub fn Source.text(self, box: Box) -> Str {
 
 // The marks are for the batches and their corrections.
 pub fn Source.sheet(self, box: Box) -> Sheet {
-  if box == :expected { read_sheet(@expected) } else { read_sheet(@text(box), marks: @marks) }
+  if box == :expected {
+    read_sheet(@expected, knows_left: true)
+  } else {
+    read_sheet(@text(box), marks: @marks)
+  }
 }

@@ -27,3 +27,8 @@ test "marking the rest as candidates leaves the other marks, and the known headi
   expect source.unmarked() == ["Ash", "Birch"]
   expect source.with_rest_as_candidates().marks == marks + candidates(["ash", "birch"])
 }
+
+test "a candidate named Left is still one in a count that was saved before there were marks" {
+  saved = `{"batches":"Time,Batch,Ward,Left,Right"}`
+  expect json.decode_saved<Source>(saved).marks == candidates(["left", "right"])
+}

@@ -1,0 +1,109 @@
+// One small count with rows of ballots left, from its pasted text to what the page says of it. Ash
+// leads by 200, 140, 170 and then 150.
+import test_tabs { css, open_tab }
+import ./clock
+import ./panels/verdict { verdict_on }
+import ./paste/reader { read_count }
+import ./paste/source { Source }
+import ./rules/count { Time }
+import ./rules/night { Night }
+
+const headings = "Time, Batch, District, Type, Ash, Birch\n"
+const batches = """
+  21:00, N1, North, Day, 300, 100
+  22:00, S1, South, Day, 120, 180
+  23:00, N2, North, Mail, 70, 40
+  01:00, S2, South, Mail, 30, 50
+  """
+
+const totals = "North, , 500, ,\nSouth, , 480, ,\n"
+const north_finished = "North, , , finished, 23:30\n"
+const usual = totals + north_finished
+const ninety_left = usual + "South, , , 90, 00:00\n"
+
+fn source_with(rows: Str, correction: Str = "") -> Source {
+  Source {
+    batches: headings + batches,
+    corrections: headings + correction,
+    expected: "District, Note, Expected, Left, Time\n{rows}",
+  }.with_rest_as_candidates()
+}
+
+fn night_with(rows: Str, correction: Str = "") -> Night {
+  :sound(count) = read_count(source_with(rows, correction)) else panic("the count has a mistake")
+  Night(count)
+}
+
+fn at(time: Str) -> Time { clock.read_stamp(time)?.time else panic("that isn't a time") }
+
+fn outstanding(night: Night, times: [Str]) -> List<Int?> {
+  times.map(time => night.moments[night.moment_at(at(time))].outstanding)
+}
+
+fn north_and_south(night: Night, time: Str) -> List<Int?> {
+  [0, 1].map(district => night.ledger.backlog.outstanding_in(district, at(time)))
+}
+
+fn is_called_at(night: Night, time: Str) -> Bool {
+  verdict_on(night).headline == "Ash passed beyond reach at {time}"
+}
+
+fn calls(night: Night) -> List<Text> {
+  night.turns().map(turn => {
+    deed = if turn.event == :out_of_reach(0) { "called" } else { "withdrawn" }
+    "{deed} {clock.time_of_day(night.moments[turn.moment].time)}"
+  })
+}
+
+test "a district that has finished no longer stops the call by being over its estimate" {
+  night = night_with(usual)
+  expect outstanding(night, ["22:00", "23:00", "23:30", "01:00"]) == [280, none, 180, 100]
+  expect is_called_at(night, "01:00")
+  expect verdict_on(night_with(totals)).headline == "Ash leads by 150, but it can't be called"
+}
+
+test "later batches count against what's left, and one at the row's own time doesn't" {
+  expect is_called_at(night_with(ninety_left), "00:00")
+  expect outstanding(night_with(ninety_left), ["00:00", "01:00"]) == [90, 10]
+  expect outstanding(night_with(usual + "South, , , 90, 01:00"), ["01:00"]) == [90]
+}
+
+test "counting more than was left withdraws the call, until there's a new row" {
+  night = night_with(usual + "South, , , 50, 00:00")
+  expect calls(night) == ["called 00:00", "withdrawn 01:00"]
+  expect verdict_on(night).headline == "Ash leads by 150, but it can't be called"
+  expect verdict_on(night).detail.ends_with(" South counted more than expected.")
+  mended = night_with(usual + "South, , , 50, 00:00\nSouth, , 400, , 02:00")
+  expect is_called_at(mended, "02:00") and outstanding(mended, ["02:00"]) == [20]
+}
+
+test "correcting an earlier batch's votes, or refiling it, changes nothing that's left" {
+  night = night_with(ninety_left, each("03:00, N1, , , 290, 110", "03:00, N1, South, , 300, 100"))
+  expect north_and_south(night, "03:00") == [0, 10] and is_called_at(night, "00:00")
+}
+
+test "ballots that a correction takes away are left again" {
+  night = night_with(ninety_left, "03:00, N2, , , 0, 0")
+  expect north_and_south(night, "03:00") == [110, 10]
+  expect calls(night) == ["called 00:00", "withdrawn 03:00"]
+  expect verdict_on(night).headline == "Ash leads by 120, and can still be caught"
+}
+
+test "a district that gains a ballot after it has finished is unknown" {
+  (correction, south) = each(("03:00, N2, , , 71, 40", 10), ("03:00, S2, North, , 30, 50", 90))
+  night = night_with(ninety_left, correction)
+  expect north_and_south(night, "03:00") == [none, south]
+  expect calls(night) == ["called 00:00", "withdrawn 03:00"]
+}
+
+test "a table may have just Left, which can still be a candidate among the batches" with test_tabs {
+  tab = open_tab("/")
+  tab.click("Paste a count")
+  tab.paste("Batches", headings.replace("Ash", "Left") + batches)
+  tab.paste("Expected ballots", "District, Left, Time\nNorth, Finished, 23:30\nSouth, 90, 00:00")
+  expect tab.is_visible("Mark each column to chart this count. Waiting: Left, Birch.")
+  tab.click("Mark the rest as candidates")
+  tab.click("Chart this count")
+  expect tab.texts(css("h1, .call")) == ["Left passed beyond reach at 00:00", "Beyond reach 00:00"]
+  expect tab.count(css(".band.unknown")) > 0 and tab.count(css(".band.within")) == 0
+}
