@@ -25,7 +25,7 @@ fn source_with(rows: Str, correction: Str = "") -> Source {
   Source {
     batches: headings + batches,
     corrections: headings + correction,
-    expected: "District, Note, Expected, Left, Time\n{rows}",
+    expected: "District, Type, Expected, Left, Time\n{rows}",
   }.with_rest_as_candidates()
 }
 
@@ -94,6 +94,60 @@ test "a district that gains a ballot after it has finished is unknown" {
   night = night_with(ninety_left, correction)
   expect north_and_south(night, "03:00") == [none, south]
   expect calls(night) == ["called 00:00", "withdrawn 03:00"]
+}
+
+const by_type = usual + "South, Day, , finished, 23:30\nSouth, Mail, , 90, 00:00\n"
+
+test "a district's types are added up once every type that any table names has a row" {
+  night = night_with(by_type)
+  expect outstanding(night, ["23:30", "00:00"]) == [180, 90] and is_called_at(night, "00:00")
+  silent = night_with(by_type + "North, Provisional, , finished, 23:00")
+  expect outstanding(silent, ["00:00", "01:00"]) == [180, 100] and is_called_at(silent, "01:00")
+}
+
+test "until then the whole district's row stands, unless its types leave more or it has none" {
+  night = night_with(usual + "South, Mail, , 90, 00:00")
+  expect outstanding(night, ["00:00", "01:00"]) == [180, 100] and is_called_at(night, "01:00")
+  more = night_with(usual + "South, Mail, , 200, 00:00")
+  expect outstanding(more, ["23:59", "00:00", "01:00"]) == [180, none, none]
+  expect calls(more).is_empty()
+  alone = night_with("North, , 500, ,\n{north_finished}South, Mail, , 90, 00:00")
+  expect alone.moments.all(moment => moment.outstanding is none)
+}
+
+const typed_totals =
+  "North, Day, 450, ,\nNorth, Mail, 100, ,\nSouth, Day, 350, ,\nSouth, Mail, 100, ,\n"
+
+test "one type's excess doesn't cancel another's ballots, and a whole row replaces them both" {
+  expect outstanding(night_with(typed_totals), ["22:00", "23:00", "01:00"]) == [300, none, none]
+  night = night_with(typed_totals + north_finished)
+  expect is_called_at(night, "23:30") and outstanding(night, ["23:30", "01:00"]) == [150, 70]
+}
+
+test "batches with no type are Unstated, which needs its own row" {
+  (row, left) = each(("", none), ("N,unstated,2,23:00", some(5)))
+  :sound(count) = read_count(
+    Source {
+      batches: "Time,Batch,Ward,A,B\n21:00,1,N,5,0\n22:00,2,N,9,0",
+      expected: "Ward,Type,Left,Time\nN,Mail,3,23:00\n{row}",
+    }.with_rest_as_candidates()
+  ) else panic("the count is sound")
+
+  expect Night(count).closing().outstanding == left
+}
+
+test "each of these rows is a line to mend" {
+  row = each(
+    "South, , 480, 20, 00:00",
+    "South, Mail, , 20,",
+    "South, , , -5, 00:00",
+    "South, , finished, , 00:00",
+    "North, Mail, , 5, 23:30",
+    "South, Mail, 100, ,",
+  )
+
+  :flawed(problems) = read_count(source_with(usual + row)) else panic("{row} was accepted")
+  expect problems.map(it => "{it.box.name} {it.line}") == ["expected 5"]
 }
 
 test "a table may have just Left, which can still be a candidate among the batches" with test_tabs {

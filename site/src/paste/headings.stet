@@ -9,7 +9,7 @@ table needed(box: Box) -> List<Role> {
 }
 
 table allows(box: Box, role: Role) -> Bool {
-  :expected | :district or :expected or :total or :left or :time or :note => true
+  :expected | :district or :kind or :expected or :total or :left or :time or :note => true
   :expected | _         => false
   _         | :expected => false
   _         | _         => true

@@ -238,12 +238,20 @@ fn Reader.read_estimate(edit self, sheet: Sheet, row: Row) {
 
   if is_left and since == from_the_start { fail row.mistake("Ballots left need a time.") }
   ballots = read_figure(sheet, row, if is_left { :left } else { total })
+  name = sheet.cell(row, :kind)
+  kind = if name.is_empty() { none } else { some(@kinds.find_or_add(name)) }
   edit estimates = @estimates.get_or_insert(district, [])
-  if estimates.any(estimate => estimate.since == since) {
+  if estimates.any(it => it.since == since and it.kind == kind) {
     fail row.mistake("{sheet.cell(row, :district)} is listed twice. Give a revision its own time.")
   }
 
-  estimates.push(Estimate { since, ballots, is_left })
+  if estimates.any(it => it.since == since and (it.kind is none or kind is none)) {
+    fail row.mistake(
+      "{sheet.cell(row, :district)} is listed both as a whole and by type. Give the later row its own time."
+    )
+  }
+
+  estimates.push(Estimate { since, ballots, is_left, kind })
 }
 
 fn read_figure(sheet: Sheet, row: Row, role: Role) -> Ballots? {

@@ -165,6 +165,21 @@ test "a row of ballots left needs a time, a sound number and no total" {
     .contains("just one column")
 }
 
+test "two rows for a district can share a time only if they name two different types" {
+  (one, other) = (each("", "Mail", "Day"), each("", "MAIL", "Early"))
+  time = each("", "23:30")
+  expected = "District,Type,Expected,Time\nNorth,{one},5,{time}\nNorth,{other},6,{time}"
+  expect problems_in(one_batch, expected: expected) == match (one, other) {
+    ("", "") | ("Mail", "MAIL") => [
+      "expected 3: North is listed twice. Give a revision its own time.",
+    ]
+    ("", _) | (_, "") => [
+      "expected 3: North is listed both as a whole and by type. Give the later row its own time.",
+    ]
+    else => []
+  }
+}
+
 test "a district's subtotal isn't counted as another of its batches" {
   expect problems_in(one_batch + "\n22:00,Total,North,,60,40,1")
     == ["batches 3: Leave out the row of totals."]

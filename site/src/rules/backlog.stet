@@ -53,7 +53,7 @@ fn steps_for(
 
 // How many of a batch's ballots count against an estimate while these figures stand.
 fn weigh(report: Report, estimate: Estimate, district: Size, histories: [List<Report>]) -> Int {
-  if report.district != district { return 0 }
+  if report.district != district or (estimate.kind else report.kind) != report.kind { return 0 }
   if not estimate.is_left { return report.ballots }
   earlier =
     histories[report.batch].last_where(it => it.time <= estimate.since) else return report.ballots
@@ -73,6 +73,19 @@ fn ballots_at(steps: [Step], time: Time) -> Int {
   if taken == 0 { 0 } else { steps[taken - 1].ballots }
 }
 
+// A district's kinds are added up only once each has an estimate, since a kind that it hasn't
+// mentioned may have any number left.
 pub fn Backlog.outstanding_in(self, district: Size, time: Time) -> Int? {
-  @left_by(district, try @count.districts[district].in_force(time), time)
+  place = @count.districts[district]
+  var by_kind = 0, has_every_kind = true
+  for kind in 0..@count.kinds.size {
+    match place.in_force(kind, time) {
+      some(estimate) => by_kind += try @left_by(district, estimate, time)
+      none => has_every_kind = false
+    }
+  }
+
+  if has_every_kind { return by_kind }
+  whole = try @left_by(district, try place.in_force(none, time), time)
+  if by_kind <= whole { whole } else { none }
 }

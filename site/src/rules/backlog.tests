@@ -1,4 +1,4 @@
-import ./samples { Draw, Few, count_of, report, reports_from, sheets_at }
+import ./samples { Draw, Few, Side, count_of, report, reports_from, sheets_at }
 
 // At 15, North says that it has 50 left. It had counted 100 by then, and counts 30 more at 20.
 fn left_after(correction: Report) -> List<Int?> {
@@ -23,11 +23,16 @@ test "a batch counts against what's left by what it has gained since, wherever i
   expect left_after(report(30, 1, [20, 10, 0], district: 1)) == [50, none]
 }
 
-pub data Said { time: Few, fives: Few?, is_left: Bool }
+pub data Said { time: Few, fives: Few?, is_left: Bool, kind: Side? }
 
 pub fn estimates_from(rows: [Said]) -> List<Estimate> {
   rows.sorted_by(row => row.time).map(row => {
-    Estimate { since: row.time, ballots: row.fives.map(n => n * 5), is_left: row.is_left }
+    Estimate {
+      since: row.time,
+      ballots: row.fives.map(n => n * 5),
+      is_left: row.is_left,
+      kind: row.kind,
+    }
   })
 }
 
@@ -36,6 +41,7 @@ fn clerks_remainder(count: Count, district: Size, row: Estimate, time: Time) -> 
   var left: Int = try row.ballots
   for sheet in sheets_at(count, time) {
     if sheet.district != district { continue }
+    if row.kind is some(kind) and sheet.kind != kind { continue }
     left -= sheet.ballots
     if row.is_left {
       left += sheets_at(count, row.since)
@@ -47,9 +53,22 @@ fn clerks_remainder(count: Count, district: Size, row: Estimate, time: Time) -> 
   if left < 0 { none } else { left }
 }
 
+// The clerk pins up each row as it comes, and clears the board for one that has no type.
 fn clerks_number(count: Count, district: Size, time: Time) -> Int? {
-  row = try count.districts[district].estimates.last_where(it => it.since <= time)
-  clerks_remainder(count, district, row, time)
+  var whole: Int? = none, typed = Map<Int, Int?>()
+  for row in count.districts[district].estimates.filter(it => it.since <= time) {
+    left = clerks_remainder(count, district, row, time)
+    if row.kind is some(kind) {
+      typed[kind] = left
+    } else {
+      whole = left
+      typed.clear()
+    }
+  }
+
+  var sum = 0
+  for _, left in typed { sum += try left }
+  if typed.size == count.kinds.size { sum } else if sum > (try whole) { none } else { whole }
 }
 
 test "what a district has left matches a clerk's at every time" (

@@ -63,6 +63,8 @@ pub data Estimate {
   ballots: Ballots?,
   // The ballots are those that remain after the reports up to `since`, and not a total.
   is_left: Bool = false,
+  // With no kind of ballot, it covers the whole district.
+  kind: Size? = none,
 }
 
 pub data District { name: Text, estimates: List<Estimate> = [] }
@@ -80,9 +82,11 @@ pub fn District.expected_at(self, time: Time) -> Ballots? {
   (try @estimates.last_where(estimate => estimate.since <= time)).ballots
 }
 
-// The position of the estimate that's in force at a time.
-pub fn District.in_force(self, time: Time) -> Size? {
-  @estimates.find_last_where(estimate => estimate.since <= time)
+// The position of the estimate that's in force for one kind of ballot, or for the whole district.
+// One for the whole district replaces all the earlier ones.
+pub fn District.in_force(self, kind: Size?, time: Time) -> Size? {
+  latest = try @estimates.find_last_where(it => it.since <= time and (it.kind is none or it.kind == kind))
+  if @estimates[latest].kind == kind { latest } else { none }
 }
 
 pub data Count {
@@ -94,7 +98,7 @@ pub data Count {
   // Without dates, a time's day is only election day or the next.
   has_dates: Bool = false,
 }
-  where candidates.size >= 2 and is_in_order(reports) and every report in reports {
+  where candidates.size >= 2 and kinds.size >= 1 and is_in_order(reports) and every report in reports {
     report.batch < batches.size
       and report.district < districts.size
       and report.kind < kinds.size
