@@ -2,6 +2,7 @@
 // leads by 200, 140, 170 and then 150.
 import test_tabs { css, open_tab }
 import ./clock
+import ./editor/preview { doubts_about }
 import ./panels/verdict { verdict_on }
 import ./paste/reader { read_count }
 import ./paste/source { Source }
@@ -72,7 +73,7 @@ test "counting more than was left withdraws the call, until there's a new row" {
   night = night_with(usual + "South, , , 50, 00:00")
   expect calls(night) == ["called 00:00", "withdrawn 01:00"]
   expect verdict_on(night).headline == "Ash leads by 150, but it can't be called"
-  expect verdict_on(night).detail.ends_with(" South counted more than expected.")
+  expect verdict_on(night).detail.ends_with(" South counted more than had been reported left.")
   mended = night_with(usual + "South, , , 50, 00:00\nSouth, , 400, , 02:00")
   expect is_called_at(mended, "02:00") and outstanding(mended, ["02:00"]) == [20]
 }
@@ -122,6 +123,37 @@ test "one type's excess doesn't cancel another's ballots, and a whole row replac
   expect outstanding(night_with(typed_totals), ["22:00", "23:00", "01:00"]) == [300, none, none]
   night = night_with(typed_totals + north_finished)
   expect is_called_at(night, "23:30") and outstanding(night, ["23:30", "01:00"]) == [150, 70]
+}
+
+test "the text under the headline and the editor both say why a count ends unknown" {
+  cases: List<(Text, List<Text>)> = [
+    ("{north_finished}South, Mail, , 90, 00:00", ["There's no estimate for South's Day ballots"]),
+    (usual + "South, , , unknown, 00:00", ["There's no estimate for South"]),
+    (usual + "South, Mail, , unknown, 00:00", ["There's no estimate for South's Mail ballots"]),
+    (typed_totals, ["North's Mail ballots came to more than expected"]),
+    (
+      usual + "South, Mail, , 79, 00:00",
+      ["South's Mail ballots came to more than had been reported left"],
+    ),
+    (
+      usual + "South, Mail, , 200, 00:00\nSouth, Early, , finished, 00:00",
+      ["More of South's Mail ballots are left than the whole district's row allows"],
+    ),
+    (
+      "South, Mail, , 90, 00:00",
+      ["There's no estimate for North", "There's no estimate for South's Day ballots"],
+    ),
+    (
+      totals + "North, Day, , ?, 23:30",
+      ["There's no estimate for North's Day ballots", "North counted more than expected"],
+    ),
+  ]
+
+  (rows, reasons) = cases[each(0..cases.size)]
+  night = night_with(rows)
+  expect verdict_on(night).detail
+    == "As of 01:00, nobody knows how many ballots are left. {reasons.join(". ")}."
+  expect doubts_about(night.count()) == reasons.map(it => "{it}, so the result can't be called.")
 }
 
 test "batches with no type are Unstated, which needs its own row" {

@@ -1,6 +1,8 @@
 // The names and phrases that several parts of the page share.
 import ./clock
-import ./rules/count { Pair, Time }
+import ./rules/backlog { Backlog }
+import ./rules/count { Count, Pair, Time }
+import ./rules/gaps { Cause, Gap, gaps_in }
 import ./rules/ledger { Entry }
 import ./rules/night { Night }
 
@@ -40,6 +42,35 @@ pub fn known(number: Int?) -> Text { number?.with_commas() else "Unknown" }
 pub fn entry_name(night: Night, entry: Entry) -> Text {
   batch = night.count().batches[entry.report.batch]
   if entry.is_correction() { "Correction to {batch}" } else { "Batch {batch}" }
+}
+
+// Gives clauses such as "South counted more than expected", or none if the number is known.
+pub fn why_unknown(backlog: Backlog, time: Time) -> List<Text> {
+  var found = List<Gap>(), clauses = List<Text>()
+  for district in 0..backlog.count.districts.size { found += gaps_in(backlog, district, time) }
+
+  for cause in Cause.all {
+    // These are told apart, since "North and South's Day ballots" could be read in two ways.
+    for has_kind in [false, true] {
+      alike = found.filter(gap => gap.cause == cause and (gap.kind is not none) == has_kind)
+      if alike.is_empty() { continue }
+      names = listed(alike.map(gap => gap_name(backlog.count, gap)))
+      verb = if has_kind { "came to" } else { "counted" }
+      clauses.push(match cause {
+        :no_estimate => "There's no estimate for {names}"
+        :over_expected => "{names} {verb} more than expected"
+        :over_left => "{names} {verb} more than had been reported left"
+        :over_whole => "More of {names} are left than the whole district's row allows"
+      })
+    }
+  }
+
+  clauses
+}
+
+fn gap_name(count: Count, gap: Gap) -> Text {
+  district = count.districts[gap.district].name
+  if gap.kind is some(kind) { "{district}'s {count.kinds[kind]} ballots" } else { district }
 }
 
 // Gives "1,200 ballots".

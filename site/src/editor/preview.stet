@@ -1,7 +1,8 @@
 // What the editor understood, so that a stray column or a misread time shows before it's charted.
 import ../clock
+import ../rules/backlog { Backlog }
 import ../rules/count { Count }
-import ../words { listed, many }
+import ../words { listed, many, why_unknown }
 
 pub fn describe(count: Count) -> Text {
   first = count.reports.first() else return ""
@@ -22,17 +23,13 @@ pub fn describe(count: Count) -> Text {
 // A district that's spelled in two ways shows up as both of these.
 pub fn doubts_about(count: Count) -> List<Text> {
   reporting = Set.of(count.reports.map(report => report.district))
-  var unestimated = List<Text>(), unreported = List<Text>()
+  var unreported = List<Text>()
   for i, district in count.districts {
-    if district.expected_at(Int.max_value()) is none { unestimated.push(district.name) }
     if not reporting.has(i) { unreported.push(district.name) }
   }
 
-  var doubts = List<Text>()
-  if not unestimated.is_empty() {
-    doubts.push("There's no estimate for {listed(unestimated)}, so the result can't be called.")
-  }
-
+  var doubts = why_unknown(Backlog(count), Int.max_value())
+    .map(clause => "{clause}, so the result can't be called.")
   if not unreported.is_empty() { doubts.push("There's no batch from {listed(unreported)}.") }
   if count.has_dates { doubts } else { doubts + doubts_about_days(count) }
 }

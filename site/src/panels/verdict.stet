@@ -3,7 +3,7 @@ import ../rules/night { Night, is_decided_at, the_marker_is_exact }
 import ../rules/standing {
   Standing, is_beyond_reach, is_called_by_the_rule, is_known,
 }
-import ../words { listed, many, name, when }
+import ../words { many, name, when, why_unknown }
 
 pub data Verdict { headline: Text, detail: Text }
 
@@ -75,18 +75,9 @@ fn outlook_at(night: Night, now: Standing) -> Text {
   time = when(night, now.time)
   if now.outstanding is some(ballots) { return "That's as of {time}, with {left(ballots)}." }
 
-  var silent = List<Text>(), overrun = List<Text>()
-  for i, district in night.count().districts {
-    if district.expected_at(now.time) is none {
-      silent.push(district.name)
-    } else if night.ledger.backlog.outstanding_in(i, now.time) is none {
-      overrun.push(district.name)
-    }
-  }
-
   var text = "As of {time}, nobody knows how many ballots are left."
-  if not silent.is_empty() { text += " There's no estimate for {listed(silent)}." }
-  if not overrun.is_empty() { text += " {listed(overrun)} counted more than expected." }
+  for clause in why_unknown(night.ledger.backlog, now.time) { text += " {clause}." }
+
   text
 }
 
