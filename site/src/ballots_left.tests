@@ -3,10 +3,11 @@
 import test_tabs { css, open_tab }
 import ./clock
 import ./editor/preview { doubts_about }
+import ./panels/explanation { explain }
 import ./panels/verdict { verdict_on }
 import ./paste/reader { read_count }
 import ./paste/source { Source }
-import ./rules/count { Time }
+import ./rules/count { Pair, Time }
 import ./rules/night { Night }
 
 const headings = "Time, Batch, District, Type, Ash, Birch\n"
@@ -192,4 +193,45 @@ test "a table may have just Left, which can still be a candidate among the batch
   tab.click("Chart this count")
   expect tab.texts(css("h1, .call")) == ["Left passed beyond reach at 00:00", "Beyond reach 00:00"]
   expect tab.count(css(".band.unknown")) > 0 and tab.count(css(".band.within")) == 0
+}
+
+fn told(rows: Str, from: Str, to: Str) -> Text {
+  explain(night_with(rows), Pair { upper: 0, lower: 1 }, at(from), at(to)).join(" ")
+}
+
+test "the explanation tells of ballots left, before the call and not as a revision" {
+  expect told(ninety_left, "23:30", "00:00").ends_with(
+    "followed by 00:00. South reported 90 ballots left at 00:00. With 90 ballots outstanding, Ash was beyond reach."
+  )
+
+  expect told(ninety_left, "23:00", "23:30")
+    .ends_with("followed by 23:30. North reported no ballots left at 23:30.")
+  expect told(ninety_left, "23:00", "01:00")
+    .contains("toward Birch. 2 reports of ballots left came in, the last at 00:00. With 10 ")
+  expect told(by_type, "23:30", "00:00").contains(" South reported 90 Mail ballots left at 00:00. ")
+  expect told(by_type + "South, Day, , 1, 02:00", "01:00", "02:00")
+    .ends_with(" South reported 1 Day ballot left at 02:00.")
+  expect told(by_type + "South, Day, , unknown, 02:00", "01:00", "02:00").contains(
+    "by 02:00. South reported an unknown number of Day ballots left at 02:00. The call for Ash was "
+  )
+}
+
+test "a new total is compared only with a total of the same ballots that was still in force" {
+  cases: List<(Text, Text)> = [
+    (usual + "South, , 400, , 02:00", "The ballots expected from South went from 480 to 400."),
+    (ninety_left + "South, , 480, , 02:00", "The ballots expected from South were given as 480."),
+    (usual + "South, Mail, 95, , 02:00", "The Mail ballots expected from South were given as 95."),
+    (
+      typed_totals + "South, Day, 300, , 02:00",
+      "The Day ballots expected from South went from 350 to 300.",
+    ),
+    (
+      usual + "South, Day, 300, , 02:00\nSouth, Mail, 90, , 02:00",
+      "South revised the ballots that it expected.",
+    ),
+    (usual + "South, , 470, , 01:30\nSouth, , 480, , 02:00", ""),
+  ]
+
+  (rows, sentence) = cases[each(0..cases.size)]
+  expect told(rows, "01:00", "02:00").ends_with("followed by 02:00. {sentence}".trim())
 }

@@ -44,6 +44,22 @@ pub fn entry_name(night: Night, entry: Entry) -> Text {
   if entry.is_correction() { "Correction to {batch}" } else { "Batch {batch}" }
 }
 
+// Gives "Mail ballots", or with no kind, just the noun.
+pub fn of_kind(night: Night, kind: Size?, noun: Str) -> Text {
+  if kind is some(position) { "{night.count().kinds[position]} {noun}" } else { noun }
+}
+
+// Gives "90 Mail ballots left".
+pub fn ballots_left(night: Night, kind: Size?, ballots: Int?) -> Text {
+  amount = match ballots {
+    none => "an unknown number of"
+    some(0) => "no"
+    some(number) => number.with_commas()
+  }
+
+  "{amount} {of_kind(night, kind, if ballots == 1 { "ballot" } else { "ballots" })} left"
+}
+
 // Gives clauses such as "South counted more than expected", or none if the number is known.
 pub fn why_unknown(backlog: Backlog, time: Time) -> List<Text> {
   var found = List<Gap>(), clauses = List<Text>()

@@ -1,5 +1,5 @@
 // A swing in plain sentences, which an official can read out or paste into a reply.
-import ../rules/count { Pair, Time }
+import ../rules/count { District, Estimate, Pair, Time }
 import ../rules/ledger { Entry }
 import ../rules/night { Night, is_withdrawn_at }
 import ../rules/standing {
@@ -42,6 +42,7 @@ pub fn explain(night: Night, pair: Pair, from: Time, to: Time) -> List<Text> {
     },
     notable_reports(night, pair, entries),
     revisions(night, from, to),
+    reports_of_left(night, from, to),
     withdrawn_calls(night, from, to),
     change_of_call(night, standing_at(night.ledger, from), standing_at(night.ledger, to)),
   ]
@@ -121,15 +122,54 @@ fn account_of(night: Night, pair: Pair, entry: Entry) -> Text {
 }
 
 fn revisions(night: Night, from: Time, to: Time) -> Text? {
-  revised = night.count().districts.filter(it => it.expected_at(from) != it.expected_at(to))
+  revised = night.count().districts.filter_map(district => revision_in(night, district, from, to))
   if revised.size > 1 {
     return "{revised.size} districts revised the ballots that they expected."
   }
 
-  district = try revised.first()
-  [before, after] = [from, to].map(time => words.known(district.expected_at(time)).lower_ascii())
-    else panic("there are two times")
-  "The ballots expected from {district.name} went from {before} to {after}."
+  try revised.first()
+}
+
+fn revision_in(night: Night, district: District, from: Time, to: Time) -> Text? {
+  totals = district.estimates.filter(it => from < it.since <= to and not it.is_left)
+  latest = Map.of(totals, total => (total.kind, total)).values()
+  sentences = latest.filter_map(total => new_total(night, district, total, from))
+  if sentences.size > 1 {
+    return "{district.name} revised the ballots that it expected."
+  }
+
+  try sentences.first()
+}
+
+// Compares a total with what the district had said of those ballots by `from`.
+fn new_total(night: Night, district: District, total: Estimate, from: Time) -> Text? {
+  subject = "The {words.of_kind(night, total.kind, "ballots")} expected from {district.name}"
+  after = words.known(total.ballots).lower_ascii()
+  earlier = district.estimates.last_where(it => it.since <= from and it.overlaps(total.kind))
+
+  // Ballots left, or a total of other ballots, would be no fair comparison.
+  if earlier is some(other) and (other.is_left or other.kind != total.kind) {
+    return "{subject} were given as {after}."
+  }
+
+  if earlier?.ballots == total.ballots { return none }
+  "{subject} went from {words.known(earlier?.ballots).lower_ascii()} to {after}."
+}
+
+fn reports_of_left(night: Night, from: Time, to: Time) -> Text? {
+  rows = night.count().districts.flat_map(district => {
+    district.estimates
+      .filter(it => it.is_left and from < it.since <= to)
+      .map(it => (district.name, it))
+  })
+
+  (district, last) = try rows.max_by(row => row.1.since)
+  time = when(night, last.since)
+  if rows.size > 1 {
+    return "{rows.size.with_commas()} reports of ballots left came in, the last at {time}."
+  }
+
+  "{district} reported {words.ballots_left(night, last.kind, last.ballots)} at {time}."
 }
 
 fn withdrawn_calls(night: Night, from: Time, to: Time) -> Text? {

@@ -245,7 +245,7 @@ fn Reader.read_estimate(edit self, sheet: Sheet, row: Row) {
     fail row.mistake("{sheet.cell(row, :district)} is listed twice. Give a revision its own time.")
   }
 
-  if estimates.any(it => it.since == since and (it.kind is none or kind is none)) {
+  if estimates.any(it => it.since == since and it.overlaps(kind)) {
     fail row.mistake(
       "{sheet.cell(row, :district)} is listed both as a whole and by type. Give the later row its own time."
     )

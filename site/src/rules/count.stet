@@ -67,6 +67,9 @@ pub data Estimate {
   kind: Size? = none,
 }
 
+// Whether this covers any of the ballots of a kind, or with none, any of the district's.
+pub fn Estimate.overlaps(self, kind: Size?) -> Bool { @kind is none or kind is none or @kind == kind }
+
 pub data District { name: Text, estimates: List<Estimate> = [] }
   where every i in 1..estimates.size { estimates[i - 1].since <= estimates[i].since }
 
