@@ -75,6 +75,7 @@
 .figures table { table-layout: auto; width: 100%; min-width: 0 !important; }
 .figures :is(col, th) { width: auto !important; }
 .figures progress { display: block; width: 100%; min-width: 5rem; }
+.figures .remaining { font-size: 0.9em; white-space: normal; }
 
 @media (width < 44rem) {
   .panel { padding-inline: 0.7rem; }

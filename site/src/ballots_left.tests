@@ -3,8 +3,10 @@
 import test_tabs { css, open_tab }
 import ./clock
 import ./editor/preview { doubts_about }
+import ./fixture { open_with }
 import ./panels/explanation { explain }
 import ./panels/verdict { verdict_on }
+import ./panels/why { set_cursors }
 import ./paste/reader { read_count }
 import ./paste/source { Source }
 import ./rules/count { Pair, Time }
@@ -234,4 +236,33 @@ test "a new total is compared only with a total of the same ballots that was sti
 
   (rows, sentence) = cases[each(0..cases.size)]
   expect told(rows, "01:00", "02:00").ends_with("followed by 02:00. {sentence}".trim())
+}
+
+test "the page follows what's left, and shows each type and who has finished" with test_tabs {
+  tab = open_with(source_with(by_type + "South, Mail, , finished, 02:00"))
+  expect tab.texts(css("h1, .turns button, .call"))
+    == ["Ash passed beyond reach at 00:00", "00:00 Ash beyond reach", "Beyond reach 00:00"]
+  set_cursors(tab, "23:30", "01:00")
+  expect tab.texts(css(".standings tbody tr")).has("Outstanding 180 10 −170")
+  expect tab.texts(css(".districts tbody tr"))
+    == ["North Finished 510 510 0", "South Day finished · 10 Mail ballots left 380 390 10"]
+  set_cursors(tab, "23:30", "02:00")
+  expect tab.texts(css(".remaining")) == ["Finished", "Finished · Day finished · Mail finished"]
+  set_cursors(tab, "23:30", "23:30")
+  expect tab.texts(css(".districts tbody tr"))[1] == "South Day finished 300 480 180"
+}
+
+test "a district isn't shown as finished once it has ballots left, or too many" with test_tabs {
+  rows = usual + "South, Mail, , 200, 00:00\nNorth, Mail, , 5, 02:00"
+  tab = open_with(
+    source_with(rows, "00:00, N2, , , 0, 0\n01:00, N2, , , 71, 40\n02:00, N2, , , 70, 40")
+  )
+  set_cursors(tab, "00:00", "00:00")
+  expect tab.texts(css(".districts tbody tr"))
+    == ["North 400 510 110", "South 200 Mail ballots left Rows disagree 300 480 Unknown"]
+  set_cursors(tab, "00:00", "01:00")
+  expect tab.texts(css(".districts tbody tr"))[0] == "North Over its estimate 511 Unknown Unknown"
+  set_cursors(tab, "00:00", "02:00")
+  expect tab.texts(css(".districts tbody tr"))[0]
+    == "North 5 Mail ballots left Rows disagree 510 Unknown Unknown"
 }

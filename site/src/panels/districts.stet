@@ -3,10 +3,20 @@ import fields
 import extra/data_table
 import ../cursors
 import ../desk
-import ../rules/count { Time }
+import ../rules/count { District, Time }
+import ../rules/gaps { Cause, gaps_in }
+import ../rules/night { Night }
 import ../words
 
-data Line { name: Text, counted: Int, expected: Int?, outstanding: Int? }
+data Line {
+  name: Text,
+  counted: Int,
+  expected: Int?,
+  outstanding: Int?,
+  detail: Text,
+  warning: Text?,
+}
+
 Line is fields.Fields
 
 pub view Districts() {
@@ -18,15 +28,19 @@ pub view Districts() {
     data_table.column("outstanding", "Outstanding"),
   ]
 
-  live table =
-    data_table.table(lines_at(cursors.stretch.to), line => line.name, @columns, is_paged: false)
+  live table = data_table.table(
+    lines_at(desk.night, cursors.stretch.to),
+    line => line.name,
+    @columns,
+    is_paged: false,
+  )
 
   <section class="panel districts">
     <h2>"Districts at B, {words.when(desk.night, cursors.stretch.to)}"</h2>
     <data_table.Table table={@table} label="Districts" cards={false} class="figures">
       view cell(line, field) {
         match field {
-          "name" => "{line.name}"
+          "name" => <Name line={line}/>
           "progress" => <Progress line={line}/>
           "counted" => "{line.counted.with_commas()}"
           "expected" => "{words.known(line.expected)}"
@@ -39,11 +53,18 @@ pub view Districts() {
   </section>
 }
 
+view Name(line: Line) {
+  <div>
+    {line.name}
+    if not line.detail.is_empty() { <div class="remaining muted">{line.detail}</div> }
+  </div>
+}
+
 view Progress(line: Line) {
-  match line.expected {
-    none => <span class="warning">"No estimate"</span>
-    some(_) if line.outstanding is none => <span class="warning">"Over its estimate"</span>
-    some(expected) => <progress
+  if line.warning is some(warning) {
+    <span class="warning">{warning}</span>
+  } else if line.expected is some(expected) {
+    <progress
       aria-label="Counted in {line.name}"
       max={max(expected, 1)}
       value={line.counted}
@@ -51,13 +72,59 @@ view Progress(line: Line) {
   }
 }
 
-fn lines_at(time: Time) -> List<Line> {
-  counted = desk.night.ledger.tally_at(time).counted
-  districts = desk.night.count().districts
-  List.filled_by(districts.size, i => Line {
-    name: districts[i].name,
-    counted: counted[i],
-    expected: districts[i].expected_at(time),
-    outstanding: desk.night.ledger.backlog.outstanding_in(i, time),
+table warning_for(cause: Cause) -> Text {
+  :no_estimate                 => "No estimate"
+  :over_expected or :over_left => "Over its estimate"
+  :over_whole                  => "Rows disagree"
+}
+
+fn lines_at(night: Night, time: Time) -> List<Line> {
+  counted = night.ledger.tally_at(time).counted
+  List.filled_by(counted.size, i => {
+    district = night.count().districts[i]
+    outstanding = night.ledger.backlog.outstanding_in(i, time)
+    Line {
+      name: district.name,
+      counted: counted[i],
+      expected: if outstanding is some(left) {
+        counted[i] + left
+      } else {
+        stated_total(district, time)
+      },
+      outstanding,
+      detail: detail_of(night, i, time),
+      warning: gaps_in(night.ledger.backlog, i, time).first().map(gap => warning_for(gap.cause)),
+    }
   })
+}
+
+fn stated_total(district: District, time: Time) -> Int? {
+  whole = district.estimates[try district.in_force(none, time)]
+  if whole.is_left { none } else { whole.ballots }
+}
+
+// Gives "Finished", or "Day finished · 10 Mail ballots left".
+fn detail_of(night: Night, district: Size, time: Time) -> Text {
+  (backlog, kinds) = (night.ledger.backlog, night.count().kinds)
+  var parts = List<Text>(), finished = 0
+  for kind, name in kinds {
+    estimate = night.count().districts[district].in_force(kind, time) else continue
+    if has_finished(night, district, kind, time) {
+      parts.push("{name} finished")
+      finished += 1
+    } else {
+      parts.push(words.ballots_left(night, kind, backlog.left_by(district, estimate, time)))
+    }
+  }
+
+  says_so = finished == kinds.size or has_finished(night, district, none, time)
+  if says_so and backlog.outstanding_in(district, time) == 0 { parts.insert(0, "Finished") }
+  parts.join(" · ")
+}
+
+// Reaching a total isn't finishing, since a total is only an estimate.
+fn has_finished(night: Night, district: Size, kind: Size?, time: Time) -> Bool {
+  place = night.count().districts[district]
+  estimate = place.in_force(kind, time) else return false
+  place.estimates[estimate].is_left and night.ledger.backlog.left_by(district, estimate, time) == 0
 }
