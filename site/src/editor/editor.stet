@@ -15,13 +15,13 @@ const most_problems_listed = 4
 table hint(box: Box) -> Str {
   :batches     => "A column for each candidate. Type, Blank and Total are optional. Without dates, times run from 17:00 until noon the next day."
   :corrections => "Optional. The batch's whole new figures. Add District or Type to refile it."
-  :expected    => "Each district's total. To revise one, add a row with a time."
+  :expected    => "Each district's Expected total, or what it has Left at a time: a number, unknown or finished. Type is optional. To revise a row, add one with a later time."
 }
 
 table example(box: Box) -> Str {
   :batches     => "Time, Batch, District, Type, Okafor, Lindqvist, Blank\n21:05, H-1, Harbor, Mail, 412, 380, 3"
   :corrections => "Time, Batch, Okafor, Lindqvist, Blank, Note\n03:00, H-1, 380, 412, 3, Swapped"
-  :expected    => "District, Expected, Time\nHarbor, 11200\nHarbor, 11650, 02:30\nOld Town, unknown"
+  :expected    => "District, Type, Expected, Left, Time\nHarbor, , 11200\nHarbor, Mail, , 90, 02:30\nOld Town, , , finished, 03:00"
 }
 
 live problems: List<Problem> = match draft.reading {

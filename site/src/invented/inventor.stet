@@ -30,6 +30,9 @@ pub data Outline {
   wards: List<Ward>,
   waves: List<Wave>,
   slips: List<Slip>,
+  // If there's a roll call, each ward's estimate is just its round number of ballots, and at this
+  // time it says what it has left of each kind.
+  roll_call: Text? = none,
 }
 
 // The figures are each candidate's votes, and then the blank ballots.
@@ -52,7 +55,10 @@ pub fn invent(outline: Outline) -> Source {
     title: outline.title,
     batches: "{header}\n{first_reports.map(batch => row_for(batch, outline)).join("\n")}\n",
     corrections,
-    expected: write_estimates(outline, true_batches),
+    expected: match outline.roll_call {
+      some(at) => write_ballots_left(outline, true_batches, time_of(at))
+      none => write_estimates(outline, true_batches)
+    },
   }.with_rest_as_candidates()
 }
 
@@ -119,6 +125,23 @@ fn write_estimates(outline: Outline, batches: [Batch]) -> Text {
       :unknown => "{ward.name}, unknown\n"
       :raised(at, by) => "{ward.name}, {total - by}\n{ward.name}, {total}, {at}\n"
     }
+  }
+
+  text
+}
+
+fn write_ballots_left(outline: Outline, batches: [Batch], roll_call: Time) -> Text {
+  var text = "District, Type, Expected, Left, Time\n"
+  for w, ward in outline.wards {
+    text += "{ward.name}, , {ward.ballots}\n"
+    later = batches.filter(batch => batch.ward == w and batch.time > roll_call)
+    for k, wave in outline.waves {
+      ballots = later.filter(batch => batch.wave == k).sum(batch => batch.figures.sum())
+      left = if ballots == 0 { "finished" } else { "{ballots}" }
+      text += "{ward.name}, {wave.kind}, , {left}, {clock.time_of_day(roll_call)}\n"
+    }
+
+    if later.last() is some(last) { text += "{ward.name}, , , finished, {clock.time_of_day(last.time)}\n" }
   }
 
   text

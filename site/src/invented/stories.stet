@@ -6,6 +6,7 @@ pub table Story | title: Str                   | teaser: Str {
   mayor         | "Mayor of Port Ellery"       | "The lead changes at three o'clock"
   bond          | "Saltmarsh ferry bond"       | "A call has to be withdrawn"
   council       | "Kestrel Falls council seat" | "One district's ballots are never known"
+  treasurer     | "Larkfield treasurer"        | "Districts say what they have left"
 }
 
 pub fn Story.source(self) -> Source {
@@ -13,6 +14,7 @@ pub fn Story.source(self) -> Source {
     :mayor => mayor()
     :bond => bond()
     :council => council()
+    :treasurer => treasurer()
   })
 }
 
@@ -81,5 +83,26 @@ fn council() -> Outline {
       Wave { kind: "Mail", share: 0.4, lean: 0.2, from: "00:20", to: "03:30" },
     ],
     slips: [Slip { ward: 1, wave: 0, fault: :swapped, mended: "01:10" }],
+  }
+}
+
+fn treasurer() -> Outline {
+  Outline {
+    title: Story.treasurer.title,
+    seed: 4,
+    candidates: ["Adeyemi", "Varga"],
+    batch_size: 260,
+    wards: [
+      Ward { name: "Abbey", ballots: 4_200, lean: 0.14 },
+      Ward { name: "Canal Row", ballots: 3_600, lean: 0.05 },
+      Ward { name: "Heath", ballots: 1_500, lean: -0.06 },
+      Ward { name: "Station", ballots: 4_800, lean: 0.1 },
+    ],
+    waves: [
+      Wave { kind: "Polling day", share: 0.65, lean: 0.02, from: "21:05", to: "00:15" },
+      Wave { kind: "Mail", share: 0.35, lean: 0.15, from: "23:45", to: "03:15" },
+    ],
+    slips: [Slip { ward: 1, wave: 0, fault: :swapped, mended: "00:20" }],
+    roll_call: "02:30",
   }
 }

@@ -22,4 +22,11 @@ test "each story happens as its teaser says" {
   expect turns_in(Story.bond.source())
     == ["02:27 Yes called", "02:45 Yes uncalled", "03:41 Yes called"]
   expect turns_in(Story.council.source()) == ["23:36 Brandt leads", "01:21 Tanaka leads"]
+  expect turns_in(Story.treasurer.source()) == ["21:28 Adeyemi leads", "02:30 Adeyemi called"]
+}
+
+test "the treasurer is never called on the districts' totals alone" {
+  source = Story.treasurer.source()
+  expected = source.expected.lines().filter(line => not line.has(':')).join("\n")
+  expect turns_in(Source { ..source, expected }) == ["21:28 Adeyemi leads"]
 }
