@@ -98,3 +98,24 @@ test "a large city's count is charted, and its cursors move" {
   for _ in 0..10 { tab.click("Zoom in") }
   expect tab.count(css(".bar-label")) > 0
 }
+
+test "a large city's count is charted with five rows of ballots left from each district" {
+  set_time_limit(120s)
+
+  // Each row has a time of its own, between two batches, and is true but for one ballot too many.
+  var expected = "District,Type,Left,Time\n"
+  for row in 0..2000 {
+    (ward, round) = (row % 400, row / 400)
+    var left = 1
+    for i in ward..5000 by 400 {
+      if i >= 2 * row and (round < 2 or i % 3 == round - 2) { left += 100 }
+    }
+
+    kind = if round < 2 { "" } else { "Type {round - 2}" }
+    expected += "Ward {ward},{kind},{left},{clock.time_of_day(20 * clock.hour + 12 * row + 1)}\n"
+  }
+
+  // After 4,963 batches, the lead first exceeds the 3,700 that are left and the 1,200 too many.
+  tab = open_with(Source { ..large_city(), expected })
+  expect tab.texts(css("h1")) == ["Ash passed beyond reach at 04:16:18"]
+}

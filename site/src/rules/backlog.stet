@@ -77,6 +77,12 @@ fn ballots_at(steps: [Step], time: Time) -> Int {
 // mentioned may have any number left.
 pub fn Backlog.outstanding_in(self, district: Size, time: Time) -> Int? {
   place = @count.districts[district]
+
+  // This runs for each district at each moment, and most have no kinds to go through.
+  if place.estimates.all(estimate => estimate.kind is none) {
+    return @left_by(district, try place.in_force(none, time), time)
+  }
+
   var by_kind = 0, has_every_kind = true
   for kind in 0..@count.kinds.size {
     match place.in_force(kind, time) {
