@@ -218,6 +218,8 @@ test "the explanation tells of ballots left, before the call and not as a revisi
   )
 }
 
+expect told(usual, "20:45", "01:00").starts_with("At 20:45 nothing had been counted. ")
+
 test "a new total is compared only with a total of the same ballots that was still in force" {
   cases: List<(Text, Text)> = [
     (usual + "South, , 400, , 02:00", "The ballots expected from South went from 480 to 400."),

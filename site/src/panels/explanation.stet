@@ -58,6 +58,7 @@ pub fn toward(night: Night, pair: Pair, net: Int) -> Text {
 
 // This says "ahead of" and not "led", since a third candidate may be ahead of both.
 fn position(night: Night, pair: Pair, time: Time) -> Text {
+  if night.ledger.reported_by(time) == 0 { return "nothing had been counted" }
   margin = standing_at(night.ledger, time).margin(pair)
   (upper, lower) = (name(night, pair.upper), name(night, pair.lower))
   if margin == 0 { return "{upper} and {lower} were level" }

@@ -50,7 +50,13 @@ test "a stretch with one report, or none, says so" {
   expect account(tab)
     == ["No swing", "At 00:00 Birch was 10 ahead of Ash. No batch or correction followed by 01:00."]
   set_cursors(tab, "19:00", "19:00")
-  expect account(tab)[1] == "Both cursors are at 20:45, when Ash and Birch were level."
+  expect account(tab)[1] == "Both cursors are at 20:45, when nothing had been counted."
+}
+
+test "two candidates are level only once something has been counted" {
+  tab = open_with(Source { batches: "Time,Batch,Ward,A,B\n21:00,1,N,5,5" })
+  expect account(tab)[1]
+    .starts_with("At 20:45 nothing had been counted. By 21:00, after 1 batch, A and B were level.")
 }
 
 test "several corrections are added together, and equal gains are both named" {
