@@ -3,6 +3,8 @@
   --gold: light-dark(#8a6100, #ffd469);
   --grid: light-dark(#0002, #ffffff17);
   --gutter: 3.6rem;
+  /* The last label on the axis, and cursor B's tab, reach past the right of the plot. */
+  --overhang: 1rem;
 
   display: flex;
   flex-direction: column;

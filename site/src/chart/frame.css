@@ -3,7 +3,7 @@
   flex: 1;
   display: flex;
   flex-direction: column;
-  margin-left: var(--gutter);
+  margin: 0 var(--overhang) 0 var(--gutter);
   padding-top: 1.4rem;
   font-size: 0.75rem;
   font-variant-numeric: tabular-nums;

@@ -1,4 +1,4 @@
-import test_tabs { BrowserTab, css }
+import test_tabs { BrowserTab, css, open_tab }
 import ../fixture { open_with, village }
 import ../panels/why { set_cursors }
 import ./drawing { across, extent }
@@ -101,4 +101,19 @@ test "hovering tells of the nearest report" {
 
   tab.hover(css("h1"))
   expect tab.count(css(".readout")) == 0
+}
+
+fn are_inside_the_card(tab: BrowserTab) -> Bool {
+  card = tab.bounding_box(css(".chart"))
+  tab.bounding_boxes(css(".axis span, .flag"))
+    .all(box => card.x < box.x and box.x + box.width < card.x + card.width)
+}
+
+test "the axis's labels and the cursors' tabs stay inside the card" {
+  tab = open_tab("/")
+  tab.resize(each(1400, 390), 900)
+  tab.click("Ballots counted")
+  expect tab.texts(css(".axis span")).last() == "80,000" and are_inside_the_card(tab)
+  for _ in 0..3 { tab.click("Zoom in") }
+  expect tab.count(css(".second.away")) == 1 and are_inside_the_card(tab)
 }

@@ -1,4 +1,4 @@
-.overview { position: relative; height: 1.6rem; margin-left: var(--gutter); touch-action: pan-y; }
+.overview { position: relative; height: 1.6rem; margin: 0 var(--overhang) 0 var(--gutter); touch-action: pan-y; }
 .overview.zoomed { cursor: grab; }
 svg { position: absolute; inset: 0; width: 100%; height: 100%; }
 path { fill: var(--muted-foreground); opacity: 0.4; }
