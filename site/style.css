@@ -85,6 +85,11 @@
   .districts :is(th, td):nth-child(2) { display: none; }
 }
 
+/* Here each report is a tall card, so they scroll in a box, as the other tables' rows do. */
+@media (width < 48rem) {
+  .reports div:has(> table) { max-height: min(70vh, 40rem); overflow-y: auto; }
+}
+
 .tinted { color: var(--hue); }
 
 .rules { max-width: 52rem; margin-top: 1.5rem; color: var(--muted-foreground); font-size: 0.88rem; }

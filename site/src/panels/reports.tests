@@ -1,4 +1,4 @@
-import test_tabs { css }
+import test_tabs { css, open_tab }
 import ../chart/handles { cursor_times }
 import ../fixture { open_with, village }
 import ../paste/source { Source }
@@ -30,4 +30,18 @@ test "a refiled batch says where it was, and its swing moves between the distric
   expect tab.texts(css(".split-table tbody tr"))
     == ["All districts 0 0 0", "North +60 +60 0", "South −60 −60 0"]
   expect tab.is_visible("+ is toward Birch, and − is toward Ash.")
+}
+
+test "on a phone the opening page is short, and the last report can be scrolled to" {
+  tab = open_tab("/")
+  tab.resize(390, 800)
+  expect tab.bounding_box(css("html")).height < 3900.0
+  list = css(".reports div:has(> table)")
+  tab.scroll_by(list, 0.0, 9000.0)
+  (box, rows) = (tab.bounding_box(list), tab.bounding_boxes(css(".reports tbody tr")))
+  expect rows.size == 24
+    and box.y < rows[23].y
+    and rows[23].y + rows[23].height < box.y + box.height + 1.0
+  tab.click("Correction to UNI-09")
+  expect tab.count(css(".reports tbody tr")) == 1
 }
