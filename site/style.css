@@ -86,7 +86,7 @@
 }
 
 /* Here each report is a tall card, so they scroll in a box, as the other tables' rows do. */
-@media (width < 48rem) {
+@media (width <= 48rem) {
   .reports div:has(> table) { max-height: min(70vh, 40rem); overflow-y: auto; }
 }
 
