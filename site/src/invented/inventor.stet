@@ -141,7 +141,9 @@ fn write_ballots_left(outline: Outline, batches: [Batch], roll_call: Time) -> Te
       text += "{ward.name}, {wave.kind}, , {left}, {clock.time_of_day(roll_call)}\n"
     }
 
-    if later.last() is some(last) { text += "{ward.name}, , , finished, {clock.time_of_day(last.time)}\n" }
+    if later.last() is some(last) {
+      text += "{ward.name}, , , finished, {clock.time_of_day(last.time)}\n"
+    }
   }
 
   text

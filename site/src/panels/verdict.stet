@@ -1,8 +1,6 @@
 // The page's headline, which says how the count stands after its latest report.
 import ../rules/night { Night, is_decided_at, the_marker_is_exact }
-import ../rules/standing {
-  Standing, is_beyond_reach, is_called_by_the_rule, is_known,
-}
+import ../rules/standing { Standing, is_beyond_reach, is_called_by_the_rule, is_known }
 import ../words { many, name, when, why_unknown }
 
 pub data Verdict { headline: Text, detail: Text }

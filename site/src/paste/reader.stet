@@ -5,7 +5,7 @@ import ../rules/count { Ballots, Count, District, Estimate, Report, Time, from_t
 import ./headings { check_columns, may_end_early }
 import ./marks { Mark, mark_of }
 import ./readings {
-  has_estimate, has_every_row, has_figures_of, has_report, is_estimate_of, is_named,
+  has_estimate, has_every_row, has_figures_of, has_kind_of, has_report, is_estimate_of, is_named,
 }
 import ./sheet { Role, Row, Sheet, key_of }
 import ./source { Box, Source }
@@ -330,7 +330,10 @@ spec fn Reader.holds_estimate(self, sheet: Sheet, row: Row) -> Bool {
   any district, name in @districts.spellings {
     key_of(name) == key_of(sheet.cell(row, :district))
       and @estimates.get(district) is some(estimates)
-      and any estimate in estimates { is_estimate_of(estimate, sheet, row) }
+      and any estimate in estimates {
+        is_estimate_of(estimate, sheet, row)
+          and has_kind_of(estimate, @kinds.spellings, sheet.cell(row, :kind))
+      }
   }
 }
 

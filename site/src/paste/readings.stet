@@ -28,7 +28,10 @@ pub spec fn has_report(count: Count, sheet: Sheet, row: Row) -> Bool {
 pub spec fn has_estimate(count: Count, sheet: Sheet, row: Row) -> Bool {
   any district in count.districts {
     key_of(district.name) == key_of(sheet.cell(row, :district))
-      and any estimate in district.estimates { is_estimate_of(estimate, sheet, row) }
+      and any estimate in district.estimates {
+        is_estimate_of(estimate, sheet, row)
+          and has_kind_of(estimate, count.kinds, sheet.cell(row, :kind))
+      }
   }
 }
 
@@ -45,16 +48,34 @@ pub spec fn is_named(names: [Text], position: Size, cell: Str) -> Bool {
   cell.is_empty() or (position < names.size and key_of(names[position]) == key_of(cell))
 }
 
+// An estimate covers the whole district just when its row names no kind.
+pub spec fn has_kind_of(estimate: Estimate, kinds: [Text], cell: Str) -> Bool {
+  if estimate.kind is some(kind) {
+    not cell.is_empty() and is_named(kinds, kind, cell)
+  } else {
+    cell.is_empty()
+  }
+}
+
 // An estimate has a number only if its row gives that number.
 pub spec fn is_estimate_of(estimate: Estimate, sheet: Sheet, row: Row) -> Bool {
   time = sheet.cell(row, :time)
-  role = if sheet.has(:expected) { Role.expected } else { Role.total }
+  role = if estimate.is_left {
+    Role.left
+  } else if sheet.has(:expected) {
+    Role.expected
+  } else {
+    Role.total
+  }
+
   (if time.is_empty() {
     estimate.since == from_the_start
   } else {
     clock.read_stamp(time)?.time == estimate.since
   })
+    and estimate.is_left == not sheet.cell(row, :left).is_empty()
     and match estimate.ballots {
+      some(0) if estimate.is_left and sheet.cell(row, role).lower_ascii() == "finished" => true
       some(ballots) => sheet.headings(role).first() is some(heading)
         and sheet.number(row, heading) returns given
         and given == ballots

@@ -1,6 +1,9 @@
 // What each district has left to count, at any time.
 import ./count { Count, Estimate, Report, Time }
-import ./ledger { Entry, link_corrections }
+import ./ledger { Entry, are_entries_of, last_of_batch, link_corrections }
+import ./remainder {
+  counted_against, is_in_doubt, is_known_in, leaves, left_in, left_of, sum_of_kinds, weight,
+}
 
 // How many ballots count against an estimate from this time on.
 data Step { time: Time, ballots: Int }
@@ -10,36 +13,105 @@ pub type Backlog {
   // There's a list of steps for each estimate of each district.
   steps: List<List<List<Step>>>,
 }
+  claim @steps.size == @count.districts.size
+  claim every district, lists in @steps { are_steps_of(lists, @count, district) }
+
+spec fn are_steps_of(lists: [List<Step>], count: Count, district: Size) -> Bool {
+  estimates = count.districts[district].estimates
+  lists.size == estimates.size and every i, steps in lists {
+    are_in_order(steps) and every time: Time {
+      height_at(steps, time) == counted_against(count, district, estimates[i], time)
+    }
+  }
+}
+
+spec fn are_in_order(steps: [Step]) -> Bool {
+  every i in 1..steps.size { steps[i - 1].time <= steps[i].time }
+}
+
+spec fn height_at(steps: [Step], time: Time) -> Int {
+  steps.last_where(step => step.time <= time)?.ballots else 0
+}
 
 pub fn Backlog.new(take count: Count) -> Backlog {
+  claim identical(result.count, count)
+
   entries = link_corrections(count)
   histories = histories_of(count)
-  steps = List.filled_by(count.districts.size, district => {
-    local = entries.filter(entry => entry.touches(district))
-    count.districts[district].estimates.map(
-      estimate => steps_for(estimate, district, local, histories)
-    )
-  })
-
+  steps = List.filled_by(count.districts.size, i => steps_in(count, i, entries, histories))
   Backlog { count, steps }
 }
 
 // Each batch's own reports.
 fn histories_of(count: Count) -> List<List<Report>> {
+  claim are_histories_of(result, count.reports) and result.size == count.batches.size
+
   var histories = List.filled(count.batches.size, List<Report>())
-  for report in count.reports { histories[report.batch].push(report) }
+  for n, report in count.reports {
+    invariant are_histories_of(histories, count.reports[..n])
+
+    histories[report.batch].push(report)
+  }
 
   histories
 }
 
-fn steps_for(
-  estimate: Estimate,
+spec fn are_histories_of(histories: [List<Report>], reports: [Report]) -> Bool {
+  every batch, history in histories {
+    every time: Time {
+      identical(
+        history.last_where(it => it.time <= time),
+        reports.last_where(it => it.batch == batch and it.time <= time),
+      )
+    }
+  }
+}
+
+fn steps_in(
+  count: Count,
   district: Size,
   entries: [Entry],
   histories: [List<Report>],
+) -> List<List<Step>> {
+  proved require are_entries_of(entries, count.reports)
+    and are_histories_of(histories, count.reports)
+  claim are_steps_of(result, count, district)
+
+  local = entries.filter(entry => entry.touches(district))
+  prove every estimate: Estimate {
+    every time: Time {
+      gained_by(count, district, estimate, local, time)
+        == counted_against(count, district, estimate, time)
+    }
+  } by {
+    gains_add_up(count, district, estimate, entries, time)
+  }
+
+  count.districts[district].estimates.map(it => steps_for(count, district, it, local, histories))
+}
+
+fn steps_for(
+  count: Count,
+  district: Size,
+  estimate: Estimate,
+  entries: [Entry],
+  histories: [List<Report>],
 ) -> List<Step> {
+  proved require are_histories_of(histories, count.reports)
+  proved require every i in 1..entries.size { entries[i - 1].report.time <= entries[i].report.time }
+  claim are_in_order(result)
+  claim every time: Time {
+    height_at(result, time) == gained_by(count, district, estimate, entries, time)
+  }
+
   var steps = List<Step>(), ballots = 0
-  for entry in entries {
+  for n, entry in entries {
+    invariant steps.size == n and every i, step in steps { step.time == entries[i].report.time }
+    invariant ballots == (steps.last()?.ballots else 0)
+    invariant every time: Time {
+      height_at(steps, time) == gained_by(count, district, estimate, entries[..n], time)
+    }
+
     ballots += weigh(entry.report, estimate, district, histories)
     if entry.replaced is some(replaced) {
       ballots -= weigh(replaced, estimate, district, histories)
@@ -63,12 +135,17 @@ fn weigh(report: Report, estimate: Estimate, district: Size, histories: [List<Re
 // A district that has counted more than an estimate allows has shown it to be wrong. Nobody knows
 // how many more it has, so the number is unknown, and not zero or negative.
 pub fn Backlog.left_by(self, district: Size, estimate: Size, time: Time) -> Int? {
+  claim result == leaves(@count, district, @count.districts[district].estimates[estimate], time)
+
   allowed = try @count.districts[district].estimates[estimate].ballots
   counted = ballots_at(@steps[district][estimate], time)
   if counted <= allowed { allowed - counted } else { none }
 }
 
 fn ballots_at(steps: [Step], time: Time) -> Int {
+  proved require are_in_order(steps)
+  claim result == height_at(steps, time)
+
   taken = steps.partition_point(step => step.time <= time)
   if taken == 0 { 0 } else { steps[taken - 1].ballots }
 }
@@ -76,15 +153,24 @@ fn ballots_at(steps: [Step], time: Time) -> Int {
 // A district's kinds are added up only once each has an estimate, since a kind that it hasn't
 // mentioned may have any number left.
 pub fn Backlog.outstanding_in(self, district: Size, time: Time) -> Int? {
+  claim (result is not none) == is_known_in(@count, district, time)
+  claim if result is some(ballots) { ballots == left_in(@count, district, time) }
+
   place = @count.districts[district]
 
   // This runs for each district at each moment, and most have no kinds to go through.
   if place.estimates.all(estimate => estimate.kind is none) {
+    prove place.in_force(0, time) is none and sum_of_kinds(@count, district, time) == 0
     return @left_by(district, try place.in_force(none, time), time)
   }
 
   var by_kind = 0, has_every_kind = true
   for kind in 0..@count.kinds.size {
+    invariant by_kind
+      == range_list(0, kind).sum(done => left_of(@count, district, done, time) else 0)
+    invariant has_every_kind == every done in 0..kind { place.in_force(done, time) is not none }
+
+    prove if is_in_doubt(@count, district, kind, time) { not is_known_in(@count, district, time) }
     match place.in_force(kind, time) {
       some(estimate) => by_kind += try @left_by(district, estimate, time)
       none => has_every_kind = false
@@ -94,4 +180,69 @@ pub fn Backlog.outstanding_in(self, district: Size, time: Time) -> Int? {
   if has_every_kind { return by_kind }
   whole = try @left_by(district, try place.in_force(none, time), time)
   if by_kind <= whole { whole } else { none }
+}
+
+spec fn gain(count: Count, district: Size, estimate: Estimate, entry: Entry) -> Int {
+  weight(count, district, estimate, entry.report)
+    - weight(count, district, estimate, entry.replaced)
+}
+
+spec fn gained_by(
+  count: Count,
+  district: Size,
+  estimate: Estimate,
+  entries: [Entry],
+  time: Time,
+) -> Int {
+  entries.sum(entry => if entry.report.time <= time {
+    gain(count, district, estimate, entry)
+  } else {
+    0
+  })
+}
+
+// Adding up a district's own entries gives the same as weighing the figures that stand.
+proof fn gains_add_up(
+  count: Count,
+  district: Size,
+  estimate: Estimate,
+  entries: [Entry],
+  time: Time,
+) {
+  require are_entries_of(entries, count.reports)
+  claim gained_by(count, district, estimate, entries.filter(entry => entry.touches(district)), time)
+    == counted_against(count, district, estimate, time)
+
+  gains_telescope(count, district, estimate, entries, time, entries.size)
+}
+
+spec fn standing_among(reports: [Report], batch: Int, time: Time) -> Report? {
+  reports.last_where(report => report.batch == batch and report.time <= time)
+}
+
+// Each correction takes out just what the batch's previous report put in.
+proof fn gains_telescope(
+  count: Count,
+  district: Size,
+  estimate: Estimate,
+  entries: [Entry],
+  time: Time,
+  n: Int,
+) {
+  require are_entries_of(entries, count.reports), 0 <= n <= entries.size
+
+  spec batches = range_list(0, count.batches.size)
+  claim gained_by(count, district, estimate, entries[..n], time) == batches.sum(
+    i => weight(count, district, estimate, standing_among(count.reports[..n], i, time))
+  )
+
+  if n > 0 {
+    gains_telescope(count, district, estimate, entries, time, n - 1)
+    sum_differs_at(
+      batches,
+      count.reports[n - 1].batch,
+      i => weight(count, district, estimate, standing_among(count.reports[..n], i, time)),
+      i => weight(count, district, estimate, standing_among(count.reports[..n - 1], i, time)),
+    )
+  }
 }

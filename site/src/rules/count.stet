@@ -68,13 +68,16 @@ pub data Estimate {
 }
 
 // Whether this covers any of the ballots of a kind, or with none, any of the district's.
-pub fn Estimate.overlaps(self, kind: Size?) -> Bool { @kind is none or kind is none or @kind == kind }
+pub fn Estimate.overlaps(self, kind: Size?) -> Bool {
+  @kind is none or kind is none or @kind == kind
+}
 
 pub data District { name: Text, estimates: List<Estimate> = [] }
   where every i in 1..estimates.size { estimates[i - 1].since <= estimates[i].since }
 
-// The latest estimate that had been made by a time, or none if the number was unknown then.
-pub fn District.expected_at(self, time: Time) -> Ballots? {
+// The latest estimate that had been made by a time, or none if the number was unknown then. This is
+// all that matters in a district whose estimates are totals with no kind.
+pub spec fn District.expected_at(self, time: Time) -> Ballots? {
   claim if @estimates.all(estimate => estimate.since > time) { result is none }
   claim every i, estimate in @estimates {
     if estimate.since <= time and @estimates[i + 1..].all(later => later.since > time) {
@@ -88,7 +91,17 @@ pub fn District.expected_at(self, time: Time) -> Ballots? {
 // The position of the estimate that's in force for one kind of ballot, or for the whole district.
 // One for the whole district replaces all the earlier ones.
 pub fn District.in_force(self, kind: Size?, time: Time) -> Size? {
-  latest = try @estimates.find_last_where(it => it.since <= time and (it.kind is none or it.kind == kind))
+  claim if result is some(i) { i < @estimates.size }
+  claim every i, estimate in @estimates {
+    (result == i)
+      == (estimate.kind == kind and estimate.since <= time and every j in i + 1..@estimates.size {
+        @estimates[j].since > time
+          or (@estimates[j].kind is not none and @estimates[j].kind != kind)
+      })
+  }
+
+  latest =
+    try @estimates.find_last_where(it => it.since <= time and (it.kind is none or it.kind == kind))
   if @estimates[latest].kind == kind { latest } else { none }
 }
 
@@ -101,12 +114,16 @@ pub data Count {
   // Without dates, a time's day is only election day or the next.
   has_dates: Bool = false,
 }
-  where candidates.size >= 2 and kinds.size >= 1 and is_in_order(reports) and every report in reports {
-    report.batch < batches.size
-      and report.district < districts.size
-      and report.kind < kinds.size
-      and report.votes.size == candidates.size
-  }
+  where candidates.size >= 2
+    and kinds.size >= 1
+    and districts.all(district => district.estimates.all(it => (it.kind else 0) < kinds.size))
+    and is_in_order(reports)
+    and every report in reports {
+      report.batch < batches.size
+        and report.district < districts.size
+        and report.kind < kinds.size
+        and report.votes.size == candidates.size
+    }
 
 pub fn is_in_order(reports: [Report]) -> Bool {
   every i in 1..reports.size { reports[i - 1].time <= reports[i].time }

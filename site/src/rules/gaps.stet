@@ -1,6 +1,7 @@
 // Why nobody knows what a district has left.
 import ./backlog { Backlog }
 import ./count { Time }
+import ./remainder { is_known_in, left_of }
 
 pub type Cause =
   | no_estimate
@@ -13,11 +14,22 @@ pub type Cause =
 pub data Gap { district: Size, kind: Size?, cause: Cause }
 
 pub fn gaps_in(backlog: Backlog, district: Size, time: Time) -> List<Gap> {
+  // An unknown number always has a reason.
+  claim result.is_empty() == is_known_in(backlog.count, district, time)
+
   if backlog.outstanding_in(district, time) is not none { return [] }
 
   var gaps = List<Gap>(), silent = List<Gap>(), unfinished = List<Gap>()
   place = backlog.count.districts[district]
   for kind in 0..backlog.count.kinds.size {
+    invariant silent.is_empty() == every done in 0..kind { place.in_force(done, time) is not none }
+    invariant every done in 0..kind {
+      match left_of(backlog.count, district, done, time) {
+        some(left) => left == 0 or not unfinished.is_empty()
+        none => place.in_force(done, time) is none or not gaps.is_empty()
+      }
+    }
+
     estimate = place.in_force(kind, time) else {
       silent.push(Gap { district, kind, cause: :no_estimate })
       continue

@@ -32,6 +32,7 @@ pub type Ledger {
   tallies: List<Tally>,
 }
   claim are_entries_of(@entries, @count.reports)
+  claim identical(@backlog.count, @count)
   claim @tallies.size == @entries.size + 1
   claim every n, tally in @tallies { is_sum_of(tally, @entries[..n], @count) }
 
@@ -130,11 +131,11 @@ proof fn changes_telescope(count: Count, entries: [Entry], measure: Measure, n: 
   }
 }
 
-spec fn last_of_batch(reports: [Report], batch: Int) -> Report? {
+pub spec fn last_of_batch(reports: [Report], batch: Int) -> Report? {
   reports.last_where(report => report.batch == batch)
 }
 
-spec fn are_entries_of(entries: [Entry], reports: [Report]) -> Bool {
+pub spec fn are_entries_of(entries: [Entry], reports: [Report]) -> Bool {
   entries.size == reports.size and every i, entry in entries {
     identical(entry.report, reports[i])
       and identical(entry.replaced, last_of_batch(reports[..i], reports[i].batch))

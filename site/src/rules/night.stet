@@ -2,6 +2,7 @@
 // that share a time make one moment, so that a lead is never judged on half of them.
 import ./count { Count, Measure, Pair, Time, from_the_start }
 import ./ledger { Ledger }
+import ./remainder { is_known_in, left_in, only_news_moves_a_district }
 import ./standing {
   Standing, is_beyond_reach, is_called_by_the_rule, is_known, is_true_of, left_to_count,
   standing_at,
@@ -151,8 +152,11 @@ proof fn only_news_matters(count: Count, standing: Standing, time: Time) {
 
   prove every measure: Measure { count.total(measure, since) == count.total(measure, time) }
 
-  prove every district in count.districts {
-    district.expected_at(since) == district.expected_at(time)
+  prove every i in 0..count.districts.size {
+    is_known_in(count, i, since) == is_known_in(count, i, time)
+      and left_in(count, i, since) == left_in(count, i, time)
+  } by {
+    only_news_moves_a_district(count, i, since, time)
   }
 
   prove is_known(count, since) == is_known(count, time)

@@ -2,6 +2,7 @@
 import ./backlog { Backlog }
 import ./count { Count, Pair, Time }
 import ./ledger { Ledger }
+import ./remainder { fits, is_known_in, left_in, what_fits_is_left }
 
 pub data Lead { leader: Size, votes: Int }
 
@@ -110,19 +111,12 @@ spec fn is_lead_of(lead: Lead?, votes: [Int]) -> Bool {
   }
 }
 
-// Every district has an estimate, and none has counted more than that.
 pub spec fn is_known(count: Count, time: Time) -> Bool {
-  every i, district in count.districts {
-    district.expected_at(time) is some(expected) and count.total(:ballots_in(i), time) <= expected
-  }
+  every i in 0..count.districts.size { is_known_in(count, i, time) }
 }
 
 pub spec fn left_to_count(count: Count, time: Time) -> Int {
   range_list(0, count.districts.size).sum(i => left_in(count, i, time))
-}
-
-spec fn left_in(count: Count, district: Size, time: Time) -> Int {
-  (count.districts[district].expected_at(time) else 0) - count.total(:ballots_in(district), time)
 }
 
 // The chart's line and the explanation's margins are the difference between two totals.
@@ -184,17 +178,24 @@ pub spec fn is_fair_reach(leader: Size?, reach: Reach, count: Count, time: Time)
 }
 
 // The harm to rule out is a winner who goes on to lose. Say that each district later hands a rival
-// any number of votes that keeps it within the ballots that it expects. The leader still wins.
-pub proof fn a_called_lead_holds(standing: Standing, count: Count, rival: Size, gains: [Int]) {
+// any votes of each kind that keep it within its estimates. The leader still wins.
+pub proof fn a_called_lead_holds(
+  standing: Standing,
+  count: Count,
+  rival: Size,
+  gains: [List<Int>],
+) {
   require is_true_of(standing, count), rival < count.candidates.size
   require gains.size == count.districts.size
-  require every i, district in count.districts {
-    if district.expected_at(standing.time) is some(expected) {
-      gains[i] == 0 or count.total(:ballots_in(i), standing.time) + gains[i] <= expected
-    }
-  }
+  require every i, by_kind in gains { fits(by_kind, count, i, standing.time) }
 
   claim if standing.uncatchable() is some(leader) and leader != rival {
-    standing.votes[rival] + gains.sum() < standing.votes[leader]
+    standing.votes[rival] + gains.sum(by_kind => by_kind.sum()) < standing.votes[leader]
+  }
+
+  if is_known(count, standing.time) {
+    prove every i, by_kind in gains { by_kind.sum() <= left_in(count, i, standing.time) } by {
+      what_fits_is_left(by_kind, count, i, standing.time)
+    }
   }
 }
