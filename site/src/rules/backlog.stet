@@ -160,7 +160,6 @@ pub fn Backlog.outstanding_in(self, district: Size, time: Time) -> Int? {
 
   // This runs for each district at each moment, and most have no kinds to go through.
   if place.estimates.all(estimate => estimate.kind is none) {
-    prove place.in_force(0, time) is none and sum_of_kinds(@count, district, time) == 0
     return @left_by(district, try place.in_force(none, time), time)
   }
 

@@ -158,9 +158,6 @@ proof fn only_news_matters(count: Count, standing: Standing, time: Time) {
   } by {
     only_news_moves_a_district(count, i, since, time)
   }
-
-  prove is_known(count, since) == is_known(count, time)
-  prove left_to_count(count, since) == left_to_count(count, time)
 }
 
 // The marker never claims too much: its candidate is beyond reach at every second from then on.

@@ -75,13 +75,9 @@ pub proof fn keeps_the_latest_row(count: Count, district: Size, time: Time) {
   place = count.districts[district]
   if place.estimates.find_last_where(it => it.since <= time) is some(last) {
     kind = place.estimates[last].kind
-    prove place.in_force(kind, time) == last
     if kind is some(one) {
-      prove one < count.kinds.size
       prove not is_in_doubt(count, district, one, time)
       no_kind_exceeds_the_sum(count, district, one, time)
-    } else {
-      prove not is_stated(count, district, 0, time)
     }
   }
 }
@@ -163,9 +159,6 @@ pub proof fn only_news_moves_a_district(count: Count, district: Size, since: Tim
 
   place = count.districts[district]
   prove every kind: Size? { place.in_force(kind, since) == place.in_force(kind, time) }
-  prove every it: Estimate {
-    counted_against(count, district, it, since) == counted_against(count, district, it, time)
-  }
 
   prove every kind: Size? {
     left_of(count, district, kind, since) == left_of(count, district, kind, time)

@@ -195,6 +195,7 @@ pub proof fn a_called_lead_holds(
 
   if is_known(count, standing.time) {
     prove every i, by_kind in gains { by_kind.sum() <= left_in(count, i, standing.time) } by {
+      // No district can hand over more than it's shown to have left.
       what_fits_is_left(by_kind, count, i, standing.time)
     }
   }
