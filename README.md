@@ -13,7 +13,8 @@ It's written in Stet, whose pages are experimental. It has been tried only in Ch
 
 ## Using it
 
-- **Open** one of three invented counts, or **paste a count** of your own.
+- **Open** one of four invented counts, or **paste a count** of your own. The Larkfield treasurer's
+  shows districts saying what they have left.
 - Press a **turning point** to put the two cursors around it. The panel beside the chart explains
   that swing in words that you can copy, and splits it by district and ballot type.
 - Move the cursors **A** and **B** by dragging, by clicking the chart, with the arrow keys or by
@@ -98,6 +99,12 @@ Where the brief is silent, the page does this:
 - **The number outstanding is unknown** if any district has no estimate, or has counted more than
   its estimate. One district's excess never cancels another's uncounted ballots. To get a call
   again, add a revised estimate, or what the district has left.
+- **A district or a type is shown as finished** while its `Left` rows leave it nothing. Reaching an
+  `Expected` total isn't finishing. Where a district's number is known, the table's Expected is what
+  it has counted plus what it has left.
+- **The explanation compares a new total only with an earlier total of the same ballots.** After a
+  `Left` row, or a row that covered more or less, it says that the ballots expected "were given as" the
+  new total.
 - **A call can be withdrawn** by a report or a row of expected ballots. The gold marker is the call
   that has held up to the latest report, and earlier ones stay among the turning points, and in the
   leader's lane by the clock. The explanation names a call that was withdrawn after A, up to and
@@ -117,7 +124,7 @@ Where the brief is silent, the page does this:
   from 12:00 to 16:59:59 is a line to mend. **A count that runs past the next noon needs dates,** since
   without them a correction at 18:00 on the next day is put on election evening. Give dates to all of
   the times or to none. They're taken as written, with no zone or clock change. The editor warns if no
-  report is in the evening, or if an estimate's time is from 06:00 to 11:59.
+  report is in the evening, or if an `Expected` row's time is from 06:00 to 11:59.
 - **By ballots counted, the line steps back** when a correction takes ballots away.
 - **Each row is one line.** A quote has to close on the line that opens it, even in a note, since a
   stray one would swallow the rows after it.
@@ -145,7 +152,7 @@ they don't rule out a panic.
 - Either the count is refused with a reason or for a heading with no mark, or every row is in it
   (`read_count`). It then has as many reports as rows of batches and corrections, and each row has a
   report with its time, its votes and the names that it gives. Each row of expected ballots has its
-  estimate.
+  estimate, with its type, and as a total or as ballots left.
 - Each candidate is a heading that was marked as one, so a column that's left out never is
   (`read_count`). That the editor passes on just the marks that you chose is only tested.
 - A time with no date is never put before 17:00 on election day, or at noon on the next or later
@@ -162,19 +169,35 @@ tested. It's also only tested that a district has no estimate but those that wer
   fields (`worth`), and shares no arithmetic with the code.
 - Across the districts, each batch's ballots are counted just once (`each_ballot_counts_once`). No
   candidate's total is negative or more than the ballots counted (`votes_come_from_ballots`).
-- The leader, the lead, a margin and the outstanding ballots follow from those totals and from each
-  district's latest estimate (`standing_at`, `margin_is_true`).
-- Every report and revision has a moment in the list that the chart is drawn from. The first moment is
-  before them all and has nothing counted, and the last has them all (`Night`, `opens_on_nothing`,
-  `closes_on_everything`).
+- The leader, the lead, a margin and the outstanding ballots follow from those totals and from what each
+  district has left (`standing_at`, `margin_is_true`).
+- Every report, and every row of expected ballots with a time, has a moment in the list that the chart
+  is drawn from. The first moment is before them all and has nothing counted, and the last has them
+  all (`Night`, `opens_on_nothing`, `closes_on_everything`).
 - The moment that's looked up for a time has the true state at that time (`moment_at_is_true`).
 - The chart has as many places for bars as there are reports (`Track.new`). That each bar can be seen
   is only tested.
 
+**Ballots left.** rules/remainder.stet states the rules for a district's rows from the reports and
+estimates alone, and shares no arithmetic with the code.
+
+- What each row leaves, and each district's number or that it's unknown, are just what those rules say
+  (`Backlog.left_by`, `Backlog.outstanding_in`). A row is in force from its time until one for the same
+  type or the whole district replaces it (`District.in_force`).
+- A district's number is never less than its latest row leaves, and is unknown if that row's is
+  (`keeps_the_latest_row`). While any type has no row, the number is the whole-district row's, or
+  unknown (`silence_is_not_finished`).
+- Nothing counts against a `Left` row while each batch has the ballots that it had at the row's time,
+  however they're refiled (`refiling_changes_nothing`).
+- A district with only whole totals has its latest total left, less what it has counted, and is
+  unknown if it has none or is over it (`totals_alone_are_plain`).
+- A reason is found for a district exactly when its number is unknown (`gaps_in`). That it's the right
+  reason, and its wording, are only tested.
+
 **Beyond reach.** `is_beyond_reach` states rule 2 from the reports and estimates alone.
 
 - A lead is called exactly when that rule holds (`is_called_by_the_rule`). A called leader stays ahead
-  even if a rival gets every ballot that's still expected (`a_called_lead_holds`).
+  even if a rival gets every ballot that the districts' rows still allow (`a_called_lead_holds`).
 - From the marker's time on, its candidate is beyond reach at every second, and wasn't a second before
   (`the_marker_is_exact`). There's no marker if the count ends uncalled (`Night.decided_at`).
 - The headline says "passed beyond reach", with that candidate and time, exactly when the count ends
@@ -213,12 +236,14 @@ tested. It's also only tested that a district has no estimate but those that wer
 ## What's checked as it runs
 
 A count's reports and estimates are in time order, each report names a batch, a district and a type
-that exist, and no batch has more votes than ballots. The proofs rely on these, and they're checked
-whenever a count is built.
+that exist, and no batch has more votes than ballots. There's at least one type, and any that an
+estimate names exists. The proofs rely on these, and they're checked whenever a count is built.
 
 ## What's only tested
 
 - That a sound count is accepted, and that a stray comma, a stray quote or a row of totals is refused.
+- Which rows of expected ballots are lines to mend, what the explanation says of ballots left and of
+  revised totals, and who is shown as finished.
 - That a left-out column changes no figure, wherever it is and whatever it holds, and that a column
   marked as blanks or as the total is read as `Blank` or `Total` is.
 - That a count saved before there were marks gets its candidates marked.
@@ -231,14 +256,14 @@ whenever a count is built.
 - All that's drawn, including the shaded zones. Page tests read the line, bars, bands, marker and
   tables back, and compare them with a small count that was worked out by hand.
 - Gestures, keys, the editor and its warnings, saving, two tabs at once and a phone's width.
-- A count of 5,000 batches from 400 districts. It took under two seconds to open when measured, and
-  dragging at that size is slower than on a small one.
+- A count of 5,000 batches from 400 districts. It took about two seconds to open when measured, or
+  three with five `Left` rows from each district. Dragging at that size is slower than on a small one.
 
 ## The code
 
 | In site/src | |
 |-|-|
-| rules/ | The count, its totals, the call and swings, with their proofs |
+| rules/ | The count, its totals, what's left, the call and swings, with their proofs |
 | paste/, invented/ | Reading the three tables, and writing made-up ones |
 | chart/ | The chart's geometry, views and gestures |
 | panels/, editor/ | The headline, the explanation, the tables and the editor |
