@@ -1,9 +1,7 @@
 // What each district has left to count, at any time.
 import ./count { Count, Estimate, Report, Time }
-import ./ledger { Entry, are_entries_of, last_of_batch, link_corrections }
-import ./remainder {
-  counted_against, is_in_doubt, is_known_in, leaves, left_in, left_of, sum_of_kinds, weight,
-}
+import ./ledger { Entry, are_entries_of, link_corrections }
+import ./remainder { counted_against, is_in_doubt, is_known_in, leaves, left_in, left_of, weight }
 
 // How many ballots count against an estimate from this time on.
 data Step { time: Time, ballots: Int }

@@ -131,7 +131,7 @@ proof fn changes_telescope(count: Count, entries: [Entry], measure: Measure, n: 
   }
 }
 
-pub spec fn last_of_batch(reports: [Report], batch: Int) -> Report? {
+spec fn last_of_batch(reports: [Report], batch: Int) -> Report? {
   reports.last_where(report => report.batch == batch)
 }
 
