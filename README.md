@@ -43,6 +43,17 @@ rows and columns may be in any order.
 `Type`. A note can't be just a number. Times can be written as `21:05:30`, `9:05 pm` or
 `2026-11-03 21:05`. Names that differ only in case or spacing are the same name.
 
+Batch numbers may start again in each district, so North and South can each have a batch 1.
+
+- The same name twice among one district's batches is a line to mend, even if their types differ.
+- Where a name is shared, a correction's `District` says which batch it means. It's a line to mend if
+  it gives none, or one that has no batch of that name. So a batch needs a name of its own to be
+  refiled in another district, though any batch can be given a new `Type`.
+- Where only one batch has the name, a correction needs no `District`, and a different one refiles
+  the batch. That holds even if the count's other batches are numbered by district.
+- A shared name is shown with its district in front, as in “South/1”, and any other as it is. That's
+  only how it's shown, so a correction still writes `1` under `Batch`.
+
 The expected ballots need `Expected`, which is a total, or `Left`, which is what's still to count, or
 both columns. `Left` holds a number, `unknown`, or `finished`, which means 0. A row that fills both,
 or a `Left` with no time, is a line to mend, and one that fills neither means unknown. Among the
@@ -77,6 +88,10 @@ charted until each is marked, and at least two are candidates.
    about a type is never taken for finished.
 7. A count with no `Left` or `Type` among its expected ballots has the figures and calls that it had
    before there were such columns.
+8. A count gives the same figures and calls whether its batches are numbered by district or each has
+   a name of its own.
+9. A count in which no two batches share a name has the figures, calls and names that it had before
+   they could.
 
 What a district has left follows from its rows of expected ballots:
 
