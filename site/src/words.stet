@@ -40,7 +40,7 @@ pub fn signed(number: Int) -> Text {
 pub fn known(number: Int?) -> Text { number?.with_commas() else "Unknown" }
 
 pub fn entry_name(night: Night, entry: Entry) -> Text {
-  batch = night.count().batches[entry.report.batch]
+  batch = night.count().batches[entry.report.batch].name
   if entry.is_correction() { "Correction to {batch}" } else { "Batch {batch}" }
 }
 

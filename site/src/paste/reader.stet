@@ -7,6 +7,7 @@ import ./marks { Mark, mark_of }
 import ./readings {
   has_estimate, has_every_row, has_figures_of, has_kind_of, has_report, is_estimate_of, is_named,
 }
+import ./register { Register }
 import ./sheet { Role, Row, Sheet, key_of }
 import ./source { Box, Source }
 
@@ -76,7 +77,7 @@ type Reader {
   candidates: List<Text> = [],
   districts: Names = Names {},
   kinds: Names = Names {},
-  batches: Names = Names {},
+  register: Register = Register(),
   reports: List<Report> = [],
   // Each batch's latest report so far.
   latest: Map<Size, Report> = Map(),
@@ -152,13 +153,10 @@ fn Reader.read_batch(edit self, sheet: Sheet, row: Row) {
 
   name = sheet.cell(row, :batch)
   if name.is_empty() { fail row.mistake("This batch has no name.") }
-  if @batches.find(name) is not none {
-    fail row.mistake("There's already a batch {name}. If this replaces it, it's a correction.")
-  }
-
   kind = sheet.cell(row, :kind)
   district = @read_district(sheet, row)
-  batch = @batches.find_or_add(name)
+  batch = @register.add(name, district)
+    else fail row.mistake("There's already a batch {name}. If this replaces it, it's a correction.")
   @add_report(
     sheet,
     row,
@@ -172,7 +170,7 @@ fn Reader.read_correction(edit self, sheet: Sheet, row: Row) {
   claim if succeeds { @has_added(old self, sheet, row, :corrections) }
 
   name = sheet.cell(row, :batch)
-  batch = @batches.find(name) else fail row.mistake("There's no batch “{name}” to correct.")
+  batch = @batch_to_correct(sheet, row)
   before = copy @latest[batch]
   time = @read_time(sheet, row)
   if time < before.time {
@@ -191,6 +189,24 @@ fn Reader.read_correction(edit self, sheet: Sheet, row: Row) {
     batch,
     district,
     if kind == "" { before.kind } else { @kinds.find_or_add(kind) },
+  )
+}
+
+// Where a name is shared, the row's district picks the batch. Otherwise it's free to refile it.
+fn Reader.batch_to_correct(self, sheet: Sheet, row: Row) -> Size {
+  (name, place) = (sheet.cell(row, :batch), sheet.cell(row, :district))
+  first = @register.first_named(name) else fail row.mistake("There's no batch “{name}” to correct.")
+  if not @register.batches[first].is_shared { return first }
+  if place.is_empty() {
+    fail row.mistake("More than one district has a batch {name}. Say which under District.")
+  }
+
+  if @districts.find(place) is some(district) and @register.find(name, district) is some(batch) {
+    return batch
+  }
+
+  fail row.mistake(
+    "{place} has no batch “{name}” to correct. To refile a batch, give it a name of its own."
   )
 }
 
@@ -310,7 +326,7 @@ fn Reader.count(self) -> Count {
       estimates: (@estimates.get(i) else []).sorted_by(estimate => estimate.since),
     }),
     kinds: @kinds.spellings,
-    batches: @batches.spellings,
+    batches: @register.batches,
     // The sort is stable, so a correction stays after an original that has the same time.
     reports: @reports.sorted_by(report => report.time),
     has_dates: @has_dates == true,
@@ -320,7 +336,7 @@ fn Reader.count(self) -> Count {
 spec fn Reader.holds_report(self, sheet: Sheet, row: Row) -> Bool {
   any report in @reports {
     has_figures_of(report, @candidates, sheet, row)
-      and is_named(@batches.spellings, report.batch, sheet.cell(row, :batch))
+      and is_named(@register.batches.map(it => it.name), report.batch, sheet.cell(row, :batch))
       and is_named(@districts.spellings, report.district, sheet.cell(row, :district))
       and is_named(@kinds.spellings, report.kind, sheet.cell(row, :kind))
   }
@@ -346,7 +362,9 @@ spec fn Reader.keeps(self, before: Reader) -> Bool {
   identical(@problems, before.problems)
     and identical(@candidates, before.candidates)
     and before.reports.is_prefix_of(@reports)
-    and before.batches.spellings.is_prefix_of(@batches.spellings)
+    and before.register.batches
+      .map(it => it.name)
+      .is_prefix_of(@register.batches.map(it => it.name))
     and before.districts.spellings.is_prefix_of(@districts.spellings)
     and before.kinds.spellings.is_prefix_of(@kinds.spellings)
     and every district, earlier in before.estimates {

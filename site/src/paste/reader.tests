@@ -252,7 +252,9 @@ test "a name may be a number, so long as its row can be read in only one way" {
 
   count = count_in(Source { batches })
   expect count.reports == [report(21 * clock.hour, 0, [120, 600])]
-  expect count.batches == ["1"] and count.districts[0].name == "2" and count.kinds == ["3"]
+  expect count.batches.map(it => it.name) == ["1"]
+    and count.districts[0].name == "2"
+    and count.kinds == ["3"]
 }
 
 // Every order of the columns is tried, with the optional cells left off or filled in.
@@ -329,7 +331,7 @@ test "reports read back from the rows that they're written as" (first: Draw, res
 
   count = count_in(source)
   rows = count.reports.map(it => {
-    names = [count.batches[it.batch], count.districts[it.district].name, count.kinds[it.kind]]
+    names = [count.batches[it.batch].name, count.districts[it.district].name, count.kinds[it.kind]]
     blank = it.ballots - it.votes[0] - it.votes[1]
     "{clock.time_of_day(it.time)},{names.join(",")},{it.votes[0]},{it.votes[1]},{blank}\n"
   })

@@ -19,7 +19,7 @@ pub spec fn has_every_row(count: Count, source: Source) -> Bool {
 pub spec fn has_report(count: Count, sheet: Sheet, row: Row) -> Bool {
   any report in count.reports {
     has_figures_of(report, count.candidates, sheet, row)
-      and is_named(count.batches, report.batch, sheet.cell(row, :batch))
+      and is_named(count.batches.map(it => it.name), report.batch, sheet.cell(row, :batch))
       and is_named(count.districts.map(it => it.name), report.district, sheet.cell(row, :district))
       and is_named(count.kinds, report.kind, sheet.cell(row, :kind))
   }

@@ -105,11 +105,15 @@ pub fn District.in_force(self, kind: Size?, time: Time) -> Size? {
   if @estimates[latest].kind == kind { latest } else { none }
 }
 
+// A batch's district is the one that first reported it. If another batch has the same name, that
+// district is what tells them apart.
+pub data Batch { name: Text, district: Size, is_shared: Bool = false }
+
 pub data Count {
   candidates: List<Text>,
   districts: List<District>,
   kinds: List<Text>,
-  batches: List<Text>,
+  batches: List<Batch>,
   reports: List<Report>,
   // Without dates, a time's day is only election day or the next.
   has_dates: Bool = false,
@@ -117,6 +121,7 @@ pub data Count {
   where candidates.size >= 2
     and kinds.size >= 1
     and districts.all(district => district.estimates.all(it => (it.kind else 0) < kinds.size))
+    and batches.all(batch => batch.district < districts.size)
     and is_in_order(reports)
     and every report in reports {
       report.batch < batches.size

@@ -1,6 +1,6 @@
 // Small counts for the tests of the rules. They have three candidates, two districts and two kinds
 // of ballot, and few times and batches, so that generated reports often collide.
-import ./count { Ballots, Count, District, Estimate, Report, Time }
+import ./count { Ballots, Batch, Count, District, Estimate, Report, Time }
 
 pub type Few = Int where 0 <= it <= 5
 pub type Side = Int where 0 <= it <= 1
@@ -29,7 +29,7 @@ pub fn count_of(
       District { name: "South", estimates: south },
     ],
     kinds: ["Polling day", "Mail"],
-    batches: List.filled_by(6, i => "B{i}"),
+    batches: List.filled_by(6, i => Batch { name: "B{i}", district: 0 }),
     reports: reports.sorted_by(report => report.time),
   }
 }
