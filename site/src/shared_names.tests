@@ -1,12 +1,17 @@
 // One small count whose districts each number their batches from 1, from its pasted text to what
 // the page says of it. Ash leads by 200, 140, 170, 150 and then 160.
+import test_tabs { BrowserTab, css }
+import ./chart/frame { point }
 import ./clock
 import ./editor/preview { describe }
+import ./fixture { open_with }
 import ./panels/verdict { verdict_on }
+import ./panels/why { set_cursors }
 import ./paste/reader { read_count }
 import ./paste/source { Source }
 import ./rules/count { Time }
 import ./rules/night { Night }
+import ./words
 
 const batches = """
   Time, Batch, District, Type, Ash, Birch
@@ -110,4 +115,57 @@ test "a correction counts against what its own district had left" {
   expect times[1..].map(time => night.ledger.backlog.outstanding_in(1, time)) == [120, 40, 10, 90]
   expect times.all(time => night.ledger.backlog.outstanding_in(0, time) == 0)
   expect verdict_on(night).headline == "Ash passed beyond reach at 00:00"
+}
+
+fn reports(tab: BrowserTab) -> List<Text> { tab.texts(css(".reports tbody button")) }
+
+fn explanation(tab: BrowserTab) -> Text { tab.texts(css(".explanation")).join(" ") }
+
+test "a shared name has its district in front, all over the page" with test_tabs {
+  tab = open_with(corrected(""))
+  set_cursors(tab, "20:45", "02:00")
+  expect reports(tab)
+    == ["Batch North/1", "Batch South/1", "Batch North/2", "Batch South/2", "Batch 3"]
+  set_cursors(tab, "21:00", "22:00")
+  expect explanation(tab).contains("Batch South/1 (South, Day) moved 60 votes toward Birch.")
+  tab.click("Ballots counted")
+  expect tab.texts(css(".bar-label"))
+    == ["North/1 +200", "South/1 +60", "North/2 +30", "South/2 +20"]
+  point(tab, 60.0)
+  expect tab.texts(css(".readout > b")) == ["22:00 · Batch South/1"]
+}
+
+test "a correction is named after its batch, however its district is written" with test_tabs {
+  tab = open_with(corrected(each(south_swapped, "03:00, 1, SOUTH, 180, 120")))
+  set_cursors(tab, "02:00", "03:00")
+  expect reports(tab) == ["Correction to South/1"]
+  expect explanation(tab)
+    .contains("The 03:00 correction to South/1 (South, Day) moved 120 votes toward Ash.")
+}
+
+test "a correction to a name that only one batch has is shown with no district" with test_tabs {
+  tab = open_with(corrected("03:00, 3, 10, 20", headings: "Time, Batch, Ash, Birch"))
+  set_cursors(tab, "02:00", "03:00")
+  expect reports(tab) == ["Correction to 3"]
+}
+
+fn with_batches(rows: Str, corrections: Str) -> Night {
+  night_of(Source { ..corrected(corrections), batches: "{batches}\n{rows}" })
+}
+
+fn names_in(night: Night) -> List<Text> {
+  night.ledger.entries.map(entry => words.entry_name(night, entry))
+}
+
+test "a name is shared whatever its case or spacing, and each batch keeps its spelling" {
+  rows = "02:10, Box A, north, Day, 1, 0\n02:20, BOX  a, South, Day, 0, 2"
+  night = with_batches(rows, "03:00, box a, South, 0, 7")
+  expect names_in(night)[5..]
+    == ["Batch North/Box A", "Batch South/BOX  a", "Correction to South/BOX  a"]
+  expect night.closing().votes == [541, 387]
+}
+
+test "a batch that's really named South/1 isn't taken for South's batch 1" {
+  night = with_batches("02:10, South/1, South, Day, 1, 0", "03:00, South/1, , 7, 0")
+  expect night.count().batches.size == 6 and night.closing().votes == [547, 380]
 }

@@ -39,8 +39,14 @@ pub fn signed(number: Int) -> Text {
 
 pub fn known(number: Int?) -> Text { number?.with_commas() else "Unknown" }
 
+// Gives "South/1" if another district has a batch 1 too, and otherwise just "1".
+pub fn batch_name(count: Count, position: Size) -> Text {
+  batch = count.batches[position]
+  if batch.is_shared { "{count.districts[batch.district].name}/{batch.name}" } else { batch.name }
+}
+
 pub fn entry_name(night: Night, entry: Entry) -> Text {
-  batch = night.count().batches[entry.report.batch].name
+  batch = batch_name(night.count(), entry.report.batch)
   if entry.is_correction() { "Correction to {batch}" } else { "Batch {batch}" }
 }
 

@@ -140,7 +140,7 @@ view BarLabel(bar: Bar) {
   report = desk.night.ledger.entries[bar.entry].report
 
   <div class="bar-label" class.under={bar.net >= 0} style.left="{from}%" style.width="{to - from}%">
-    <span>{desk.night.count().batches[report.batch].name}</span>
+    <span>{words.batch_name(desk.night.count(), report.batch)}</span>
     <b class="candidate-{lens.hue(words.favored(lens.pair, bar.net))}">
       "+{bar.net.abs().with_commas()}"
     </b>

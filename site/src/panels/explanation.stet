@@ -119,7 +119,7 @@ fn account_of(night: Night, pair: Pair, entry: Entry) -> Text {
 
   origin = "{count.districts[report.district].name}, {count.kinds[report.kind]}"
   note = if report.note.is_empty() { "." } else { ": “{report.note}”." }
-  "{subject} {count.batches[report.batch].name} ({origin}) moved {toward(night, pair, entry.change(:margin(pair)))}{note}"
+  "{subject} {words.batch_name(count, report.batch)} ({origin}) moved {toward(night, pair, entry.change(:margin(pair)))}{note}"
 }
 
 fn revisions(night: Night, from: Time, to: Time) -> Text? {
