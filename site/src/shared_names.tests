@@ -1,6 +1,6 @@
 // One small count whose districts each number their batches from 1, from its pasted text to what
 // the page says of it. Ash leads by 200, 140, 170, 150 and then 160.
-import test_tabs { BrowserTab, css }
+import test_tabs { BrowserTab, css, open_tab }
 import ./chart/frame { point }
 import ./clock
 import ./editor/preview { describe }
@@ -11,6 +11,7 @@ import ./paste/reader { read_count }
 import ./paste/source { Source }
 import ./rules/count { Time }
 import ./rules/night { Night }
+import ./rules/samples { Draw, Few }
 import ./words
 
 const batches = """
@@ -168,4 +169,81 @@ test "a name is shared whatever its case or spacing, and each batch keeps its sp
 test "a batch that's really named South/1 isn't taken for South's batch 1" {
   night = with_batches("02:10, South/1, South, Day, 1, 0", "03:00, South/1, , 7, 0")
   expect night.count().batches.size == 6 and night.closing().votes == [547, 380]
+}
+
+test "the editor says that numbers may start again, and charts them as pasted" with test_tabs {
+  tab = open_tab("/")
+  tab.click("Paste a count")
+  expect tab.has_text(css(".box.batches .hint"), "Batch numbers may start again in each district.")
+  expect tab.has_text(css(".box.corrections .hint"), "District says which one you mean.")
+  tab.paste("Batches", batches)
+  tab.paste("Expected ballots", expected)
+  tab.click("Mark the rest as candidates")
+  expect tab.texts(css(".findings p"))[0].starts_with("5 batches and 0 corrections")
+  tab.click("Chart this count")
+  expect tab.texts(css("h1")) == ["Ash passed beyond reach at 01:00"]
+}
+
+// Each draw is a batch, or a correction if its district has had that number. A correction refiles
+// its batch, or leaves out the district, only where no other district has the number.
+fn written(draws: [(Draw, Few)], rows_expected: Str, name_of: fn(Draw) -> Text) -> Source {
+  headings = "Time, Batch, District, Type, Ash, Birch, Blank"
+  var source = Source { batches: headings, corrections: headings, expected: rows_expected }
+  var told = List<Draw>()
+  for (draw, twist) in draws.sorted_by(it => it.0.time) {
+    earlier = told.filter(it => it.batch == draw.batch and it.district == draw.district)
+    if earlier.size > 1 and earlier.last()?.time == draw.time { continue }
+    is_shared = draws.any(it => it.0.batch == draw.batch and it.0.district != draw.district)
+    district = match twist {
+      0 if not (earlier.is_empty() or is_shared) => ""
+      1 if not (earlier.is_empty() or is_shared) => "D{1 - draw.district}"
+      2 => "d{draw.district}"
+      else => "D{draw.district}"
+    }
+
+    figures = "{draw.votes[0]}, {draw.votes[1]}, {draw.blank}"
+    row = "\n22:0{draw.time}, {name_of(draw)}, {district}, K{draw.kind}, {figures}"
+    if earlier.is_empty() { source.batches += row } else { source.corrections += row }
+    told.push(draw)
+  }
+
+  source.with_rest_as_candidates()
+}
+
+test "a count is the same whether it's numbered by district or each batch has its own name" (
+  first: (Draw, Few),
+  rest: List<(Draw, Few)>,
+  left: Few,
+  since: Few,
+) {
+  draws = [first] + rest
+  rows = "District, Expected, Left, Time\nD0, 30\nD1, 30\nD0, , {left}, 22:0{since}\nD1, , 1, 22:05"
+  numbered = night_of(written(draws, rows, draw => "{draw.batch}"))
+  named = night_of(written(draws, rows, draw => "D{draw.district}-{draw.batch}"))
+  expect numbered.ledger.entries == named.ledger.entries and numbered.moments == named.moments
+  expect numbered.turns() == named.turns() and verdict_on(numbered) == verdict_on(named)
+
+  // Even once it has been refiled, a name that's one batch's own has nothing put in front of it.
+  for i, batch in named.count().batches {
+    (district, some(number)) = batch.name.cut('-') else panic("each name has a dash")
+    is_shared = draws.any(it => "{it.0.batch}" == number and "D{it.0.district}" != district)
+    expect words.batch_name(named.count(), i) == batch.name
+    expect words.batch_name(numbered.count(), i).upper_ascii()
+      == (if is_shared { "{district}/{number}" } else { "{number}" })
+  }
+}
+
+test "400 districts that each number their batches from 1 to 12 are charted" with test_tabs {
+  set_time_limit(120s)
+
+  var rows = "Time,Batch,District,Ash,Birch\n"
+  for i in 0..4800 {
+    rows += "{clock.time_of_day(20 * clock.hour + 6 * i)},{i / 400 + 1},Ward {i % 400},3,2\n"
+  }
+
+  tab = open_with(Source { batches: rows })
+  expect tab.texts(css("h1")) == ["Ash leads by 4,800, but it can't be called"]
+  expect tab.is_visible("14,400") and tab.is_visible("9,600")
+  set_cursors(tab, "03:59:48", "03:59:54")
+  expect reports(tab) == ["Batch Ward 399/12"]
 }
