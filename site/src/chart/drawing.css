@@ -22,7 +22,19 @@ path { vector-effect: non-scaling-stroke; }
 .area { fill: var(--hue); opacity: 0.17; }
 .zone { fill: var(--gold); fill-opacity: 0.14; stroke: var(--gold); stroke-opacity: 0.55; }
 
-.side { position: absolute; left: 0.5rem; color: var(--hue); font-weight: 600; }
+/* The cursors pass behind these labels, and can still be grabbed there. */
+.side, .call span { z-index: 1; pointer-events: none; }
+
+.side {
+  position: absolute;
+  left: 0.25rem;
+  padding-inline: 0.25rem;
+  border-radius: 4px;
+  background: var(--sky);
+  color: var(--hue);
+  font-weight: 600;
+}
+
 .side.top { top: 0.2rem; }
 .side.bottom { bottom: 0.2rem; }
 

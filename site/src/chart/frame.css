@@ -1,5 +1,6 @@
 .frame {
   position: relative;
+  isolation: isolate;
   flex: 1;
   display: flex;
   flex-direction: column;

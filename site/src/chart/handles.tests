@@ -117,3 +117,15 @@ test "the axis's labels and the cursors' tabs stay inside the card" {
   for _ in 0..3 { tab.click("Zoom in") }
   expect tab.count(css(".second.away")) == 1 and are_inside_the_card(tab)
 }
+
+test "a cursor can be grabbed where it passes behind a label" {
+  tab = open_with(village)
+  set_cursors(tab, "21:00", "04:00")
+  (line, label) = (tab.bounding_box(css(".cursor.first")), tab.bounding_box(css(".side.bottom")))
+  expect line.overlaps(label)
+  tab.point_at(css(".cursor.first"), line.width / 2.0, label.y + label.height / 2.0 - line.y)
+  tab.pointer_down()
+  point(tab, 30.0)
+  tab.pointer_up()
+  expect cursor_times(tab) == ["23:00", "04:00"]
+}

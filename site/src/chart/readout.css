@@ -10,6 +10,7 @@
   position: absolute;
   top: 0.4rem;
   left: 0.75rem;
+  z-index: 1;
   display: grid;
   width: max-content;
   max-width: min(20rem, 40vw);
