@@ -5,7 +5,8 @@ import ../rules/count { Ballots, Count, District, Estimate, Report, Time, from_t
 import ./headings { check_columns, may_end_early }
 import ./marks { Mark, mark_of }
 import ./readings {
-  has_estimate, has_every_row, has_figures_of, has_kind_of, has_report, is_estimate_of, is_named,
+  are_distinct, are_told_apart, has_batch_of, has_estimate, has_every_row, has_figures_of,
+  has_kind_of, has_report, is_estimate_of, is_named,
 }
 import ./register { Register }
 import ./sheet { Role, Row, Sheet, key_of }
@@ -24,6 +25,11 @@ pub fn read_count(source: Source) -> Reading {
     :sound(count) => has_every_row(count, source)
     :flawed(problems) => not problems.is_empty()
     :unmarked => source.sheet(:batches) returns sheet and sheet.has(:unmarked)
+  }
+
+  // A name and a district fit just one batch, so no row can have been put on its namesake.
+  claim if result is :sound(count) {
+    are_told_apart(count.batches) and are_distinct(count.districts.map(it => it.name))
   }
 
   // Nobody is a candidate unless the person said so.
@@ -47,11 +53,11 @@ pub fn read_count(source: Source) -> Reading {
 
   // Reading the later tables has lost none of the earlier ones' rows.
   prove source.sheet(:corrections) returns sheet
-    and every row in sheet.rows { reader.holds_report(sheet, row) }
+    and every row in sheet.rows { reader.holds_report(sheet, row, :corrections) }
   count = reader.count()
-  prove every row in batches.rows { has_report(count, batches, row) }
+  prove every row in batches.rows { has_report(count, batches, row, :batches) }
   prove source.sheet(:corrections) returns sheet
-    and every row in sheet.rows { has_report(count, sheet, row) }
+    and every row in sheet.rows { has_report(count, sheet, row, :corrections) }
   :sound(count)
 }
 
@@ -60,12 +66,14 @@ type Names { spellings: List<Text> = [], positions: Map<Text, Size> = Map() }
   claim every key, position in @positions {
     position < @spellings.size and key_of(@spellings[position]) == key
   }
+  claim every position, name in @spellings { @positions.get(key_of(name)) == position }
 
 fn Names.find(self, name: Str) -> Size? { @positions.get(key_of(name)) }
 
 fn Names.find_or_add(edit self, name: Str) -> Size {
   claim result < @spellings.size and key_of(@spellings[result]) == key_of(name)
   claim (old @spellings).is_prefix_of(@spellings)
+  claim if old @find(name) is some(position) { result == position }
 
   position = @positions.get_or_insert(key_of(name), @spellings.size)
   if position == @spellings.size { @spellings.push(name) }
@@ -194,6 +202,15 @@ fn Reader.read_correction(edit self, sheet: Sheet, row: Row) {
 
 // Where a name is shared, the row's district picks the batch. Otherwise it's free to refile it.
 fn Reader.batch_to_correct(self, sheet: Sheet, row: Row) -> Size {
+  claim if succeeds {
+    @register.batches.get(result) is some(batch)
+      and key_of(batch.name) == key_of(sheet.cell(row, :batch))
+      and if batch.is_shared {
+        not sheet.cell(row, :district).is_empty()
+          and @districts.find(sheet.cell(row, :district)) == batch.district
+      }
+  }
+
   (name, place) = (sheet.cell(row, :batch), sheet.cell(row, :district))
   first = @register.first_named(name) else fail row.mistake("There's no batch “{name}” to correct.")
   if not @register.batches[first].is_shared { return first }
@@ -213,6 +230,7 @@ fn Reader.batch_to_correct(self, sheet: Sheet, row: Row) -> Size {
 fn Reader.add_report(edit self, sheet: Sheet, row: Row, batch: Size, district: Size, kind: Size) {
   claim if succeeds {
     @keeps(old self)
+      and identical(@register, old @register)
       and @reports.size == old @reports.size + 1
       and @reports.last() is some(added)
       and (added.batch, added.district, added.kind) == (batch, district, kind)
@@ -307,9 +325,13 @@ fn complaint_about_time(cell: Str) -> Text {
 
 fn Reader.count(self) -> Count {
   claim result.candidates == @candidates and result.reports.size == @reports.size
+  claim identical(result.batches, @register.batches)
+  claim are_distinct(result.districts.map(it => it.name))
   claim every sheet: Sheet {
     every row: Row {
-      if @holds_report(sheet, row) { has_report(result, sheet, row) }
+      every box: Box {
+        if @holds_report(sheet, row, box) { has_report(result, sheet, row, box) }
+      }
     }
   }
 
@@ -333,10 +355,10 @@ fn Reader.count(self) -> Count {
   }
 }
 
-spec fn Reader.holds_report(self, sheet: Sheet, row: Row) -> Bool {
+spec fn Reader.holds_report(self, sheet: Sheet, row: Row, box: Box) -> Bool {
   any report in @reports {
     has_figures_of(report, @candidates, sheet, row)
-      and is_named(@register.batches.map(it => it.name), report.batch, sheet.cell(row, :batch))
+      and has_batch_of(report, @register.batches, sheet, row, box)
       and is_named(@districts.spellings, report.district, sheet.cell(row, :district))
       and is_named(@kinds.spellings, report.kind, sheet.cell(row, :kind))
   }
@@ -354,7 +376,7 @@ spec fn Reader.holds_estimate(self, sheet: Sheet, row: Row) -> Bool {
 }
 
 spec fn Reader.holds(self, sheet: Sheet, row: Row, box: Box) -> Bool {
-  if box == :expected { @holds_estimate(sheet, row) } else { @holds_report(sheet, row) }
+  if box == :expected { @holds_estimate(sheet, row) } else { @holds_report(sheet, row, box) }
 }
 
 // Nothing that had been read has been changed.
@@ -362,9 +384,7 @@ spec fn Reader.keeps(self, before: Reader) -> Bool {
   identical(@problems, before.problems)
     and identical(@candidates, before.candidates)
     and before.reports.is_prefix_of(@reports)
-    and before.register.batches
-      .map(it => it.name)
-      .is_prefix_of(@register.batches.map(it => it.name))
+    and @register.keeps(before.register)
     and before.districts.spellings.is_prefix_of(@districts.spellings)
     and before.kinds.spellings.is_prefix_of(@kinds.spellings)
     and every district, earlier in before.estimates {
@@ -376,10 +396,21 @@ spec fn Reader.has_added(self, before: Reader, sheet: Sheet, row: Row, box: Box)
   @keeps(before)
     and @holds(sheet, row, box)
     and @reports.size == before.reports.size + (if box == :expected { 0 } else { 1 })
+    and @has_registered(before, box, 1)
 }
 
 spec fn Reader.has_taken_in(self, before: Reader, sheet: Sheet, rows: [Row], box: Box) -> Bool {
   @keeps(before)
     and (every row in rows { @holds(sheet, row, box) })
     and @reports.size == before.reports.size + (if box == :expected { 0 } else { rows.size })
+    and @has_registered(before, box, rows.size)
+}
+
+// Each row of batches is a new batch, and no other row touches them.
+spec fn Reader.has_registered(self, before: Reader, box: Box, rows: Size) -> Bool {
+  if box == :batches {
+    @register.batches.size == before.register.batches.size + rows
+  } else {
+    identical(@register, before.register)
+  }
 }

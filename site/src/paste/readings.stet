@@ -1,8 +1,8 @@
 // What it means for a pasted row to be in a count. The reader is proved against these.
 import ../clock
-import ../rules/count { Count, Estimate, Report, from_the_start }
+import ../rules/count { Batch, Count, Estimate, Report, from_the_start }
 import ./sheet { Role, Row, Sheet, key_of }
-import ./source { Source }
+import ./source { Box, Source }
 
 // There's just one report for each row of batches or corrections, and each estimate is there too.
 pub spec fn has_every_row(count: Count, source: Source) -> Bool {
@@ -11,15 +11,16 @@ pub spec fn has_every_row(count: Count, source: Source) -> Bool {
     and source.sheet(:expected) returns expected
     and count.candidates == batches.headings(:candidate)
     and count.reports.size == batches.rows.size + corrections.rows.size
-    and (every row in batches.rows { has_report(count, batches, row) })
-    and (every row in corrections.rows { has_report(count, corrections, row) })
+    and count.batches.size == batches.rows.size
+    and (every row in batches.rows { has_report(count, batches, row, :batches) })
+    and (every row in corrections.rows { has_report(count, corrections, row, :corrections) })
     and (every row in expected.rows { has_estimate(count, expected, row) })
 }
 
-pub spec fn has_report(count: Count, sheet: Sheet, row: Row) -> Bool {
+pub spec fn has_report(count: Count, sheet: Sheet, row: Row, box: Box) -> Bool {
   any report in count.reports {
     has_figures_of(report, count.candidates, sheet, row)
-      and is_named(count.batches.map(it => it.name), report.batch, sheet.cell(row, :batch))
+      and has_batch_of(report, count.batches, sheet, row, box)
       and is_named(count.districts.map(it => it.name), report.district, sheet.cell(row, :district))
       and is_named(count.kinds, report.kind, sheet.cell(row, :kind))
   }
@@ -41,6 +42,42 @@ pub spec fn has_figures_of(report: Report, candidates: [Text], sheet: Sheet, row
     and every i, name in candidates {
       sheet.number(row, name) returns votes and votes == report.votes[i]
     }
+}
+
+// A row has its batch's name. It gives that batch's own district too, unless it corrects a batch
+// whose name no other has.
+pub spec fn has_batch_of(
+  report: Report,
+  batches: [Batch],
+  sheet: Sheet,
+  row: Row,
+  box: Box,
+) -> Bool {
+  batches.get(report.batch) is some(batch)
+    and key_of(batch.name) == key_of(sheet.cell(row, :batch))
+    and if box == :batches or batch.is_shared {
+      not sheet.cell(row, :district).is_empty() and report.district == batch.district
+    }
+}
+
+// No district has two batches of one name, and a batch is marked as shared just when another has
+// its name.
+pub spec fn are_told_apart(batches: [Batch]) -> Bool {
+  every i, batch in batches {
+    (every j, other in batches {
+      if are_namesakes(batches, i, j) { other.district != batch.district }
+    }) and batch.is_shared == any j in 0..batches.size { are_namesakes(batches, i, j) }
+  }
+}
+
+spec fn are_namesakes(batches: [Batch], i: Size, j: Size) -> Bool {
+  i != j and key_of(batches[i].name) == key_of(batches[j].name)
+}
+
+pub spec fn are_distinct(names: [Text]) -> Bool {
+  every i, name in names {
+    every j, other in names { i == j or key_of(name) != key_of(other) }
+  }
 }
 
 // An empty cell doesn't name anything, so it fits any name.
