@@ -7,7 +7,7 @@ a count that you paste stays in that browser.
 It's written in Stet, whose pages are experimental. It has been tried only in Chromium.
 
     stet run --watch    # serves it at http://127.0.0.1:8080, with Node 22.15 or later
-    stet test           # runs the tests, which need Chromium
+    stet test           # runs the tests, which need Chromium; --scripts adds one that needs Python
     stet prove          # proves the claims
     stet release        # writes the site to site/dist
 
@@ -39,9 +39,10 @@ rows and columns may be in any order.
     Old Town, , , finished, 04:00
 
 `Type`, `Blank`, `Total` and `Note` are optional. A correction gives its batch's whole figures, with a
-`Total` or each column of blanks if the batches have either. It may also give a new `District` or
-`Type`. A note can't be just a number. Times can be written as `21:05:30`, `9:05 pm` or
-`2026-11-03 21:05`. Names that differ only in case or spacing are the same name.
+`Total` or each column of blanks if the batches have either. It may also give a new `Type`, or a
+new `District` if no other batch has its name. A note can't be just a number. Times can be written as
+`21:05:30`, `9:05 pm` or `2026-11-03 21:05`. Names that differ only in case or spacing are the same
+name.
 
 Batch numbers may start again in each district, so North and South can each have a batch 1.
 
@@ -52,7 +53,8 @@ Batch numbers may start again in each district, so North and South can each have
 - Where only one batch has the name, a correction needs no `District`, and a different one refiles
   the batch. That holds even if the count's other batches are numbered by district.
 - A shared name is shown with its district in front, as in “South/1”, and any other as it is. That's
-  only how it's shown, so a correction still writes `1` under `Batch`.
+  only how it's shown, so a correction still writes `1` under `Batch`. A narrow bar cuts a long name
+  short, so zoom in or point at it.
 
 The expected ballots need `Expected`, which is a total, or `Left`, which is what's still to count, or
 both columns. `Left` holds a number, `unknown`, or `finished`, which means 0. A row that fills both,
@@ -168,6 +170,12 @@ they don't rule out a panic.
   (`read_count`). It then has as many reports as rows of batches and corrections, and each row has a
   report with its time, its votes and the names that it gives. Each row of expected ballots has its
   estimate, with its type, and as a total or as ballots left.
+- The count has as many batches as rows of batches, no district has two of one name, and a name is
+  marked as shared just when another batch has it (`read_count`, `are_told_apart`). A correction to a
+  shared name gives a district, and its report is for that district's batch and never for a namesake
+  (`has_batch_of`). How a marked name is shown is only tested.
+- A name is refused as a repeat only if its own district already has it (`Register.add`). That a
+  correction which matches a batch is accepted is only tested.
 - Each candidate is a heading that was marked as one, so a column that's left out never is
   (`read_count`). That the editor passes on just the marks that you chose is only tested.
 - A time with no date is never put before 17:00 on election day, or at noon on the next or later
@@ -252,7 +260,8 @@ estimates alone, and shares no arithmetic with the code.
 
 A count's reports and estimates are in time order, each report names a batch, a district and a type
 that exist, and no batch has more votes than ballots. There's at least one type, and any that an
-estimate names exists. The proofs rely on these, and they're checked whenever a count is built.
+estimate names exists, as does each batch's district. The proofs rely on these, and they're checked
+whenever a count is built.
 
 ## What's only tested
 
@@ -261,6 +270,9 @@ estimate names exists. The proofs rely on these, and they're checked whenever a 
   revised totals, and who is shown as finished.
 - That a left-out column changes no figure, wherever it is and whatever it holds, and that a column
   marked as blanks or as the total is read as `Blank` or `Total` is.
+- That numbering by district changes no figure or call. Generated counts are pasted both ways, with
+  corrections, refilings and ballots left, and compared. That older counts are unchanged rests on
+  their own tests.
 - That a count saved before there were marks gets its candidates marked.
 - A batch's blank ballots and total, the district or type that a correction keeps, and the order of
   reports that share a time. Generated rows are pasted in any order, and their totals are compared
@@ -270,9 +282,12 @@ estimate names exists. The proofs rely on these, and they're checked whenever a 
 - The other sentences and labels, and the invented counts.
 - All that's drawn, including the shaded zones. Page tests read the line, bars, bands, marker and
   tables back, and compare them with a small count that was worked out by hand.
+- That no cursor shows through the labels that say who is ahead. test/side_labels.py compares pictures
+  of the Larkfield treasurer's count at 1,400 pixels wide.
 - Gestures, keys, the editor and its warnings, saving, two tabs at once and a phone's width.
 - A count of 5,000 batches from 400 districts. It took about two seconds to open when measured, or
   three with five `Left` rows from each district. Dragging at that size is slower than on a small one.
+  One of 400 districts that each number 12 batches from 1 opens as fast as with names of their own.
 
 ## The code
 
