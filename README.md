@@ -159,102 +159,105 @@ Where the brief is silent, the page does this:
 
 ## What's proved
 
-These hold for every pasted text, every count and every time. They're about calls that return, so
-they don't rule out a panic.
+These hold for every pasted text, every count and every time. A *report* is a batch or a correction,
+an *estimate* is a row of expected ballots, and to *call* a lead is to say that it's beyond reach. The
+names in brackets are where to find the claims.
+
+The proofs leave out three things throughout:
+
+- **Reading the text.** Splitting it into cells, finding a column, reading a number or a time, and
+  deciding whether two names are the same are only tested. So is how many ballots a batch has once
+  its blanks or its `Total` are included, which the outstanding ballots and every call depend on.
+- **Showing the answers.** That the chart and the tables show the proved figures, and how a time or a
+  batch's name is written, are only tested.
+- **Panics.** The proofs say that an answer is right, and not that the page always gives one.
 
 **Reading** (paste/)
 
-- Every line of a table is one of its rows, unless it has no cells or repeats the headings
-  (`read_sheet`).
-- Either the count is refused with a reason or for a heading with no mark, or every row is in it
-  (`read_count`). It then has as many reports as rows of batches and corrections, and each row has a
-  report with its time, its votes and the names that it gives. Each row of expected ballots has its
-  estimate, with its type, and as a total or as ballots left.
-- The count has as many batches as rows of batches, no district has two of one name, and a name is
-  marked as shared just when another batch has it (`read_count`, `are_told_apart`). A correction to a
-  shared name gives a district, and its report is for that district's batch and never for a namesake
-  (`has_batch_of`). How a marked name is shown is only tested.
-- A name is refused as a repeat only if its own district already has it (`Register.add`). That a
-  correction which matches a batch is accepted is only tested.
-- Each candidate is a heading that was marked as one, so a column that's left out never is
-  (`read_count`). That the editor passes on just the marks that you chose is only tested.
-- A time with no date is never put before 17:00 on election day, or at noon on the next or later
-  (`read_stamp`). That an afternoon time is refused, and not moved, is only tested.
-
-These stop at the cell. The claims and the code use the same functions to split a text into lines and
-cells, find a column or its mark, read a number or a time, and match names, and those are only
-tested. It's also only tested that a district has no estimate but those that were pasted.
+- No line of a table is skipped, unless it's empty or repeats the headings (`read_sheet`).
+- A count is either refused, for a line to mend or a heading with no mark, or has every row in it
+  (`read_count`). Each row of batches or corrections is then one report, with its time, its votes and
+  the names that it gives. Each row of expected ballots is an estimate, with its type, and its total
+  or its ballots left. That there are no other estimates is only tested.
+- Each row of batches is a batch of its own, and no district has two of one name. A name counts as
+  shared just when another batch has it (`read_count`, `are_told_apart`).
+- A correction to a shared name has to give a district, and goes to that district's batch
+  (`has_batch_of`). That a correction which matches a batch is accepted is only tested.
+- A name is refused as a repeat only if its own district already has it (`Register.add`).
+- Only a heading that's marked Candidate becomes one (`read_count`). That the editor passes on just
+  the marks that you chose is only tested.
+- A time with no date is put from 17:00 on election day to before noon on the next (`read_stamp`).
+  That an afternoon time is refused, and not moved, is only tested.
 
 **Totals** (rules/)
 
-- Each candidate's votes, and each district's counted ballots, are the sum over the batches of the
-  last figures reported for each by then (`Ledger.tally_at`). The claim adds up the reports' own
-  fields (`worth`), and shares no arithmetic with the code.
-- Across the districts, each batch's ballots are counted just once (`each_ballot_counts_once`). No
-  candidate's total is negative or more than the ballots counted (`votes_come_from_ballots`).
-- The leader, the lead, a margin and the outstanding ballots follow from those totals and from what each
-  district has left (`standing_at`, `margin_is_true`).
-- Every report, and every row of expected ballots with a time, has a moment in the list that the chart
-  is drawn from. The first moment is before them all and has nothing counted, and the last has them
-  all (`Night`, `opens_on_nothing`, `closes_on_everything`).
-- The moment that's looked up for a time has the true state at that time (`moment_at_is_true`).
-- The chart has as many places for bars as there are reports (`Track.new`). That each bar can be seen
-  is only tested.
+- At any time, each candidate's votes and each district's counted ballots are the sum of each batch's
+  latest figures (`Ledger.tally_at`). The claim shares no arithmetic with the code (`worth`).
+- Each batch's ballots are counted in just one district (`each_ballot_counts_once`). No candidate's
+  total is negative or more than the ballots counted (`votes_come_from_ballots`).
+- The leader, the lead, a margin and the outstanding ballots follow from those totals and from what
+  each district has left (`standing_at`, `margin_is_true`).
+- The chart's timeline has the time of every report and every timed estimate. It opens with nothing
+  counted, and closes with everything (`Night`, `opens_on_nothing`, `closes_on_everything`). Looking
+  up any time on it gives the true state of the count then (`moment_at_is_true`).
+- The chart makes room for as many bars as there are reports (`Track.new`). That a bar can be seen or
+  clicked isn't proved.
 
-**Ballots left.** rules/remainder.stet states the rules for a district's rows from the reports and
-estimates alone, and shares no arithmetic with the code.
+**Ballots left** (rules/remainder.stet, which shares no arithmetic with the code)
 
-- What each row leaves, and each district's number or that it's unknown, are just what those rules say
-  (`Backlog.left_by`, `Backlog.outstanding_in`). A row is in force from its time until one for the same
-  type or the whole district replaces it (`District.in_force`).
-- A district's number is never less than its latest row leaves, and is unknown if that row's is
-  (`keeps_the_latest_row`). While any type has no row, the number is the whole-district row's, or
-  unknown (`silence_is_not_finished`).
-- Nothing counts against a `Left` row while each batch has the ballots that it had at the row's time,
-  however they're refiled (`refiling_changes_nothing`).
-- A district with only whole totals has its latest total left, less what it has counted, and is
-  unknown if it has none or is over it (`totals_alone_are_plain`).
+- What each district has left, or that it's unknown, is just what the rules above say
+  (`Backlog.left_by`, `Backlog.outstanding_in`). An estimate is in force from its time until one for
+  the same type or the whole district replaces it (`District.in_force`).
+- A district never has fewer ballots left than its latest estimate leaves, and its number is unknown
+  if that estimate's is (`keeps_the_latest_row`).
+- While a district has no estimate for some type, its number comes from its whole-district estimate,
+  or is unknown (`silence_is_not_finished`). **This part of rule 6 covers only the types that some
+  table names.** If none names Mail yet, a district whose Day ballots are finished has nothing left,
+  whatever total it expected before.
+- Refiling batches, with no change in their ballots, doesn't change what a `Left` row leaves
+  (`refiling_changes_nothing`).
+- A district that gives only whole totals has its latest total left, less what it has counted. Its
+  number is unknown if it has no total, or has counted more (`totals_alone_are_plain`).
 - A reason is found for a district exactly when its number is unknown (`gaps_in`). That it's the right
   reason, and its wording, are only tested.
 
-**Beyond reach.** `is_beyond_reach` states rule 2 from the reports and estimates alone.
+**Beyond reach** (`is_beyond_reach` states rule 2)
 
-- A lead is called exactly when that rule holds (`is_called_by_the_rule`). A called leader stays ahead
-  even if a rival gets every ballot that the districts' rows still allow (`a_called_lead_holds`).
-- From the marker's time on, its candidate is beyond reach at every second, and wasn't a second before
+- A lead is called exactly when rule 2 allows it (`is_called_by_the_rule`). A called leader stays
+  ahead even if one rival gets all the outstanding ballots (`a_called_lead_holds`). A later correction
+  or estimate can still undo a call, and so can a district or a type that no table names.
+- The marker's candidate is beyond reach at every second from its time on, and wasn't a second before
   (`the_marker_is_exact`). There's no marker if the count ends uncalled (`Night.decided_at`).
 - The headline says "passed beyond reach", with that candidate and time, exactly when the count ends
   called. Otherwise it says that there's a tie, or gives the lead and whether it can be caught or
-  can't be called (`verdict_on`). The text under a call ends with the number of the count's
-  districts. How a time is written, and that the count has no district that no table names, are only
-  tested.
+  can't be called (`verdict_on`). The text under a call ends with the number of districts. That this
+  counts only districts which a table names is only tested.
 - The turning points are all of the changes of lead, calls and withdrawn calls, in order, and nothing
-  else (`Night.turns`). Each has a stretch for the cursors that ends on it, and for a call, that
-  stretch begins before the call changed (`chapters_of`).
-- By the clock, the leader's lane has "beyond reach" at just those seconds when the rule holds, and
-  "unknown" at just those when the outstanding ballots are. By ballots, each place has the state of
-  the latest moment that had counted no more than that (`spells_of`, `is_fair_at_every_second`). This
-  is in seconds and ballots, and scaling it to the window is only tested (`bands_in`).
-- The explanation's sentence about who is beyond reach is there exactly when the call at B differs
-  from that at A. It names who is, or else who no longer is (`change_of_call`).
-- If a call was withdrawn at any second after A, up to and including B, the explanation gives its
-  candidate and time, or says that several were (`explain`). The list that it's written from has just
-  those withdrawals (`Night.withdrawals`). How many it says, which it calls the last, and that it's
-  silent when there are none, are only tested, against a clerk's on generated counts.
+  else (`Night.turns`). Each one's stretch for the cursors ends on it, and a call's begins before the
+  call changed (`chapters_of`).
+- By the clock, the leader's lane has "beyond reach" at just those seconds when rule 2 holds, and
+  "unknown" at just those when the outstanding ballots are. By ballots, each point has the state at
+  the latest time when no more than that many had been counted (`spells_of`,
+  `is_fair_at_every_second`).
+- If a call was withdrawn after A, up to and including B, the explanation gives its candidate and
+  time, or says that several were (`explain`, `Night.withdrawals`). How many it says, which it calls
+  the last, and that it's silent when there are none, are only tested.
+- A sentence saying who is beyond reach at B, or who no longer is, is written exactly when the call at
+  B differs from that at A (`change_of_call`). That the explanation includes it is only tested.
 
 **Swings** (rules/swing.stet)
 
-- Each cell is the change in that district's margin for that ballot type. A row's total is the change
-  in the district's whole margin, and a column's in the ballot type's. The cells add up to the change
-  in the whole margin (`swing_between`, `Swing.in_district`, `Swing.in_kind`).
-- The reports that the explanation counts are just those after A, up to and including B
-  (`entries_between`).
+- Each cell of the split is the change in one district's margin for one ballot type. A row's total is
+  the change for that district, and a column's for that type. The cells add up to the change in the
+  whole margin (`swing_between`, `Swing.in_district`, `Swing.in_kind`).
+- A swing is made of just the reports after A, up to and including B (`entries_between`). What the
+  explanation says of them, including how many there were, is only tested.
 
 **Colors** (hues.stet)
 
-- The two plotted candidates have different color numbers (`plotted_candidates_differ`), and the first
+- The two plotted candidates get different color numbers (`plotted_candidates_differ`), and the first
   ten candidates keep theirs whoever is plotted (`hue_of`). That the numbers are different colors, and
-  that the totals, the chart, the turning points and the split use them, is only tested.
+  that the whole page uses them, is only tested.
 
 ## What's checked as it runs
 
