@@ -33,10 +33,12 @@ fn source_with(rows: Str, correction: Str = "") -> Source {
   }.with_rest_as_candidates()
 }
 
-fn night_with(rows: Str, correction: Str = "") -> Night {
-  :sound(count) = read_count(source_with(rows, correction)) else panic("the count has a mistake")
+fn night_of(source: Source) -> Night {
+  :sound(count) = read_count(source) else panic("the count has a mistake")
   Night(count)
 }
+
+fn night_with(rows: Str, correction: Str = "") -> Night { night_of(source_with(rows, correction)) }
 
 fn at(time: Str) -> Time { clock.read_stamp(time)?.time else panic("that isn't a time") }
 
@@ -267,4 +269,49 @@ test "a district isn't shown as finished once it has ballots left, or too many" 
   set_cursors(tab, "00:00", "02:00")
   expect tab.texts(css(".districts tbody tr"))[0]
     == "North 5 Mail ballots left Rows disagree 510 Unknown Unknown"
+}
+
+// North's one batch, which puts Ash 200 ahead, is of the only type that the batches name.
+fn day_only(rows: Str) -> Source {
+  Source { ..source_with(rows), batches: headings + "21:00, 1, North, Day, 300, 100" }
+}
+
+const day_finished = "North, Day, , finished, 22:00\n"
+
+test "finishing the only type that's named leaves the district's other ballots to count" {
+  (whole, later, headline, left) = each(
+    ("North, , 5000, ,", "", "Ash leads by 200, and can still be caught", some(4_600)),
+    ("North, , 5000, ,", "North, , , finished, 23:00", "Ash passed beyond reach at 23:00", 0),
+    ("North, , 5000, ,", "North, Mail, , 150, 23:00", "Ash passed beyond reach at 23:00", 150),
+    ("North, , unknown, ,", "", "Ash leads by 200, but it can't be called", none),
+    ("", "", "Ash passed beyond reach at 22:00", 0),
+  )
+
+  night = night_of(day_only("{whole}\n{day_finished}{later}"))
+  expect verdict_on(night).headline == headline and night.closing().outstanding == left
+}
+
+test "with one type, the page says why the whole district's row leaves the number unknown" {
+  (rows, reason) = each(
+    ("North, , unknown, ,\n{day_finished}", "There's no estimate for North"),
+    ("North, , 399, ,\n{day_finished}", "North counted more than expected"),
+    (
+      "North, , 500, ,\nNorth, Day, , 101, 22:00",
+      "More of North's Day ballots are left than the whole district's row allows",
+    ),
+  )
+
+  expect verdict_on(night_of(day_only(rows))).detail.ends_with(" ballots are left. {reason}.")
+}
+
+test "the only type can be shown as finished while its district isn't" with test_tabs {
+  (whole, shown) = each(
+    ("North, , 5000, ,", "North Day finished 400 5,000 4,600"),
+    ("North, , 400, ,", "North Day finished 400 400 0"),
+    ("", "North Finished · Day finished 400 400 0"),
+  )
+
+  tab = open_with(day_only("{whole}\n{day_finished}"))
+  set_cursors(tab, "21:00", "22:00")
+  expect tab.texts(css(".districts tbody tr")) == [shown]
 }
