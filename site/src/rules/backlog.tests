@@ -1,3 +1,4 @@
+import ./count { District }
 import ./samples { Draw, Few, Side, count_of, report, reports_from, sheets_at }
 
 // At 15, North says that it has 50 left. It had counted 100 by then, and counts 30 more at 20.
@@ -55,20 +56,34 @@ fn clerks_remainder(count: Count, district: Size, row: Estimate, time: Time) -> 
 
 // The clerk pins up each row as it comes, and clears the board for one that has no type.
 fn clerks_number(count: Count, district: Size, time: Time) -> Int? {
-  var whole: Int? = none, typed = Map<Int, Int?>()
+  var whole: Int? = none, has_whole = false, typed = Map<Int, Int?>()
   for row in count.districts[district].estimates.filter(it => it.since <= time) {
     left = clerks_remainder(count, district, row, time)
     if row.kind is some(kind) {
       typed[kind] = left
     } else {
       whole = left
+      has_whole = true
       typed.clear()
     }
   }
 
   var sum = 0
   for _, left in typed { sum += try left }
-  if typed.size == count.kinds.size { sum } else if sum > (try whole) { none } else { whole }
+  is_covered = typed.size == count.kinds.size and (typed.size >= 2 or not has_whole)
+  if is_covered { sum } else if sum > (try whole) { none } else { whole }
+}
+
+fn with_one_kind(count: Count) -> Count {
+  Count {
+    ..count,
+    kinds: ["Polling day"],
+    districts: count.districts.map(district => District {
+      ..district,
+      estimates: district.estimates.map(it => Estimate { ..it, kind: it.kind.map(_ => 0) }),
+    }),
+    reports: count.reports.map(report => Report { ..report, kind: 0 }),
+  }
 }
 
 test "what a district has left matches a clerk's at every time" (
@@ -76,10 +91,13 @@ test "what a district has left matches a clerk's at every time" (
   north: List<Said>,
   south: List<Said>,
 ) {
-  backlog = Backlog(count_of(reports_from(draws), estimates_from(north), estimates_from(south)))
-  for time in -1..=6 {
-    for district in 0..2 {
-      expect backlog.outstanding_in(district, time) == clerks_number(backlog.count, district, time)
+  drawn = count_of(reports_from(draws), estimates_from(north), estimates_from(south))
+  for count in [drawn, with_one_kind(drawn)] {
+    backlog = Backlog(count)
+    for time in -1..=6 {
+      for district in 0..2 {
+        expect backlog.outstanding_in(district, time) == clerks_number(count, district, time)
+      }
     }
   }
 }

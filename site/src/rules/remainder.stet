@@ -31,7 +31,7 @@ pub spec fn left_of(count: Count, district: Size, kind: Size?, time: Time) -> In
   leaves(count, district, try place.estimates.get(try place.in_force(kind, time)), time)
 }
 
-spec fn is_stated(count: Count, district: Size, kind: Size, time: Time) -> Bool {
+spec fn is_stated(count: Count, district: Size, kind: Size?, time: Time) -> Bool {
   count.districts.get(district) is some(place) and place.in_force(kind, time) is not none
 }
 
@@ -40,8 +40,10 @@ pub spec fn is_in_doubt(count: Count, district: Size, kind: Size, time: Time) ->
   is_stated(count, district, kind, time) and left_of(count, district, kind, time) is none
 }
 
-spec fn has_every_kind(count: Count, district: Size, time: Time) -> Bool {
-  every kind in 0..count.kinds.size { is_stated(count, district, kind, time) }
+// Every kind has an estimate, and it isn't just one kind's beside the whole district's.
+pub spec fn goes_by_kinds(count: Count, district: Size, time: Time) -> Bool {
+  (every kind in 0..count.kinds.size { is_stated(count, district, kind, time) })
+    and not (count.kinds.size == 1 and is_stated(count, district, none, time))
 }
 
 pub spec fn sum_of_kinds(count: Count, district: Size, time: Time) -> Int {
@@ -52,7 +54,7 @@ pub spec fn is_known_in(count: Count, district: Size, time: Time) -> Bool {
   opaque
 
   (every kind in 0..count.kinds.size { not is_in_doubt(count, district, kind, time) })
-    and (has_every_kind(count, district, time)
+    and (goes_by_kinds(count, district, time)
       or (left_of(count, district, none, time) is some(whole)
         and sum_of_kinds(count, district, time) <= whole))
 }
@@ -61,7 +63,7 @@ pub spec fn is_known_in(count: Count, district: Size, time: Time) -> Bool {
 pub spec fn left_in(count: Count, district: Size, time: Time) -> Int {
   opaque
 
-  if has_every_kind(count, district, time) { return sum_of_kinds(count, district, time) }
+  if goes_by_kinds(count, district, time) { return sum_of_kinds(count, district, time) }
   left_of(count, district, none, time) else 0
 }
 
@@ -91,6 +93,20 @@ proof fn no_kind_exceeds_the_sum(count: Count, district: Size, kind: Size, time:
 pub proof fn silence_is_not_finished(count: Count, district: Size, kind: Size, time: Time) {
   require district < count.districts.size, kind < count.kinds.size
   require count.districts[district].in_force(kind, time) is none
+  claim if is_known_in(count, district, time) {
+    left_of(count, district, none, time) is some(whole) and left_in(count, district, time) == whole
+  }
+}
+
+// Nor can one kind's row speak for ballots of kinds that nobody has named yet. What a district said
+// of all its ballots gives way only to its rows for two different kinds.
+pub proof fn one_kind_is_not_all(count: Count, district: Size, kind: Size, time: Time) {
+  require district < count.districts.size
+  require count.districts[district].in_force(none, time) is not none
+  require every other in 0..count.kinds.size {
+    other == kind or count.districts[district].in_force(other, time) is none
+  }
+
   claim if is_known_in(count, district, time) {
     left_of(count, district, none, time) is some(whole) and left_in(count, district, time) == whole
   }
