@@ -87,7 +87,7 @@ charted until each is marked, and at least two are candidates.
 4. A column that you leave out changes no total and no call.
 5. An explanation never passes over a call that was withdrawn between its cursors.
 6. No ballots are assumed away. A district never shows fewer than its latest row leaves, and silence
-   about a type is never taken for finished.
+   about a type that a table names is never taken for finished.
 7. A count with no `Left` or `Type` among its expected ballots has the figures and calls that it had
    before there were such columns.
 8. A count gives the same figures and calls whether its batches are numbered by district or each has
@@ -108,6 +108,13 @@ What a district has left follows from its rows of expected ballots:
   that any table names, including Unstated if a batch has no type.
 - **Until then its whole-district row stands.** The number is unknown if there's none, or if the typed
   rows leave more ballots than that row does.
+- **While the tables name only one type, a whole-district row stands in the same way,** even once that
+  type has a row. So “Day finished” doesn't finish a district that expects more. With no
+  whole-district row in force, the one type's row gives the number.
+- **The page can't know of a type that nobody names,** so add a row for any type that's still to come,
+  as in `North, Mail, , unknown, 21:00`. Otherwise a district that has finished Day and Early, when
+  those are the only types named, has nothing left, whatever total it expected. So has one with no
+  whole-district row that has finished the only type.
 - **A type that's unknown or below zero makes its district unknown.** One type's excess never cancels
   another's uncounted ballots.
 
@@ -117,8 +124,9 @@ Where the brief is silent, the page does this:
   its estimate. One district's excess never cancels another's uncounted ballots. To get a call
   again, add a revised estimate, or what the district has left.
 - **A district or a type is shown as finished** while its `Left` rows leave it nothing. Reaching an
-  `Expected` total isn't finishing. Where a district's number is known, the table's Expected is what
-  it has counted plus what it has left.
+  `Expected` total isn't finishing, and nor is finishing a type while the whole-district row stands.
+  Where a district's number is known, the table's Expected is what it has counted plus what it has
+  left.
 - **The explanation compares a new total only with an earlier total of the same ballots.** After a
   `Left` row, or a row that covered more or less, it says that the ballots expected "were given as" the
   new total.
@@ -211,9 +219,9 @@ The proofs leave out three things throughout:
 - A district never has fewer ballots left than its latest estimate leaves, and its number is unknown
   if that estimate's is (`keeps_the_latest_row`).
 - While a district has no estimate for some type, its number comes from its whole-district estimate,
-  or is unknown (`silence_is_not_finished`). **This part of rule 6 covers only the types that some
-  table names.** If none names Mail yet, a district whose Day ballots are finished has nothing left,
-  whatever total it expected before.
+  or is unknown (`silence_is_not_finished`). The same goes for a district that has a whole-district
+  estimate, and estimates for only one type (`one_kind_is_not_all`). **Beyond that, nothing covers a
+  type that no table names.**
 - Refiling batches, with no change in their ballots, doesn't change what a `Left` row leaves
   (`refiling_changes_nothing`).
 - A district that gives only whole totals has its latest total left, less what it has counted. Its

@@ -315,3 +315,9 @@ test "the only type can be shown as finished while its district isn't" with test
   set_cursors(tab, "21:00", "22:00")
   expect tab.texts(css(".districts tbody tr")) == [shown]
 }
+
+test "the editor says to add a row for any type that's still to come" with test_tabs {
+  tab = open_tab("/")
+  tab.click("Paste a count")
+  expect tab.has_text(css(".box.expected .hint"), "add a row for any type that's still to come.")
+}

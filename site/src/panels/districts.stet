@@ -117,7 +117,8 @@ fn detail_of(night: Night, district: Size, time: Time) -> Text {
     }
   }
 
-  says_so = finished == kinds.size or has_finished(night, district, none, time)
+  says_so = (finished == kinds.size and backlog.can_go_by_kinds(district, time))
+    or has_finished(night, district, none, time)
   if says_so and backlog.outstanding_in(district, time) == 0 { parts.insert(0, "Finished") }
   parts.join(" · ")
 }

@@ -174,9 +174,14 @@ pub fn Backlog.outstanding_in(self, district: Size, time: Time) -> Int? {
     }
   }
 
-  if has_every_kind { return by_kind }
+  if has_every_kind and @can_go_by_kinds(district, time) { return by_kind }
   whole = try @left_by(district, try place.in_force(none, time), time)
   if by_kind <= whole { whole } else { none }
+}
+
+// Where only one kind is named, the whole district's estimate may be all that tells of the others.
+pub fn Backlog.can_go_by_kinds(self, district: Size, time: Time) -> Bool {
+  @count.kinds.size > 1 or @count.districts[district].in_force(none, time) is none
 }
 
 spec fn gain(count: Count, district: Size, estimate: Estimate, entry: Entry) -> Int {

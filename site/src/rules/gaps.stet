@@ -42,15 +42,15 @@ pub fn gaps_in(backlog: Backlog, district: Size, time: Time) -> List<Gap> {
     }
   }
 
-  // Once every kind has an estimate, the whole district's no longer matters.
-  if silent.is_empty() { return gaps }
+  // Once the kinds are added up, the whole district's estimate no longer matters.
+  if silent.is_empty() and backlog.can_go_by_kinds(district, time) { return gaps }
   flaw = match place.in_force(none, time) {
     some(estimate) => flaw_in(backlog, district, estimate, time)
     none => some(Cause.no_estimate)
   }
 
   match flaw {
-    some(:no_estimate) if silent.size < backlog.count.kinds.size => gaps + silent
+    some(:no_estimate) if 0 < silent.size < backlog.count.kinds.size => gaps + silent
     some(cause) => gaps + [Gap { district, kind: none, cause }]
     none => if gaps.is_empty() { unfinished } else { gaps }
   }
