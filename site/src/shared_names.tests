@@ -102,6 +102,52 @@ test "a correction that can't be matched to just one batch is a line to mend" {
   ]
 }
 
+// North's batch 2 was never pasted, so the only batch 2 is South's.
+fn with_one_forgotten(rows: Str, norths: Str = "1") -> Source {
+  headings = "Time, Batch, District, Ash, Birch"
+  Source {
+    batches: "{headings}\n21:00, {norths}, North, 60, 40\n21:10, 1, South, 50, 50\n22:00, 2, South, 0, 300",
+    corrections: "{headings}\n{rows}",
+    expected: "District, Expected\nNorth, 130\nSouth, 400",
+  }.with_rest_as_candidates()
+}
+
+test "where names are shared, a correction can't both refile a batch and change its votes" {
+  expect lines_to_mend(with_one_forgotten("23:00, 2, North, 20, 10")) == [
+    "corrections 2: This would move batch 2 from South to North and change its votes. Changing both takes two corrections. If North has its own batch 2, add it to the batches.",
+  ]
+}
+
+test "a batch can be refiled and corrected in turn, or at once if no name is shared" {
+  (rows, norths, votes, counted) = each(
+    ("23:00, 2, North, 0, 300", "1", [110, 390], [400, 100]),
+    ("23:00, 2, North, 0, 300\n23:01, 2, North, 20, 10", "1", [130, 100], [130, 100]),
+    ("23:01, 2, North, 20, 10\n23:00, 2, North, 0, 300", "1", [130, 100], [130, 100]),
+    ("23:00, 2, South, 20, 10\n23:01, 2, North, 20, 10", "1", [130, 100], [130, 100]),
+    ("23:00, 2, South, 20, 10", "1", [130, 100], [100, 130]),
+    ("23:00, 2, North, 20, 10", "N1", [130, 100], [130, 100]),
+  )
+
+  tally = night_of(with_one_forgotten(rows, norths)).ledger.tally_at(at("23:01"))
+  expect tally.votes == votes and tally.counted == counted
+}
+
+test "a refiling is compared with the batch as it was last corrected" {
+  (rows, move) = each(
+    ("23:00, 2, South, 20, 10\n23:01, 2, North, 0, 300", "from South to North"),
+    ("23:00, 2, North, 0, 300\n23:01, 2, South, 20, 10", "from North to South"),
+  )
+
+  [problem] = lines_to_mend(with_one_forgotten(rows))[..] else panic("there's one line to mend")
+  expect problem.starts_with("corrections 3: This would move batch 2 {move} ")
+}
+
+test "a refiling has to repeat only the votes, and not the type or the blanks" {
+  source =
+    corrected("03:00, 3, North, Day, 10, 20, 7", "Time, Batch, Ward, Type, Birch, Ash, Blank")
+  expect night_of(source).ledger.tally_at(at("03:00")).counted == [547, 380]
+}
+
 test "a correction's time is judged against its own batch" {
   expect lines_to_mend(corrected("{south_swapped}\n03:00, 1, South, 170, 130"))
     == ["corrections 3: Batch 1 is corrected twice at once."]
