@@ -279,6 +279,47 @@ test "a count is the same whether it's numbered by district or each batch has it
   }
 }
 
+fn row_of(time: Time, sheet: Draw) -> Text {
+  figures = "{sheet.votes[0]}, {sheet.votes[1]}, {sheet.votes[2]}, {sheet.blank}"
+  "\n{clock.time_of_day(time)}, {sheet.batch}, D{sheet.district}, {figures}"
+}
+
+// Each correction takes the name of some batch that was pasted, and any district. It repeats that
+// batch's votes for the first few candidates, or for all three.
+test "where names are shared, votes are changed only by a correction from their own district" (
+  first: Draw,
+  rest: List<Draw>,
+  corrections: List<(Draw, Few)>,
+) {
+  headings = "Time, Batch, District, Ash, Birch, Cedar, Blank"
+  var sheets = Map.of([first] + rest, it => ((it.batch, it.district), it)).values()
+  shares_a_name = Set.of(sheets.map(it => it.batch)).size < sheets.size
+  pasted = headings + sheets.map(it => row_of(at("21:00"), it)).join("")
+  var (all_rows, fair_rows) = (headings + "", headings + ""), unfair = List<Text>()
+  for i, (drawn, repeated) in corrections {
+    name = sheets[drawn.batch % sheets.size].batch
+    target = sheets.find_where(it => it.batch == name and it.district == drawn.district)
+      else drawn.batch % sheets.size
+    var sheet = Draw { ..drawn, batch: name }
+    for who in 0..min(repeated, 3) { sheet.votes[who] = sheets[target].votes[who] }
+
+    row = row_of(at("22:00") + i, sheet)
+    all_rows += row
+    is_own = sheet.district == sheets[target].district
+    if shares_a_name and not is_own and sheet.votes != sheets[target].votes {
+      unfair.push("corrections {i + 2}")
+    } else {
+      fair_rows += row
+      sheets[target] = sheet
+    }
+  }
+
+  source = Source { batches: pasted, corrections: all_rows }.with_rest_as_candidates()
+  expect lines_to_mend(source).map(it => "{it.cut(':').0}") == unfair
+  expect night_of(Source { ..source, corrections: fair_rows }).closing().votes
+    == [0, 1, 2].map(who => sheets.sum(it => it.votes[who]))
+}
+
 test "400 districts that each number their batches from 1 to 12 are charted" with test_tabs {
   set_time_limit(120s)
 
