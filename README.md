@@ -51,7 +51,12 @@ Batch numbers may start again in each district, so North and South can each have
   it gives none, or one that has no batch of that name. So a batch needs a name of its own to be
   refiled in another district, though any batch can be given a new `Type`.
 - Where only one batch has the name, a correction needs no `District`, and a different one refiles
-  the batch. That holds even if the count's other batches are numbered by district.
+  the batch.
+- In a count where any name is shared, a correction that refiles a batch has to repeat each
+  candidate's votes as they stand just before it, or it's a line to mend. So changing both the district
+  and the votes takes two corrections.
+- **A count with no shared name has no such check.** There, a correction that's meant for a batch which
+  you didn't paste replaces any other district's batch of that name.
 - A shared name is shown with its district in front, as in “South/1”, and any other as it is. That's
   only how it's shown, so a correction still writes `1` under `Batch`. A narrow bar cuts a long name
   short, so zoom in or point at it.
@@ -90,8 +95,8 @@ charted until each is marked, and at least two are candidates.
    about a type that a table names is never taken for finished.
 7. A count with no `Left` or `Type` among its expected ballots has the figures and calls that it had
    before there were such columns.
-8. A count gives the same figures and calls whether its batches are numbered by district or each has
-   a name of its own.
+8. A count that's charted gives the same figures and calls whether its batches are numbered by
+   district or each has a name of its own.
 9. A count in which no two batches share a name has the figures, calls and names that it had before
    they could.
 
@@ -284,6 +289,8 @@ whenever a count is built.
 - That numbering by district changes no figure or call. Generated counts are pasted both ways, with
   corrections, refilings and ballots left, and compared. That older counts are unchanged rests on
   their own tests.
+- That a refiling has to repeat its votes just when a name is shared. Generated corrections from any
+  district are compared with a clerk's.
 - That a count saved before there were marks gets its candidates marked.
 - A batch's blank ballots and total, the district or type that a correction keeps, and the order of
   reports that share a time. Generated rows are pasted in any order, and their totals are compared

@@ -76,7 +76,7 @@ test "two batches of one name may be corrected at once, with the rows in either 
 test "a name that only one batch has needs no district, and another district refiles it" {
   night = night_of(corrected("03:00, 3, 10, 20", headings: "Time, Batch, Ash, Birch"))
   expect night.closing().votes == [530, 390]
-  refiled = night_of(corrected("03:00, 3, North, 10, 20"))
+  refiled = night_of(corrected("02:59, 3, North, 20, 10\n03:00, 3, North, 10, 20"))
   expect refiled.closing().votes == [530, 390]
   expect refiled.ledger.tally_at(at("03:00")).counted == [540, 380]
 }
@@ -231,11 +231,14 @@ test "the editor says that numbers may start again, and charts them as pasted" w
 }
 
 // Each draw is a batch, or a correction if its district has had that number. A correction refiles
-// its batch, or leaves out the district, only where no other district has the number.
+// its batch, or leaves out the district, only where no other district has the number. If any number
+// is shared, one that may refile its batch does that first, and changes the votes 30 seconds later.
 fn written(draws: [(Draw, Few)], rows_expected: Str, name_of: fn(Draw) -> Text) -> Source {
   headings = "Time, Batch, District, Type, Ash, Birch, Blank"
   var source = Source { batches: headings, corrections: headings, expected: rows_expected }
   var told = List<Draw>()
+  places = Set.of(draws.map(it => (it.0.batch, it.0.district)))
+  shares_a_number = Set.of(draws.map(it => it.0.batch)).size < places.size
   for (draw, twist) in draws.sorted_by(it => it.0.time) {
     earlier = told.filter(it => it.batch == draw.batch and it.district == draw.district)
     if earlier.size > 1 and earlier.last()?.time == draw.time { continue }
@@ -247,8 +250,14 @@ fn written(draws: [(Draw, Few)], rows_expected: Str, name_of: fn(Draw) -> Text) 
       else => "D{draw.district}"
     }
 
-    figures = "{draw.votes[0]}, {draw.votes[1]}, {draw.blank}"
-    row = "\n22:0{draw.time}, {name_of(draw)}, {district}, K{draw.kind}, {figures}"
+    var time = "22:0{draw.time}"
+    names = "{name_of(draw)}, {district}, K{draw.kind}"
+    if shares_a_number and not is_shared and earlier.last() is some(before) {
+      source.corrections += "\n{time}, {names}, {before.votes[0]}, {before.votes[1]}, {draw.blank}"
+      time += ":30"
+    }
+
+    row = "\n{time}, {names}, {draw.votes[0]}, {draw.votes[1]}, {draw.blank}"
     if earlier.is_empty() { source.batches += row } else { source.corrections += row }
     told.push(draw)
   }

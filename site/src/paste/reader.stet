@@ -190,6 +190,7 @@ fn Reader.read_correction(edit self, sheet: Sheet, row: Row) {
 
   keeps_district = sheet.cell(row, :district).is_empty()
   district = if keeps_district { before.district } else { @read_district(sheet, row) }
+  if district != before.district { @check_refiling(sheet, row, before) }
   kind = sheet.cell(row, :kind)
   @add_report(
     sheet,
@@ -224,6 +225,20 @@ fn Reader.batch_to_correct(self, sheet: Sheet, row: Row) -> Size {
 
   fail row.mistake(
     "{place} has no batch “{name}” to correct. To refile a batch, give it a name of its own."
+  )
+}
+
+// Where batches are numbered by district, new votes from another district are more likely to be for
+// its own batch of that number, which wasn't pasted.
+fn Reader.check_refiling(self, sheet: Sheet, row: Row, before: Report) {
+  if not @register.has_shared_name() { return }
+  if @candidates.map(name => sheet.number(row, name)) == before.votes { return }
+
+  name = sheet.cell(row, :batch)
+  (from, to) = (@districts.spellings[before.district], sheet.cell(row, :district))
+  fail row.mistake(
+    "This would move batch {name} from {from} to {to} and change its votes. Changing both takes two corrections. "
+      + "If {to} has its own batch {name}, add it to the batches."
   )
 }
 

@@ -49,6 +49,8 @@ pub fn Register.add(edit self, name: Str, district: Size) -> Size? {
   position
 }
 
+pub fn Register.has_shared_name(self) -> Bool { @firsts.size < @batches.size }
+
 pub fn Register.first_named(self, name: Str) -> Size? { @firsts.get(key_of(name)) }
 
 pub fn Register.find(self, name: Str, district: Size) -> Size? {
