@@ -1,3 +1,5 @@
+import ../panels/verdict { verdict_on }
+import ../rules/night { Night }
 import ./reader { Reading, read_count }
 import ./source { Source }
 
@@ -82,4 +84,45 @@ test "a comma in a number is still noticed in or beside a column that's left out
   :flawed(problems) = read_with("Scanner", :left_out, Source { batches: "Time,Batch,Ward,{table}" })
     else panic("the count is flawed")
   expect problems[0].message.starts_with("Is “1,200” one number or two?")
+}
+
+const scanned = "Time|Batch|District|Type|Ash|Birch|Scanner\n21:00|1|North|Day|300|100|3"
+const too_few = "This row has a cell too few. Since a column is left out, give each heading a cell, even an empty one."
+
+// Gives the headline, or the lines to mend.
+fn outcome(rows: Str, fixes: Str, gap: Str) -> Text {
+  source = Source {
+    batches: rows.replace("|", gap),
+    corrections: fixes.replace("|", gap),
+    expected: "District, Expected\nNorth, 1000",
+  }
+
+  match read_with("Scanner", :left_out, source) {
+    :sound(count) => verdict_on(Night(count)).headline
+    :flawed(problems) => problems.map(it => "{it.box.name} {it.line}: {it.message}").join(" ")
+    :unmarked => panic("every heading has a mark")
+  }
+}
+
+test "beside a left-out column, a batch needs a cell for every heading, if only an empty one" {
+  gap = each(", ", ",", "\t", ";")
+  for row in ["22:00|2|North|100|300|4", "22:00|2|North|Day|300|4"] {
+    expect outcome("{scanned}\n{row}", "", gap) == "batches 3: {too_few}"
+  }
+
+  for row in ["22:00|2|North||100|300|4", "22:00|2|North|Day|100|300|"] {
+    expect outcome("{scanned}\n{row}", "", gap) == "First place is tied"
+  }
+}
+
+test "so does a correction, but only if its own table has a left-out column" {
+  gap = each(", ", ",", "\t", ";")
+  fixes = each(
+    "Time|Batch|Type|Ash|Birch|Scanner\n22:00|1|100|300|3",
+    "Time|Batch|Type|Ash|Birch|Scanner|Note\n22:00|1|100|300|3|Swapped",
+  )
+
+  expect outcome(scanned, fixes, gap) == "corrections 2: {too_few}"
+  expect outcome(scanned, "Time|Batch|Ash|Birch|Note\n22:00|1|100|300", gap)
+    == "Birch leads by 200, and can still be caught"
 }
