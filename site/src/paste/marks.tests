@@ -126,3 +126,45 @@ test "so does a correction, but only if its own table has a left-out column" {
   expect outcome(scanned, "Time|Batch|Ash|Birch|Note\n22:00|1|100|300", gap)
     == "Birch leads by 200, and can still be caught"
 }
+
+type Rank = Int where 0 <= it <= 7
+
+// The ranks put the columns in order, and the cells at the positions in `lost` are taken out. Every
+// name is a number, so any cell could pass for its neighbor.
+test "a row beside a left-out column gives its own figures, or is refused for a cell that it lacks" (
+  ranks: [Rank; 8],
+  lost: List<Rank>,
+  has_kind: Bool,
+  has_scanner: Bool,
+  has_note: Bool,
+) {
+  cells: List<(Text, Text)> = [
+    ("Time", "23:00"),
+    ("Batch", "1"),
+    ("Ward", "2"),
+    ("Type", if has_kind { "3" } else { "" }),
+    ("Ash", "40"),
+    ("Birch", "50"),
+    ("Scanner", if has_scanner { "6" } else { "" }),
+    ("Note", if has_note { "Late" } else { "" }),
+  ]
+
+  order = List.filled_by(8, i => i).sorted_by(i => ranks[i])
+  for gap in [",", ", ", "\t", ";", " | "] {
+    for quote in ["", "\""] {
+      for missing in [[], lost[..min(lost.size, 2)]] {
+        row = order.filter(i => not missing.has(i)).map(i => "{quote}{cells[i].1}{quote}")
+        table = "{order.map(i => cells[i].0).join(gap)}\n{row.join(gap)}"
+        for source in [
+          Source { batches: table },
+          Source { batches: "Time,Batch,Ward,Ash,Birch\n21:00,1,2,7,8", corrections: table },
+        ] {
+          match read_with("Scanner", :left_out, source) {
+            :sound(count) => expect missing.is_empty() and count.reports.last()?.votes == [40, 50]
+            else => expect not missing.is_empty()
+          }
+        }
+      }
+    }
+  }
+}
