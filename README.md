@@ -75,6 +75,8 @@ charted until each is marked, and at least two are candidates.
 | Blank ballots, Total ballots | follows the rules for `Blank` or `Total` |
 | Leave out | may hold anything, and may be missing from the corrections |
 
+- In a table that has a left-out column, each row needs a cell for every heading, or it's a line to
+  mend. A cell that may be empty still needs its separator, even at the end of the row.
 - A mark applies to the same heading among the corrections, but not among the expected ballots.
 - Marks can be changed, last through edits and are saved with the count. Charting a count forgets the
   mark of a heading that its batches no longer have.
@@ -285,7 +287,8 @@ whenever a count is built.
 - Which rows of expected ballots are lines to mend, what the explanation says of ballots left and of
   revised totals, and who is shown as finished.
 - That a left-out column changes no figure, wherever it is and whatever it holds, and that a column
-  marked as blanks or as the total is read as `Blank` or `Total` is.
+  marked as blanks or as the total is read as `Blank` or `Total` is. That a row beside a left-out
+  column is refused if it lacks any cell.
 - That numbering by district changes no figure or call. Generated counts are pasted both ways, with
   corrections, refilings and ballots left, and compared. That older counts are unchanged rests on
   their own tests.

@@ -85,6 +85,18 @@ test "marks last through edits and apply to the corrections, and only a new head
   expect result(tab) == corrected and closing_figures(tab) == figures
 }
 
+test "a row that ends in a tab has its empty cell, when it's pasted and once it's saved" {
+  rows = "Time\tBatch\tDistrict\tAsh\tBirch\tScanner\n21:00\t1\tNorth\t300\t100"
+  tab = paste_new(rows, "North, 1000")
+  tab.type("Scanner", "Leave out")
+  tab.click(mark_rest)
+  expect findings(tab)[0].starts_with("Line 2: This row has too few cells.")
+  paste_over(tab, "Batches", "{rows}\t")
+  tab.click("Chart this count")
+  tab.reload()
+  expect tab.texts(css("h1")) == ["Ash leads by 200, and can still be caught"]
+}
+
 test "a column can be marked as the total, and there still have to be two candidates" {
   rows = "Time, Batch, District, Ash, Birch, Ballots cast\n21:00, N1, North, 120, 60, 185"
   tab = paste_new(rows, "North, 200")

@@ -87,7 +87,7 @@ test "a comma in a number is still noticed in or beside a column that's left out
 }
 
 const scanned = "Time|Batch|District|Type|Ash|Birch|Scanner\n21:00|1|North|Day|300|100|3"
-const too_few = "This row has a cell too few. Since a column is left out, give each heading a cell, even an empty one."
+const too_few = "This row has too few cells. Since a column is left out, give each heading a cell, even an empty one."
 
 // Gives the headline, or the lines to mend.
 fn outcome(rows: Str, fixes: Str, gap: Str) -> Text {
@@ -160,7 +160,9 @@ test "a row beside a left-out column gives its own figures, or is refused for a 
           Source { batches: "Time,Batch,Ward,Ash,Birch\n21:00,1,2,7,8", corrections: table },
         ] {
           match read_with("Scanner", :left_out, source) {
-            :sound(count) => expect missing.is_empty() and count.reports.last()?.votes == [40, 50]
+            :sound(count) => expect missing.is_empty()
+              and count.reports.last()?.votes
+                == count.candidates.map(name => if name == "Ash" { 40 } else { 50 })
             else => expect not missing.is_empty()
           }
         }

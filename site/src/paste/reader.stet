@@ -149,6 +149,7 @@ fn Reader.read_row(edit self, sheet: Sheet, row: Row, box: Box) {
     )
   }
 
+  sheet.check_is_whole(row)
   match box {
     :batches => @read_batch(sheet, row)
     :corrections => @read_correction(sheet, row)

@@ -29,7 +29,9 @@ pub fn Role.is_number(self) -> Bool { self is :candidate | :blank | :total | :ex
 fn Role.may_be_number(self) -> Bool { @is_number() or self == :left_out }
 
 pub data Column { heading: Text, role: Role }
-pub data Row { line: Size, text: Text, cells: List<Text> }
+
+// Empty cells at the end are left off `cells`, so a blank line has none. `written` includes them.
+pub data Row { line: Size, text: Text, cells: List<Text>, written: Size }
 
 // `line` and `width` are those of the row of headings.
 pub data Sheet { line: Size = 1, width: Int = 0, columns: List<Column> = [], rows: List<Row> = [] }
@@ -42,10 +44,10 @@ pub fn read_sheet(text: Str, marks: [Choice] = [], knows_left: Bool = false) -> 
   // Every line is one of the rows, unless it has no cells or just the headings.
   claim if succeeds {
     every i, line in lines_in(text) {
-      split_line(line, separator_in(text)) returns cells
-        and (cells.is_empty()
-          or cells == result.columns.map(column => column.heading)
-          or result.rows.has(Row { line: i + 1, text: line, cells }))
+      split_line(i + 1, line, separator_in(text)) returns row
+        and (row.cells.is_empty()
+          or row.cells == result.columns.map(column => column.heading)
+          or result.rows.has(row))
     }
   }
 
@@ -71,10 +73,10 @@ pub fn read_sheet(text: Str, marks: [Choice] = [], knows_left: Bool = false) -> 
 // These need marks. They're found even if the table has mistakes in it.
 pub fn unknown_headings(text: Str) -> List<Text> {
   separator = separator_in(text)
-  for line in lines_in(text) {
-    cells = split_line(line, separator) catch _ { return [] }
-    if not cells.is_empty() {
-      return cells.filter(it => it != "" and known_role(it) is none)
+  for i, line in lines_in(text) {
+    row = split_line(i + 1, line, separator) catch _ { return [] }
+    if not row.cells.is_empty() {
+      return row.cells.filter(it => it != "" and known_role(it) is none)
     }
   }
 
@@ -89,11 +91,11 @@ fn split_rows(text: Str) -> List<Row> {
   separator = separator_in(text)
   var rows = List<Row>()
   for i, line in lines_in(text) {
-    cells = split_line(line, separator) catch e {
+    row = split_line(i + 1, line, separator) catch e {
       fail Mistake { line: i + 1, message: complaint_about(e.kind) }
     }
 
-    if not cells.is_empty() { rows.push(Row { line: i + 1, text: line, cells }) }
+    if not row.cells.is_empty() { rows.push(row) }
   }
 
   rows
@@ -101,8 +103,7 @@ fn split_rows(text: Str) -> List<Row> {
 
 spec fn has_rows_of(rows: [Row], lines: [Text], separator: csv.Separator) -> Bool {
   every i, line in lines {
-    split_line(line, separator) returns cells
-      and (cells.is_empty() or rows.has(Row { line: i + 1, text: line, cells }))
+    split_line(i + 1, line, separator) returns row and (row.cells.is_empty() or rows.has(row))
   }
 }
 
@@ -118,14 +119,14 @@ fn lines_in(text: Str) -> List<Text> {
   text.replace("\r\n", "\n").replace("\r", "\n").lines().map(line => "{line}")
 }
 
-// Empty cells at the end are left off, so a blank line has none.
-fn split_line(line: Str, separator: csv.Separator) -> List<Text> {
+fn split_line(line: Size, text: Str, separator: csv.Separator) -> Row {
   leniency = csv.Leniency { quotes: :allow_bare, trim_around_quotes: true }
-  repaired = csv.repair(line, separator, leniency)
+  repaired = csv.repair(text, separator, leniency)
   var cells: List<Text> =
     csv.rows(repaired, separator).flat_map(row => row.map(cell => "{unicode.trim(cell)}"))
+  written = cells.size
   while cells.last() == "" { _ = cells.pop() }
-  cells
+  Row { line, text, cells, written }
 }
 
 fn complaint_about(kind: csv.ErrorKind) -> Text {
@@ -203,6 +204,16 @@ pub fn Sheet.check_width(self, row: Row) {
   if read_ballots(note) is not none {
     fail row.mistake(
       "The note “{note}” is only a number, so this row may have a cell too many. If it hasn't, add a word to the note."
+    )
+  }
+}
+
+// A left-out column may hold anything, so nothing would show that its cell had slid under a
+// candidate.
+pub fn Sheet.check_is_whole(self, row: Row) {
+  if @has(:left_out) and row.written < @columns.size {
+    fail row.mistake(
+      "This row has too few cells. Since a column is left out, give each heading a cell, even an empty one."
     )
   }
 }

@@ -3,8 +3,14 @@ test "a table reads the same with tabs, commas or semicolons" {
   sheet = read_sheet("\nWard{gap}Ash{gap}Spoiled\r\n\r\n Old Town{gap}7{gap}1{gap}\r\n")
   expect sheet.columns.map(column => column.role) == [:district, :unmarked, :blank]
   expect sheet.line == 2
-    and sheet.rows
-      == [Row { line: 4, text: " Old Town{gap}7{gap}1{gap}", cells: ["Old Town", "7", "1"] }]
+    and sheet.rows == [
+      Row {
+        line: 4,
+        text: " Old Town{gap}7{gap}1{gap}",
+        cells: ["Old Town", "7", "1"],
+        written: 4,
+      },
+    ]
 
   expect sheet.cell(sheet.rows[0], :district) == "Old Town"
     and sheet.cell(sheet.rows[0], :note) == ""
