@@ -42,7 +42,8 @@ rows and columns may be in any order.
 `Total` or each column of blanks if the batches have either. It may also give a new `Type`, or a
 new `District` if no other batch has its name. A note can't be just a number. Times can be written as
 `21:05:30`, `9:05 pm` or `2026-11-03 21:05`. Names that differ only in case or spacing are the same
-name.
+name, so `H 1` is `h1`. That goes for batches, districts, types and headings, in all three tables. A
+name is shown as it was first written.
 
 Batch numbers may start again in each district, so North and South can each have a batch 1.
 
@@ -83,6 +84,8 @@ charted until each is marked, and at least two are candidates.
 - The example comes marked, and so does a count that was saved before there were marks.
 - A heading that the page knows, such as Blank, Kind or Ward, keeps its meaning. So a candidate named
   Blank needs an initial, as in `J. Blank`.
+- The page knows those headings however they're spaced, as in `BatchID` or `Under Votes`. If a saved
+  count already has a mark for such a spelling, the mark stands, and the editor shows it.
 
 ## The rules that it keeps
 
@@ -294,7 +297,9 @@ whenever a count is built.
   their own tests.
 - That a refiling has to repeat its votes just when a name is shared. Generated corrections from any
   district are compared with a clerk's.
-- That a count saved before there were marks gets its candidates marked.
+- That spaces tell no names or headings apart. A count is read with generated spaces in all of them.
+- That a count saved before there were marks gets its candidates marked, and that a later one keeps
+  its marks.
 - A batch's blank ballots and total, the district or type that a correction keeps, and the order of
   reports that share a time. Generated rows are pasted in any order, and their totals are compared
   with a clerk's.

@@ -7,7 +7,7 @@ import ../desk
 import ../invented/stories { Story }
 import ../paste/marks { Choice, Mark, mark_of }
 import ../paste/reader { Reading, read_count }
-import ../paste/sheet { key_of, unknown_headings }
+import ../paste/sheet { headings_to_mark, spelling_of }
 import ../paste/source { Box, Source }
 
 pub var is_open = false
@@ -19,11 +19,11 @@ var texts: List<Text> = ["", "", ""]
 // This keeps the mark of a heading that has gone, since it may only be half retyped.
 var choices: List<Choice> = []
 
-pub live questions: List<Text> = unknown_headings(@texts[0])
+pub live questions: List<Text> = headings_to_mark(@texts[0], @choices)
 
 // Only the marks that the editor shows are applied, and saved.
 live marks: List<Choice> = @questions.filter_map(heading => {
-  Choice { heading: key_of(heading), mark: try mark_of(heading, @choices) }
+  Choice { heading: spelling_of(heading), mark: try mark_of(heading, @choices) }
 })
 
 // The saved count that the draft began from.
@@ -60,7 +60,7 @@ pub fn close() { @is_open = false }
 pub fn set_title(title: Str) { @title = title }
 
 pub fn set_mark(heading: Str, mark: Mark) {
-  @choices.push(Choice { heading: key_of(heading), mark })
+  @choices.push(Choice { heading: spelling_of(heading), mark })
 }
 
 pub fn mark_rest_as_candidates() { @choices += @tables.with_rest_as_candidates().marks }

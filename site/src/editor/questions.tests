@@ -6,7 +6,7 @@ import ./editor { findings, mark_rest, paste_over }
 with test_tabs
 
 const batches = """
-  Time, Batch, District, Registered, Ash, Birch, Under Votes
+  Time, Batch, District, Registered, Ash, Birch, No Choice
   21:00, N1, North, 400, 120, 60, 5
   22:00, S1, South, 300, 50, 90, 2
   """
@@ -35,7 +35,7 @@ fn paste_new(rows: Str, expected: Str) -> BrowserTab {
 
 fn mark_and_chart(tab: BrowserTab) {
   tab.type("Registered", "Leave out")
-  tab.type("Under Votes", "Blank ballots")
+  tab.type("No Choice", "Blank ballots")
   expect findings(tab) == ["Mark each column to chart this count. Waiting: Ash, Birch."]
   expect tab.is_disabled("Chart this count")
   tab.click(mark_rest)
@@ -44,9 +44,9 @@ fn mark_and_chart(tab: BrowserTab) {
 
 test "a count waits until each unknown heading is marked, and is then charted by its marks" {
   tab = paste_new(batches, "North, 185\nSouth, 150")
-  expect answers(tab) == ["Registered: ", "Ash: ", "Birch: ", "Under Votes: "]
+  expect answers(tab) == ["Registered: ", "Ash: ", "Birch: ", "No Choice: "]
   expect findings(tab)
-    == ["Mark each column to chart this count. Waiting: Registered, Ash, Birch, Under Votes."]
+    == ["Mark each column to chart this count. Waiting: Registered, Ash, Birch, No Choice."]
   expect tab.is_disabled("Chart this count")
 
   mark_and_chart(tab)
@@ -63,7 +63,7 @@ test "marks last through edits and apply to the corrections, and only a new head
   mark_and_chart(tab)
   tab.reload()
   tab.click("Edit my count")
-  tab.paste("Corrections", "Time, Batch, Ash, Birch, Under Votes\n03:00, N1, 60, 120, 5")
+  tab.paste("Corrections", "Time, Batch, Ash, Birch, No Choice\n03:00, N1, 60, 120, 5")
   tab.click("Chart this count")
   corrected: List<Text> = ["Birch passed beyond reach at 03:00", "Birch", "210", "Ash", "110"]
   expect result(tab) == corrected
@@ -130,7 +130,46 @@ test "a count that was saved before there were marks opens as it did, with no qu
 
   // Its marks don't stretch to a heading that it didn't have.
   paste_over(tab, "Batches", batches)
-  expect answers(tab) == ["Registered: ", "Ash: candidate", "Birch: candidate", "Under Votes: "]
+  expect answers(tab) == ["Registered: ", "Ash: candidate", "Birch: candidate", "No Choice: "]
+}
+
+// This is how a count was saved while spaces still told headings apart.
+fn open_older(heading: Str) -> BrowserTab {
+  open_with_saved(
+    json.fill(
+      `{"stet_version":2,"title":"","batches":?,"corrections":?,"expected":"District,Expected\nNorth,200","marks":[{"heading":"ann lee","mark":"candidate"},{"heading":"bo ray","mark":"candidate"},{"heading":?,"mark":"left_out"}]}`,
+      "Time,Batch,District,Ann Lee,Bo Ray,{heading}\n21:00,N1,North,60,120,7",
+      "Time,Batch,Ann Lee,Bo Ray,{heading}\n22:00,N1,120,60,7",
+      heading.lower_ascii(),
+    )
+  )
+}
+
+// The page now knows the last two, as Undervotes and Batch id.
+test "a saved count keeps the marks of headings that have spaces, or lack them" {
+  heading = each("Scanner no", "Under Votes", "BatchID")
+  tab = open_older(heading)
+  figures: List<Text> = ["120", "60", "0", "180", "20", "Ann Lee by 60", "Yes"]
+  expect closing_figures(tab) == figures
+  tab.click("Edit my count")
+  expect answers(tab) == ["Ann Lee: candidate", "Bo Ray: candidate", "{heading}: left_out"]
+  expect findings(tab).size == 1 and not tab.is_visible("Discard changes")
+  tab.type("Contest", "Reeve")
+  tab.click("Chart this count")
+  tab.reload()
+  expect closing_figures(tab) == figures
+}
+
+test "a known heading isn't asked about, however it's spaced, and a mark outlasts its spaces" {
+  tab = paste_new(
+    "Time, BatchID, Ward, Ann Lee, Bo Ray, Under Votes\n21:00, 1, N, 9, 6, 1",
+    "N, 20",
+  )
+  expect answers(tab) == ["Ann Lee: ", "Bo Ray: "]
+  tab.click(mark_rest)
+  paste_over(tab, "Batches", "Time, Batch, Ward, AnnLee, Bo Ray, Under Votes\n21:00, 1, N, 9, 6, 1")
+  tab.click("Chart this count")
+  expect closing_figures(tab) == ["9", "6", "1", "16", "4", "AnnLee by 3", "No"]
 }
 
 test "a changed mark can be discarded, and marks go with the count when it's deleted" {

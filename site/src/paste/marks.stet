@@ -11,12 +11,12 @@ pub table Mark | label: Str      | role: Role {
 
 pub Mark is Json
 
-// The heading is kept as its `key_of`, so that its mark lasts through a change of case or spacing.
+// The heading is kept as its `spelling_of`. Its mark lasts through a change of case or spacing.
 pub data Choice { heading: Text, mark: Mark }
 pub Choice is Json
 
 // A later choice replaces an earlier one.
 pub fn mark_of(heading: Str, marks: [Choice]) -> Mark? {
   name = key_of(heading)
-  marks.last_where(choice => choice.heading == name)?.mark
+  marks.last_where(choice => key_of(choice.heading) == name)?.mark
 }

@@ -7,7 +7,7 @@ import ./marks { Choice, Mark, mark_of }
 // Something wrong with a pasted line, in words for the person who pasted it.
 pub data Mistake { line: Size, message: Text }
 
-// What a column holds. Any heading that isn't listed here goes by its mark.
+// What a column holds. Any heading that isn't listed here goes by its mark, if it has one.
 pub table Role | headings: List<Text> {
   time         | ["time", "reported", "reported at", "timestamp", "as of"]
   batch        | ["batch", "batch id", "id"]
@@ -37,7 +37,14 @@ pub data Row { line: Size, text: Text, cells: List<Text>, written: Size }
 pub data Sheet { line: Size = 1, width: Int = 0, columns: List<Column> = [], rows: List<Row> = [] }
 
 // Names that differ only in case or spacing are the same name.
-pub fn key_of(name: Str) -> Text { unicode.name_key(unicode.words(name).join(" ")) }
+pub fn key_of(name: Str) -> Text { unicode.name_key(unicode.words(name).join("")) }
+
+fn are_same_names(names: [Text], others: [Text]) -> Bool {
+  names.size == others.size and every i, name in names { key_of(name) == key_of(others[i]) }
+}
+
+// A heading as it's listed among the roles, or saved with its mark.
+pub fn spelling_of(heading: Str) -> Text { unicode.name_key(unicode.words(heading).join(" ")) }
 
 // “Left” is known only among the expected ballots, since elsewhere it may be a candidate.
 pub fn read_sheet(text: Str, marks: [Choice] = [], knows_left: Bool = false) -> Sheet {
@@ -46,7 +53,7 @@ pub fn read_sheet(text: Str, marks: [Choice] = [], knows_left: Bool = false) -> 
     every i, line in lines_in(text) {
       split_line(i + 1, line, separator_in(text)) returns row
         and (row.cells.is_empty()
-          or row.cells == result.columns.map(column => column.heading)
+          or are_same_names(row.cells, result.columns.map(column => column.heading))
           or result.rows.has(row))
     }
   }
@@ -66,17 +73,21 @@ pub fn read_sheet(text: Str, marks: [Choice] = [], knows_left: Bool = false) -> 
     line: header.line,
     width: header.width(),
     columns,
-    rows: rows.filter(row => row.cells != header.cells),
+    rows: rows.filter(row => not are_same_names(row.cells, header.cells)),
   }
 }
 
-// These need marks. They're found even if the table has mistakes in it.
-pub fn unknown_headings(text: Str) -> List<Text> {
+// These have marks or need them. They're found even if the table has mistakes in it.
+pub fn headings_to_mark(text: Str, marks: [Choice]) -> List<Text> {
+  unlisted_headings(text).filter(it => known_role(it) is none or mark_of(it, marks) is not none)
+}
+
+pub fn unlisted_headings(text: Str) -> List<Text> {
   separator = separator_in(text)
   for i, line in lines_in(text) {
     row = split_line(i + 1, line, separator) catch _ { return [] }
     if not row.cells.is_empty() {
-      return row.cells.filter(it => it != "" and known_role(it) is none)
+      return row.cells.filter(it => it != "" and listed_role(it) is none)
     }
   }
 
@@ -134,13 +145,20 @@ fn complaint_about(kind: csv.ErrorKind) -> Text {
   "A quote isn't closed on this line. Keep each row on one line, with its note."
 }
 
+// The editor doesn't ask about a listed heading with other spaces, such as “Under Votes”. But a
+// saved count may have a mark for one, and its figures depend on that.
 fn role_of(heading: Str, marks: [Choice], knows_left: Bool) -> Role {
   if knows_left and key_of(heading) == "left" { return :left }
-  known_role(heading) else mark_of(heading, marks)?.role else :unmarked
+  listed_role(heading) else mark_of(heading, marks)?.role else known_role(heading) else :unmarked
+}
+
+fn listed_role(heading: Str) -> Role? {
+  Role.all.first_where(role => role.headings.has(spelling_of(heading)))
 }
 
 fn known_role(heading: Str) -> Role? {
-  Role.all.first_where(role => role.headings.has(key_of(heading)))
+  name = key_of(heading)
+  Role.all.first_where(role => role.headings.any(listed => key_of(listed) == name))
 }
 
 fn check_headings(columns: [Column], line: Size) {
@@ -186,11 +204,11 @@ pub fn Sheet.number(self, row: Row, heading: Str) -> Ballots {
   read_ballots(cell) else fail row.mistake("“{cell}” under {heading} isn't a number of ballots.")
 }
 
-const words_for_total: List<Text> = ["total", "totals", "subtotal", "subtotals", "grand total"]
+const keys_for_total: List<Text> = ["total", "totals", "subtotal", "subtotals", "grandtotal"]
 
 pub fn Sheet.is_row_of_totals(self, row: Row) -> Bool {
   [Role.batch, Role.district, Role.kind].any(role => {
-    words_for_total.has(key_of(@cell(row, role).cut(':').0))
+    keys_for_total.has(key_of(@cell(row, role).cut(':').0))
   })
 }
 

@@ -25,6 +25,7 @@ expect read_sheet("Ash,ash") fails Mistake {
   message: "“Ash” and “ash” are the same column.",
 }
 
+expect read_sheet("Ann Lee,AnnLee") fails Mistake { line: 1, .. }
 expect read_sheet("Ward,District") fails Mistake { line: 1, .. }
 expect read_sheet("Batch,,Ash") fails Mistake { line: 1, message: "Column 2 has no heading." }
 expect read_sheet("Batch,Ash\n\"B1,1") fails Mistake { line: 2, .. }

@@ -1,7 +1,7 @@
 // A count as it was pasted. This is what's saved, so that it can always be edited again.
 import json { Json }
 import ./marks { Choice, mark_of }
-import ./sheet { Sheet, key_of, read_sheet, unknown_headings }
+import ./sheet { Sheet, headings_to_mark, read_sheet, spelling_of, unlisted_headings }
 
 pub data Source {
   title: Text = "",
@@ -21,21 +21,25 @@ pub Source is Json {
       batches: old.batches,
       corrections: old.corrections,
       expected: old.expected,
-    }.with_rest_as_candidates()
+      marks: as_candidates(unlisted_headings(old.batches)),
+    }
   }
 }
 
-// This was saved before there were marks, when every unknown heading was a candidate.
+// This was saved before there were marks, when every unlisted heading was a candidate.
 data SourceV1 { title: Text = "", batches: Text = "", corrections: Text = "", expected: Text = "" }
 pub SourceV1 is Json
 
 pub fn Source.unmarked(self) -> List<Text> {
-  unknown_headings(@batches).filter(heading => mark_of(heading, @marks) is none)
+  headings_to_mark(@batches, @marks).filter(heading => mark_of(heading, @marks) is none)
 }
 
 pub fn Source.with_rest_as_candidates(self) -> Source {
-  rest = @unmarked().map(heading => Choice { heading: key_of(heading), mark: :candidate })
-  Source { ..self, marks: @marks + rest }
+  Source { ..self, marks: @marks + as_candidates(@unmarked()) }
+}
+
+fn as_candidates(headings: [Text]) -> List<Choice> {
+  headings.map(heading => Choice { heading: spelling_of(heading), mark: :candidate })
 }
 
 pub table Box | label: Str {

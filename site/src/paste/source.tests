@@ -32,3 +32,9 @@ test "a candidate named Left is still one in a count that was saved before there
   saved = `{"batches":"Time,Batch,Ward,Left,Right"}`
   expect json.decode_saved<Source>(saved).marks == candidates(["left", "right"])
 }
+
+test "so is one whose name is a known heading with other spaces" {
+  saved = `{"batches":"Time,Batch,Ward,Ash,Under Votes,Total  votes"}`
+  expect json.decode_saved<Source>(saved).sheet(:batches).headings(:candidate)
+    == ["Ash", "Under Votes"]
+}
