@@ -242,6 +242,36 @@ test "a new total is compared only with a total of the same ballots that was sti
   expect told(rows, "01:00", "02:00").ends_with("followed by 02:00. {sentence}".trim())
 }
 
+fn told_of_north(rows: Str, from: Str = "21:00") -> Text {
+  night = night_of(day_only("North, , 1000, ,\n{rows}"))
+  explain(night, Pair { upper: 0, lower: 1 }, at(from), at("23:00")).join(" ")
+}
+
+test "a total that follows ballots left is told after them, even if it's the old total again" {
+  (total, shown) = each(("1000", "1,000"), ("900", "900"))
+  rows = "North, , , finished, 22:00\nNorth, , {total}, , 23:00"
+  given = "The ballots expected from North were given as {shown}."
+  withdrawn = "The call for Ash was withdrawn at 23:00."
+  expect told_of_north(rows)
+    .ends_with("by 23:00. North reported no ballots left at 22:00. {given} {withdrawn}")
+  expect told_of_north(rows, from: "22:00").contains("by 23:00. {given} {withdrawn}")
+}
+
+test "a total is told first if it comes before the ballots left, or at the same time" {
+  expect told_of_north("North, , 900, , 22:00\nNorth, , , finished, 23:00").contains(
+    " The ballots expected from North went from 1,000 to 900. North reported no ballots left at 23:00."
+  )
+
+  expect told_of_north("North, , 900, , 22:00\nSouth, , , 5, 22:00")
+    .contains(" went from 1,000 to 900. South reported 5 ballots left at 22:00.")
+}
+
+test "a total that follows ballots left counts among several" {
+  rows = "North, , , finished, 22:00\nNorth, , 1000, , 23:00\nSouth, , 70, , 21:30"
+  expect told_of_north(rows)
+    .contains(" left at 22:00. 2 districts revised the ballots that they expected.")
+}
+
 test "the page follows what's left, and shows each type and who has finished" with test_tabs {
   tab = open_with(source_with(by_type + "South, Mail, , finished, 02:00"))
   expect tab.texts(css("h1, .turns button, .call"))
