@@ -139,7 +139,10 @@ Where the brief is silent, the page does this:
   left.
 - **The explanation compares a new total only with an earlier total of the same ballots.** After a
   `Left` row, or a row that covered more or less, it says that the ballots expected "were given as" the
-  new total.
+  new total. A total that follows a `Left` row for any of the same ballots is always told in that way,
+  wherever A is before it, or counted among several. If it's revised again by B, the latest is told.
+- **Of the sentences about totals and about ballots left,** the one whose last row is later comes
+  second. In a tie, the totals come first.
 - **A call can be withdrawn** by a report or a row of expected ballots. The gold marker is the call
   that has held up to the latest report, and earlier ones stay among the turning points, and in the
   leader's lane by the clock. The explanation names a call that was withdrawn after A, up to and
@@ -288,7 +291,8 @@ whenever a count is built.
 
 - That a sound count is accepted, and that a stray comma, a stray quote or a row of totals is refused.
 - Which rows of expected ballots are lines to mend, what the explanation says of ballots left and of
-  revised totals, and who is shown as finished.
+  revised totals, and who is shown as finished. That a total after a `Left` row is told, and in its
+  order, is tried on generated rows.
 - That a left-out column changes no figure, wherever it is and whatever it holds, and that a column
   marked as blanks or as the total is read as `Blank` or `Total` is. That a row beside a left-out
   column is refused if it lacks any cell.

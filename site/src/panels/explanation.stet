@@ -32,6 +32,11 @@ pub fn explain(night: Night, pair: Pair, from: Time, to: Time) -> List<Text> {
     "By {when(night, to)}, after {arrivals(entries)}, {position(night, pair, to)}."
   }
 
+  // The sort is stable, so the totals come first in a tie.
+  news = [revisions(night, from, to), reports_of_left(night, from, to)]
+    .filter_map(told => told)
+    .sorted_by(told => told.time)
+
   sentences: List<Text?> = [
     "At {when(night, from)} {position(night, pair, from)}.",
     change,
@@ -41,8 +46,8 @@ pub fn explain(night: Night, pair: Pair, from: Time, to: Time) -> List<Text> {
       none
     },
     notable_reports(night, pair, entries),
-    revisions(night, from, to),
-    reports_of_left(night, from, to),
+    news.get(0)?.sentence,
+    news.get(1)?.sentence,
     withdrawn_calls(night, from, to),
     change_of_call(night, standing_at(night.ledger, from), standing_at(night.ledger, to)),
   ]
@@ -122,24 +127,27 @@ fn account_of(night: Night, pair: Pair, entry: Entry) -> Text {
   "{subject} {words.batch_name(count, report.batch)} ({origin}) moved {toward(night, pair, entry.change(:margin(pair)))}{note}"
 }
 
-fn revisions(night: Night, from: Time, to: Time) -> Text? {
-  revised = night.count().districts.filter_map(district => revision_in(night, district, from, to))
-  if revised.size > 1 {
-    return "{revised.size} districts revised the ballots that they expected."
-  }
+// A sentence about rows of expected ballots, with the time of the last of them.
+data Told { sentence: Text, time: Time }
 
-  try revised.first()
+fn revisions(night: Night, from: Time, to: Time) -> Told? {
+  revised = night.count().districts.filter_map(district => revision_in(night, district, from, to))
+  summed_up(revised, "{revised.size} districts revised the ballots that they expected.")
 }
 
-fn revision_in(night: Night, district: District, from: Time, to: Time) -> Text? {
+fn summed_up(parts: [Told], if_several: Str) -> Told? {
+  last = try parts.max_by(part => part.time)
+  Told { sentence: if parts.size > 1 { if_several } else { last.sentence }, time: last.time }
+}
+
+fn revision_in(night: Night, district: District, from: Time, to: Time) -> Told? {
   totals = district.estimates.filter(it => from < it.since <= to and not it.is_left)
   latest = Map.of(totals, total => (total.kind, total)).values()
-  sentences = latest.filter_map(total => new_total(night, district, total, from))
-  if sentences.size > 1 {
-    return "{district.name} revised the ballots that it expected."
-  }
+  parts = latest.filter_map(total => {
+    Told { sentence: try new_total(night, district, total, from), time: total.since }
+  })
 
-  try sentences.first()
+  summed_up(parts, "{district.name} revised the ballots that it expected.")
 }
 
 // Compares a total with what the district had said of those ballots by `from`.
@@ -147,9 +155,12 @@ fn new_total(night: Night, district: District, total: Estimate, from: Time) -> T
   subject = "The {words.of_kind(night, total.kind, "ballots")} expected from {district.name}"
   after = words.known(total.ballots).lower_ascii()
   earlier = district.estimates.last_where(it => it.since <= from and it.overlaps(total.kind))
+  follows_left = district.estimates.any(
+    it => it.is_left and from < it.since < total.since and it.overlaps(total.kind)
+  )
 
   // Ballots left, or a total of other ballots, would be no fair comparison.
-  if earlier is some(other) and (other.is_left or other.kind != total.kind) {
+  if follows_left or (earlier is some(other) and (other.is_left or other.kind != total.kind)) {
     return "{subject} were given as {after}."
   }
 
@@ -157,7 +168,7 @@ fn new_total(night: Night, district: District, total: Estimate, from: Time) -> T
   "{subject} went from {words.known(earlier?.ballots).lower_ascii()} to {after}."
 }
 
-fn reports_of_left(night: Night, from: Time, to: Time) -> Text? {
+fn reports_of_left(night: Night, from: Time, to: Time) -> Told? {
   rows = night.count().districts.flat_map(district => {
     district.estimates
       .filter(it => it.is_left and from < it.since <= to)
@@ -166,11 +177,13 @@ fn reports_of_left(night: Night, from: Time, to: Time) -> Text? {
 
   (district, last) = try rows.max_by(row => row.1.since)
   time = when(night, last.since)
-  if rows.size > 1 {
-    return "{rows.size.with_commas()} reports of ballots left came in, the last at {time}."
+  sentence = if rows.size > 1 {
+    "{rows.size.with_commas()} reports of ballots left came in, the last at {time}."
+  } else {
+    "{district} reported {words.ballots_left(night, last.kind, last.ballots)} at {time}."
   }
 
-  "{district} reported {words.ballots_left(night, last.kind, last.ballots)} at {time}."
+  Told { sentence, time: last.since }
 }
 
 fn withdrawn_calls(night: Night, from: Time, to: Time) -> Text? {
