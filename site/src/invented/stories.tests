@@ -25,6 +25,19 @@ test "each story happens as its teaser says" {
   expect turns_in(Story.treasurer.source()) == ["21:28 Adeyemi leads", "02:30 Adeyemi called"]
 }
 
+test "each story ends on its own figures" {
+  (story, votes, outstanding): (Story, List<Int>, Int?) = each(
+    (Story.mayor, [36_803, 34_127, 6_214], 0),
+    (Story.bond, [13_968, 11_691], 0),
+    (Story.council, [3_393, 2_939, 598, 600], none),
+    (Story.treasurer, [7_926, 5_850], 0),
+  )
+
+  :sound(count) = read_count(story.source()) else panic("an invented count has a mistake")
+  closing = Night(count).closing()
+  expect closing.votes == votes and closing.outstanding == outstanding
+}
+
 test "the treasurer is never called on the districts' totals alone" {
   source = Story.treasurer.source()
   expected = source.expected.lines().filter(line => not line.has(':')).join("\n")
