@@ -77,7 +77,8 @@ charted until each is marked, and at least two are candidates.
 | Leave out | may hold anything, and may be missing from the corrections |
 
 - In a table that has a left-out column, each row needs a cell for every heading, or it's a line to
-  mend. A cell that may be empty still needs its separator, even at the end of the row.
+  mend. A cell that may be empty still needs its separator, even at the end of the row. A row
+  that has enough cells is read by their positions, so put an empty one where it belongs.
 - A mark applies to the same heading among the corrections, but not among the expected ballots.
 - Marks can be changed, last through edits and are saved with the count. Charting a count forgets the
   mark of a heading that its batches no longer have.
@@ -105,6 +106,9 @@ charted until each is marked, and at least two are candidates.
 9. A count in which no two batches share a name has the figures, calls and names that it had before
    they could.
 
+Rules 7 and 9 promise only that those columns and shared names change nothing where they aren't used.
+An older count is still read and added up by the rules on this page.
+
 What a district has left follows from its rows of expected ballots:
 
 - **`Left` is what remains after all reports up to and including its time.** From then on, each batch
@@ -114,8 +118,8 @@ What a district has left follows from its rows of expected ballots:
 - **A row with a type** covers only that type, and replaces that type's earlier row. **One with no
   type** covers the whole district, and replaces all its earlier rows. Two rows for a district at one
   time, or both with none, are a line to mend unless they name two different types.
-- **Once a district has a row in force for every type,** its number is their sum. That's every type
-  that any table names, including Unstated if a batch has no type.
+- **Once a district has a row in force for every type, and there are two or more,** its number is their
+  sum. That's every type that any table names, including Unstated if a batch has no type.
 - **Until then its whole-district row stands.** The number is unknown if there's none, or if the typed
   rows leave more ballots than that row does.
 - **While the tables name only one type, a whole-district row stands in the same way,** even once that
@@ -134,9 +138,9 @@ Where the brief is silent, the page does this:
   its estimate. One district's excess never cancels another's uncounted ballots. To get a call
   again, add a revised estimate, or what the district has left.
 - **A district or a type is shown as finished** while its `Left` rows leave it nothing. Reaching an
-  `Expected` total isn't finishing, and nor is finishing a type while the whole-district row stands.
-  Where a district's number is known, the table's Expected is what it has counted plus what it has
-  left.
+  `Expected` total isn't finishing. While a whole-district row stands, only that row can finish the
+  district. Where a district's number is known, the table's Expected is what it has counted plus what
+  it has left.
 - **The explanation compares a new total only with an earlier total of the same ballots.** After a
   `Left` row, or a row that covered more or less, it says that the ballots expected "were given as" the
   new total. A total that follows a `Left` row for any of the same ballots is always told in that way,

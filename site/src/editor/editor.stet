@@ -14,7 +14,7 @@ const most_problems_listed = 4
 
 table hint(box: Box) -> Str {
   :batches     => "A column for each candidate. Type, Blank and Total are optional. Batch numbers may start again in each district. Without dates, times run from 17:00 until noon the next day."
-  :corrections => "Optional. The batch's whole new figures. Add District or Type to refile it. If batches share a name, District says which one you mean."
+  :corrections => "Optional. The batch's whole new figures. Add District or Type to refile it. If batches share a name, District says which one you mean. In such a count, a move to another district has to repeat the votes."
   :expected    => "Each district's Expected total, or what it has Left at a time: a number, unknown or finished. Type is optional. If you use it, add a row for any type that's still to come. To revise a row, add one with a later time."
 }
 
