@@ -301,6 +301,29 @@ test "a district isn't shown as finished once it has ballots left, or too many" 
     == "North 5 Mail ballots left Rows disagree 510 Unknown Unknown"
 }
 
+test "a correction that changes only a batch's type can withdraw a call" with test_tabs {
+  tab = open_with(Source {
+    batches: headings + "21:00, 1, North, Day, 300, 100\n22:00, 2, North, Mail, 50, 50",
+    corrections: "Time, Batch, Type, Ash, Birch\n23:00, 1, Mail, 300, 100",
+    expected: "District, Type, Expected\nNorth, Day, 400\nNorth, Mail, 150",
+  })
+
+  set_cursors(tab, "22:00", "23:00")
+  expect tab.texts(css(".explanation"))[0].ends_with(
+    "The 23:00 correction to 1 (North, Mail) moved no votes either way. "
+      + "The call for Ash was withdrawn at 23:00. "
+      + "With an unknown number of ballots outstanding, Ash was no longer beyond reach."
+  )
+
+  expect tab.texts(css(".split-table tr"))
+    == ["District All Day Mail", "All districts 0 −200 +200", "North 0 −200 +200"]
+  expect tab.texts(css(".remaining, .districts .warning")) == [
+    "400 Day ballots left · an unknown number of Mail ballots left",
+    "Over its estimate",
+    "Unknown",
+  ]
+}
+
 // North's one batch, which puts Ash 200 ahead, is of the only type that the batches name.
 fn day_only(rows: Str) -> Source {
   Source { ..source_with(rows), batches: headings + "21:00, 1, North, Day, 300, 100" }

@@ -1,6 +1,7 @@
 import test_tabs { BrowserTab, css, open_tab }
 import ../fixture { open_with, village }
 import ../panels/why { set_cursors }
+import ../paste/source { Source }
 import ./drawing { across, extent }
 import ./frame { point }
 
@@ -59,6 +60,20 @@ test "the keys step a cursor from report to report, and keep it in view" {
   expect cursor_times(tab) == ["20:45", "23:00"] and across(tab, ".cursor.second") == 50
   tab.press_in("Cursor A", "End")
   expect cursor_times(tab) == ["04:00", "04:00"]
+}
+
+test "Page Down and Page Up step ten reports, and A takes B along" {
+  rows = List.filled_by(12, i => "21:{(5 * i).zero_pad(2)}, {i + 1}, North, 10, 5")
+  tab = open_with(Source {
+    batches: "Time, Batch, District, Ash, Birch\n{rows.join("\n")}",
+    expected: "District, Expected\nNorth, 1000",
+  })
+
+  expect cursor_times(tab) == ["20:45", "21:55"]
+  tab.press_in("Cursor B", "PageDown")
+  expect cursor_times(tab) == ["20:45", "21:05"]
+  tab.press_in("Cursor A", "PageUp")
+  expect cursor_times(tab) == ["21:45", "21:45"]
 }
 
 test "from between two reports, a key steps to the one on that side" {

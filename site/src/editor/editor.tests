@@ -48,6 +48,33 @@ test "a mistake is listed by its line, and stops the count from being charted" {
   expect tab.texts(css("h1")) == [called]
 }
 
+test "the editor lists the first four lines to mend, and counts the rest" {
+  tab = open_tab("/")
+  tab.click("Paste a count")
+  tab.paste(
+    "Batches",
+    """
+      Time, Batch, District, Ash, Birch
+      21:00, , North, 1, 1
+      21:05, 2, , 1, 1
+      21:10, 3, North, 1, 1, 1
+      21:15, 4, North, x, 1
+      21:20, 5, North, 1, x
+      21:25, 6, North, x, x
+      """,
+  )
+  tab.paste("Expected ballots", "District, Expected\nNorth, 1000")
+  tab.click(mark_rest)
+  expect findings(tab) == [
+    "Line 2: This batch has no name.",
+    "Line 3: This row has no district.",
+    "Line 4: This row has a cell too many. Is there a comma in a number or a note?",
+    "Line 5: “x” under Ash isn't a number of ballots.",
+    "And 2 more.",
+    "Mend 6 lines to chart this count.",
+  ]
+}
+
 test "a misspelled district is pointed out" {
   tab = open_with(village)
   tab.click("Edit my count")
@@ -83,6 +110,22 @@ test "an afternoon time is a line to mend, and with dates the count is charted i
   expect tab.texts(css(".detail"))[0]
     .starts_with("The lead was then 30 votes, with no ballots left")
   expect tab.texts(css(".explanation"))[0].starts_with("At 16:30 Birch was 50 ahead of Ash.")
+}
+
+test "a count of several days says how many in the editor, and gives its date under the headline" {
+  tab = open_with(Source {
+    batches: """
+      Time, Batch, District, Ash, Birch
+      2026-11-03 21:00, 1, North, 300, 100
+      2026-11-05 10:00, 2, North, 50, 150
+      """,
+    expected: "District, Expected\nNorth, 1000",
+  })
+
+  expect tab.texts(css(".detail")) == ["That's as of 5 Nov 10:00, with 400 ballots left to count."]
+  tab.click("Edit my count")
+  expect findings(tab)[0]
+    .starts_with("2 batches and 0 corrections, from 21:00 to 10:00, 2 days later.")
 }
 
 test "evening times that lack their pm, and are read as the next morning's, are pointed out" {
@@ -178,6 +221,19 @@ test "a file fills its table, and one that isn't text is refused" {
   expect findings(tab)[0].starts_with("5 batches and 0 corrections")
   tab.type(css(".box.batches input[type=file]"), "night.xlsx")
   expect tab.is_visible("That file isn't UTF-8 text. Save it as CSV, or paste its cells.")
+}
+
+test "a file replaces a table's text only once that's confirmed" {
+  tab = open_tab("/")
+  tab.click("Paste a count")
+  tab.type("Batches", "Time,Batch")
+  tab.add_file("night.csv", "text/csv", village.batches.bytes)
+  for (answer, text) in [("Cancel", "Time,Batch"), ("Replace", village.batches[..])] {
+    tab.type(css(".box.batches input[type=file]"), "night.csv")
+    expect tab.is_visible("Replace the batches?")
+    tab.click(answer)
+    expect tab.value("Batches") == text
+  }
 }
 
 test "two tabs edit at once, and the slower is warned before it replaces the other's count" {

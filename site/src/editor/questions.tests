@@ -172,6 +172,28 @@ test "a known heading isn't asked about, however it's spaced, and a mark outlast
   expect closing_figures(tab) == ["9", "6", "1", "16", "4", "AnnLee by 3", "No"]
 }
 
+test "a correction needs each of its batch's columns of blanks, however they're spaced" {
+  tab = paste_new(
+    "Time, Batch, District, Ash, Birch, Under Votes, Over Votes\n21:00, 1, North, 300, 100, 7, 3",
+    "North, 1000",
+  )
+
+  tab.click(mark_rest)
+  tab.paste("Corrections", "Time, Batch, Ash, Birch, Undervotes\n22:00, 1, 100, 300, 7")
+  expect findings(tab) == [
+    "Line 1: A correction replaces its whole batch, so it needs a Total column, or all of Under Votes, Over Votes.",
+    "Mend 1 line to chart this count.",
+  ]
+
+  whole = "Time, Batch, Ash, Birch, Undervotes, Overvotes\n22:00, 1, 100, 300, 7, 3"
+  paste_over(tab, "Corrections", whole)
+  tab.click("Chart this count")
+  expect tab.texts(css("h1, .detail")) == [
+    "Birch leads by 200, and can still be caught",
+    "That's as of 22:00, with 590 ballots left to count.",
+  ]
+}
+
 test "a changed mark can be discarded, and marks go with the count when it's deleted" {
   tab = open_with(village)
   tab.click("Edit my count")

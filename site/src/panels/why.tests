@@ -69,6 +69,14 @@ test "several corrections are added together, and equal gains are both named" {
   )
 }
 
+test "a list of four districts is cut short, under the headline and in the explanation" {
+  rows = ["North", "South", "East", "West"].map(district => "21:00, 1, {district}, 10, 5")
+  tab = open_with(Source { batches: "Time, Batch, District, Ash, Birch\n{rows.join("\n")}" })
+  expect tab.texts(css(".detail"))[0]
+    .ends_with("There's no estimate for North, South and 2 others.")
+  expect account(tab)[1].ends_with("Ash gained most from North, South and 2 others (+5 each).")
+}
+
 test "a time that can't be read leaves the cursor where it was" {
   tab = open_with(village)
   set_cursors(tab, "22:00", "23:00")
