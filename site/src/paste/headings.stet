@@ -1,5 +1,7 @@
 // Which columns each of the three tables has to have, and which it may.
-import ./sheet { Mistake, Role, Sheet, key_of }
+import ./names { key_of }
+import ./rows { Mistake }
+import ./sheet { Role, Sheet }
 import ./source { Box }
 
 table needed(box: Box) -> List<Role> {

@@ -1,6 +1,7 @@
 // What the person said about the headings that the page doesn't know.
 import json { Json }
-import ./sheet { Role, key_of }
+import ./names { key_of }
+import ./sheet { Role }
 
 pub table Mark | label: Str      | role: Role {
   candidate    | "Candidate"     | :candidate

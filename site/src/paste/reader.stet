@@ -4,12 +4,14 @@ import ../clock
 import ../rules/count { Ballots, Count, District, Estimate, Report, Time, from_the_start }
 import ./headings { check_columns, may_end_early }
 import ./marks { Mark, mark_of }
+import ./names { Names, key_of }
 import ./readings {
   are_distinct, are_told_apart, has_batch_of, has_estimate, has_every_row, has_figures_of,
   has_kind_of, has_report, is_estimate_of, is_named,
 }
 import ./register { Register }
-import ./sheet { Role, Row, Sheet, key_of }
+import ./rows { Row }
+import ./sheet { Role, Sheet }
 import ./source { Box, Source }
 
 pub data Problem { box: Box, line: Size, message: Text }
@@ -61,30 +63,11 @@ pub fn read_count(source: Source) -> Reading {
   :sound(count)
 }
 
-// Names in the order that they first appear, each as it was first spelled.
-type Names { spellings: List<Text> = [], positions: Map<Text, Size> = Map() }
-  claim every key, position in @positions {
-    position < @spellings.size and key_of(@spellings[position]) == key
-  }
-  claim every position, name in @spellings { @positions.get(key_of(name)) == position }
-
-fn Names.find(self, name: Str) -> Size? { @positions.get(key_of(name)) }
-
-fn Names.find_or_add(edit self, name: Str) -> Size {
-  claim result < @spellings.size and key_of(@spellings[result]) == key_of(name)
-  claim (old @spellings).is_prefix_of(@spellings)
-  claim if old @find(name) is some(position) { result == position }
-
-  position = @positions.get_or_insert(key_of(name), @spellings.size)
-  if position == @spellings.size { @spellings.push(name) }
-  position
-}
-
 type Reader {
   problems: List<Problem> = [],
   candidates: List<Text> = [],
-  districts: Names = Names {},
-  kinds: Names = Names {},
+  districts: Names = Names(),
+  kinds: Names = Names(),
   register: Register = Register(),
   reports: List<Report> = [],
   // Each batch's latest report so far.

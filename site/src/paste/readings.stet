@@ -1,7 +1,9 @@
 // What it means for a pasted row to be in a count. The reader is proved against these.
 import ../clock
 import ../rules/count { Batch, Count, Estimate, Report, from_the_start }
-import ./sheet { Role, Row, Sheet, key_of }
+import ./names { key_of }
+import ./rows { Row }
+import ./sheet { Role, Sheet }
 import ./source { Box, Source }
 
 // There's just one report for each row of batches or corrections, and each estimate is there too.

@@ -1,8 +1,8 @@
 // The batches that have been read so far. Each district may number its own from 1, so a batch is
 // known by its name and its district together.
 import ../rules/count { Batch }
+import ./names { key_of }
 import ./readings { are_told_apart }
-import ./sheet { key_of }
 
 pub type Register {
   pub readonly batches: List<Batch> = [],

@@ -1,11 +1,10 @@
-// One pasted table: a row of headings, and then rows of cells, split by tabs, commas or semicolons.
-import csv
+// One pasted table: a row of headings, and then rows of cells.
 import unicode
 import ../rules/count { Ballots }
 import ./marks { Choice, Mark, mark_of }
-
-// Something wrong with a pasted line, in words for the person who pasted it.
-pub data Mistake { line: Size, message: Text }
+import ./names { key_of }
+import ./numbers { read_ballots }
+import ./rows { Mistake, Row, lines_in, separator_in, split_line, split_rows }
 
 // What a column holds. Any heading that isn't listed here goes by its mark, if it has one.
 pub table Role | headings: List<Text> {
@@ -30,14 +29,8 @@ fn Role.may_be_number(self) -> Bool { @is_number() or self == :left_out }
 
 pub data Column { heading: Text, role: Role }
 
-// Empty cells at the end are left off `cells`, so a blank line has none. `written` includes them.
-pub data Row { line: Size, text: Text, cells: List<Text>, written: Size }
-
 // `line` and `width` are those of the row of headings.
 pub data Sheet { line: Size = 1, width: Int = 0, columns: List<Column> = [], rows: List<Row> = [] }
-
-// Names that differ only in case or spacing are the same name.
-pub fn key_of(name: Str) -> Text { unicode.name_key(unicode.words(name).join("")) }
 
 fn are_same_names(names: [Text], others: [Text]) -> Bool {
   names.size == others.size and every i, name in names { key_of(name) == key_of(others[i]) }
@@ -92,57 +85,6 @@ pub fn unlisted_headings(text: Str) -> List<Text> {
   }
 
   []
-}
-
-// Each line is split by itself. CSV lets a quoted cell run on to later lines, but then a stray
-// quote in one note would swallow every row up to the next one.
-fn split_rows(text: Str) -> List<Row> {
-  claim if succeeds { has_rows_of(result, lines_in(text), separator_in(text)) }
-
-  separator = separator_in(text)
-  var rows = List<Row>()
-  for i, line in lines_in(text) {
-    row = split_line(i + 1, line, separator) catch e {
-      fail Mistake { line: i + 1, message: complaint_about(e.kind) }
-    }
-
-    if not row.cells.is_empty() { rows.push(row) }
-  }
-
-  rows
-}
-
-spec fn has_rows_of(rows: [Row], lines: [Text], separator: csv.Separator) -> Bool {
-  every i, line in lines {
-    split_line(i + 1, line, separator) returns row and (row.cells.is_empty() or rows.has(row))
-  }
-}
-
-// The guess goes by the rows too, where a cell such as `, "a, b; c"` can mislead it.
-fn separator_in(text: Str) -> csv.Separator {
-  guess = csv.guess_separator(text)
-  header = lines_in(text).first_where(line => line.bytes.any(c => c is 'a'..='z' | 'A'..='Z'))
-    else return guess
-  if header.has(guess) { guess } else { csv.guess_separator(header) }
-}
-
-fn lines_in(text: Str) -> List<Text> {
-  text.replace("\r\n", "\n").replace("\r", "\n").lines().map(line => "{line}")
-}
-
-fn split_line(line: Size, text: Str, separator: csv.Separator) -> Row {
-  leniency = csv.Leniency { quotes: :allow_bare, trim_around_quotes: true }
-  repaired = csv.repair(text, separator, leniency)
-  var cells: List<Text> =
-    csv.rows(repaired, separator).flat_map(row => row.map(cell => "{unicode.trim(cell)}"))
-  written = cells.size
-  while cells.last() == "" { _ = cells.pop() }
-  Row { line, text, cells, written }
-}
-
-fn complaint_about(kind: csv.ErrorKind) -> Text {
-  if kind != :unclosed_quote { return "{kind.message()}." }
-  "A quote isn't closed on this line. Keep each row on one line, with its note."
 }
 
 // The editor doesn't ask about a listed heading with other spaces, such as “Under Votes”. But a
@@ -259,21 +201,4 @@ pub fn Sheet.doubtful_number(self, row: Row, may_end_early: Bool) -> Text? {
 fn Sheet.has_number_for_name(self, row: Row, after: Size) -> Bool {
   offset = @columns[after..].find_where(column => not column.role.may_be_number()) else return false
   row.cells.get(after + offset) is some(cell) and read_ballots(cell) is not none
-}
-
-// This includes the empty cells that commas mark at the row's end.
-fn Row.width(self) -> Int {
-  (_, tail) = unicode.split_suffix_where(@text, c => c is ',' | ' ')
-  @cells.size + tail.bytes.count(byte => byte == ',')
-}
-
-pub fn Row.mistake(self, message: Str) -> Mistake { Mistake { line: @line, message } }
-
-// Reads "12400", "12,400" or "12 400".
-fn read_ballots(cell: Str) -> Ballots? {
-  commas = unicode.words(cell).join(",")
-  groups = commas.split(',').list()
-  is_grouped = 1 <= groups[0].size <= 3 and groups[1..].all(group => group.size == 3)
-  if groups.size > 1 and not is_grouped { return none }
-  Ballots.of(try groups.join("").parse_digits(10))
 }

@@ -30,11 +30,6 @@ expect read_sheet("Ward,District") fails Mistake { line: 1, .. }
 expect read_sheet("Batch,,Ash") fails Mistake { line: 1, message: "Column 2 has no heading." }
 expect read_sheet("Batch,Ash\n\"B1,1") fails Mistake { line: 2, .. }
 
-test "thousands may be grouped, but a number is never guessed at" {
-  expect read_ballots(each("12400", "12,400", "12 400")) == 12_400
-  expect read_ballots(each("", "12.400", "12,40", ",400", "-3", "1e3", "1000000000")) is none
-}
-
 test "a comma in an unquoted number is noticed" {
   sheet = read_sheet(each("Ash,Birch\n1,200,900", "Ash,Birch,Note\n1,200,900"))
   expect sheet.check_width(sheet.rows[0]) fails Mistake { line: 2, .. }
