@@ -5,10 +5,11 @@ import widgets/dialog
 import widgets/toasts
 import ../desk
 import ../invented/stories { Story }
+import ../paste/box { Box }
+import ../paste/headings { choice_for, headings_to_mark }
 import ../paste/marks { Choice, Mark, mark_of }
 import ../paste/reader { Reading, read_count }
-import ../paste/sheet { headings_to_mark, spelling_of }
-import ../paste/source { Box, Source }
+import ../paste/source { Source }
 
 pub var is_open = false
 var title = ""
@@ -22,9 +23,8 @@ var choices: List<Choice> = []
 pub live questions: List<Text> = headings_to_mark(@texts[0], @choices)
 
 // Only the marks that the editor shows are applied, and saved.
-live marks: List<Choice> = @questions.filter_map(heading => {
-  Choice { heading: spelling_of(heading), mark: try mark_of(heading, @choices) }
-})
+live marks: List<Choice> =
+  @questions.filter_map(heading => { choice_for(heading, try mark_of(heading, @choices)) })
 
 // The saved count that the draft began from.
 var base = Source {}
@@ -59,9 +59,7 @@ pub fn close() { @is_open = false }
 
 pub fn set_title(title: Str) { @title = title }
 
-pub fn set_mark(heading: Str, mark: Mark) {
-  @choices.push(Choice { heading: spelling_of(heading), mark })
-}
+pub fn set_mark(heading: Str, mark: Mark) { @choices.push(choice_for(heading, mark)) }
 
 pub fn mark_rest_as_candidates() { @choices += @tables.with_rest_as_candidates().marks }
 

@@ -3,8 +3,9 @@ import uploads
 import extra/code_view { Mark }
 import widgets/dialog
 import ../desk
+import ../paste/box { Box }
 import ../paste/reader { Problem }
-import ../paste/source { Box, Source }
+import ../paste/source { Source }
 import ../words
 import ./draft
 import ./preview { describe, doubts_about }

@@ -1,66 +1,82 @@
-// Which columns each of the three tables has to have, and which it may.
+// What a heading means. The page knows some headings, and the person marks the others.
+import unicode
+import ./box { Box }
+import ./marks { Choice, Mark, mark_of }
 import ./names { key_of }
-import ./rows { Mistake }
-import ./sheet { Role, Sheet }
-import ./source { Box }
+import ./rows { headings_in }
 
-table needed(box: Box) -> List<Role> {
-  :batches     => [:time, :batch, :district]
-  :corrections => [:time, :batch]
-  :expected    => [:district]
+// What a column holds, and the headings that the page knows it by.
+pub table Role | headings: List<Text> {
+  time         | ["time", "reported", "reported at", "timestamp", "as of"]
+  batch        | ["batch", "batch id", "id"]
+  district     | ["district", "ward", "precinct"]
+  kind         | ["type", "ballot type", "kind", "method"]
+  blank        | ["blank", "blanks", "spoiled", "spoilt", "invalid", "rejected", "undervotes", "overvotes"]
+  total        | ["total", "ballots", "total ballots", "total votes"]
+  expected     | ["expected", "expected ballots", "ballots expected"]
+  note         | ["note", "notes", "reason", "comment"]
+  left         | ["left"]
+  // No heading means these by itself. They come from a mark, or from the lack of one.
+  candidate    | []
+  left_out     | []
+  unmarked     | []
 }
 
-table allows(box: Box, role: Role) -> Bool {
-  :expected | :district or :kind or :expected or :total or :left or :time or :note => true
-  :expected | _         => false
-  _         | :expected => false
-  _         | _         => true
+pub fn Role.is_number(self) -> Bool { self is :candidate | :blank | :total | :expected | :left }
+
+// Outside the expected ballots, “Left” may be a candidate.
+fn Role.is_known_in(self, box: Box) -> Bool { self != :left or box == :expected }
+
+table role_for(mark: Mark) -> Role {
+  :candidate => :candidate
+  :blank     => :blank
+  :total     => :total
+  :left_out  => :left_out
 }
 
-pub fn may_end_early(sheet: Sheet, box: Box) -> Bool {
-  sheet.columns.last() is some(last) and not (last.role.is_number() or needed(box).has(last.role))
+pub fn role_of(heading: Str, box: Box, marks: [Choice]) -> Role {
+  if mark_in_force(heading, box, marks) is some(mark) { return role_for(mark) }
+  known_role(heading, box) else :unmarked
 }
 
-// `batches` is the table of batches, which the corrections have to match.
-pub fn check_columns(sheet: Sheet, box: Box, batches: Sheet) {
-  if objection(sheet, box, batches) is some(message) { fail Mistake { line: sheet.line, message } }
+// The editor asks about these. They're found even if the table has mistakes in it.
+pub fn headings_to_mark(batches: Str, marks: [Choice]) -> List<Text> {
+  headings_in(batches).filter(heading => {
+    mark_in_force(heading, :batches, marks) is not none or known_role(heading, :batches) is none
+  })
 }
 
-fn objection(sheet: Sheet, box: Box, batches: Sheet) -> Text? {
-  if sheet.columns.is_empty() {
-    return if box == :batches { "Paste a row of headings, and at least one batch." } else { none }
-  }
-
-  if needed(box).first_where(role => not sheet.has(role)) is some(role) {
-    return "The first row has to be headings, and one of them has to be “{role.name}”."
-  }
-
-  if sheet.columns.first_where(column => not allows(box, column.role)) is some(column) {
-    return "The column “{column.heading}” doesn't belong in this table."
-  }
-
-  match box {
-    // The editor asks about these, and any of them may yet be a candidate.
-    :batches if sheet.has(:unmarked) => none
-    :batches if sheet.headings(:candidate).size < 2 => "Give at least two candidates a column."
-    :batches if sheet.rows.is_empty() => "Paste at least one batch under the headings."
-    :corrections if sheet.has(:unmarked) or candidates(sheet) != candidates(batches) =>
-      "The candidates have to be those of the batches: {batches.headings(:candidate).join(", ")}."
-    :corrections if counts_blanks(batches) and not counts_blanks(sheet) =>
-      "A correction replaces its whole batch, so it needs a Blank or a Total column too."
-    :corrections if leaves_out_blanks(sheet, batches) => "A correction replaces its whole batch, so it needs a Total column, or all of {batches.headings(:blank).join(", ")}."
-    :expected if sheet.has(:expected) and sheet.has(:total) =>
-      "Give just one column of ballots, with the heading “expected”."
-    :expected if not sheet.columns.any(column => column.role.is_number()) =>
-      "Give a column of ballots, with the heading “expected” or “left”."
-    else => none
-  }
+fn known_role(heading: Str, box: Box) -> Role? {
+  name = key_of(heading)
+  Role.all.first_where(
+    role => role.is_known_in(box) and role.headings.any(it => key_of(it) == name)
+  )
 }
 
-fn candidates(sheet: Sheet) -> List<Text> { sheet.headings(:candidate).map(key_of).sorted() }
-
-fn counts_blanks(sheet: Sheet) -> Bool { sheet.has(:blank) or sheet.has(:total) }
-
-fn leaves_out_blanks(sheet: Sheet, batches: Sheet) -> Bool {
-  not sheet.has(:total) and sheet.headings(:blank).size < batches.headings(:blank).size
+// Marks are for the batches and their corrections. A known heading ignores its mark, unless an
+// older saved count may depend on that.
+fn mark_in_force(heading: Str, box: Box, marks: [Choice]) -> Mark? {
+  if box == :expected or was_known_to_older_saves(heading) { return none }
+  mark_of(heading, marks)
 }
+
+// The rest of this file is for saved counts.
+
+// Spaces used to tell headings apart, so “Under Votes” was unknown, and may have been given a mark.
+fn was_known_to_older_saves(heading: Str) -> Bool {
+  spelling = saved_spelling(heading)
+  Role.all.any(role => role.is_known_in(:batches) and role.headings.has(spelling))
+}
+
+// Before there were marks, every heading that the page didn't know was a candidate.
+pub fn candidates_in_older_save(batches: Str) -> List<Text> {
+  headings_in(batches).filter(heading => not was_known_to_older_saves(heading))
+}
+
+// A mark in the form in which it's saved.
+pub fn choice_for(heading: Str, mark: Mark) -> Choice {
+  Choice { heading: saved_spelling(heading), mark }
+}
+
+// This keeps one space between words, where `key_of` keeps none.
+fn saved_spelling(heading: Str) -> Text { unicode.name_key(unicode.words(heading).join(" ")) }

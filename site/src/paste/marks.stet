@@ -1,18 +1,17 @@
 // What the person said about the headings that the page doesn't know.
 import json { Json }
 import ./names { key_of }
-import ./sheet { Role }
 
-pub table Mark | label: Str      | role: Role {
-  candidate    | "Candidate"     | :candidate
-  blank        | "Blank ballots" | :blank
-  total        | "Total ballots" | :total
-  left_out     | "Leave out"     | :left_out
+pub table Mark | label: Str {
+  candidate    | "Candidate"
+  blank        | "Blank ballots"
+  total        | "Total ballots"
+  left_out     | "Leave out"
 }
 
 pub Mark is Json
 
-// The heading is kept as its `spelling_of`. Its mark lasts through a change of case or spacing.
+// A heading's mark lasts through a change of case or spacing. `headings.choice_for` makes these.
 pub data Choice { heading: Text, mark: Mark }
 pub Choice is Json
 

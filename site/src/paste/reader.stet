@@ -2,7 +2,9 @@
 // a chart that left out one row would show wrong totals from that row on.
 import ../clock
 import ../rules/count { Ballots, Count, District, Estimate, Report, Time, from_the_start }
-import ./headings { check_columns, may_end_early }
+import ./box { Box }
+import ./column_checks { check_columns, may_end_early }
+import ./headings { Role }
 import ./marks { Mark, mark_of }
 import ./names { Names, key_of }
 import ./readings {
@@ -11,8 +13,8 @@ import ./readings {
 }
 import ./register { Register }
 import ./rows { Row }
-import ./sheet { Role, Sheet }
-import ./source { Box, Source }
+import ./sheet { Sheet }
+import ./source { Source }
 
 pub data Problem { box: Box, line: Size, message: Text }
 

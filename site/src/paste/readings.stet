@@ -1,10 +1,12 @@
 // What it means for a pasted row to be in a count. The reader is proved against these.
 import ../clock
 import ../rules/count { Batch, Count, Estimate, Report, from_the_start }
+import ./box { Box }
+import ./headings { Role }
 import ./names { key_of }
 import ./rows { Row }
-import ./sheet { Role, Sheet }
-import ./source { Box, Source }
+import ./sheet { Sheet }
+import ./source { Source }
 
 // There's just one report for each row of batches or corrections, and each estimate is there too.
 pub spec fn has_every_row(count: Count, source: Source) -> Bool {

@@ -16,6 +16,17 @@ pub fn Row.width(self) -> Int {
   @cells.size + tail.bytes.count(byte => byte == ',')
 }
 
+// The names in the first row. This doesn't look at the later rows, so they may have mistakes.
+pub fn headings_in(text: Str) -> List<Text> {
+  separator = separator_in(text)
+  for i, line in lines_in(text) {
+    row = split_line(i + 1, line, separator) catch _ { return [] }
+    if not row.cells.is_empty() { return row.cells.filter(cell => cell != "") }
+  }
+
+  []
+}
+
 // Each line is split by itself. CSV lets a quoted cell run on to later lines, but then a stray
 // quote in one note would swallow every row up to the next one.
 pub fn split_rows(text: Str) -> List<Row> {

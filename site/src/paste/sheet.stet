@@ -1,33 +1,16 @@
 // One pasted table: a row of headings, and then rows of cells.
-import unicode
 import ../rules/count { Ballots }
+import ./box { Box }
+import ./headings { Role, role_of }
 import ./marks { Choice, Mark, mark_of }
 import ./names { key_of }
 import ./numbers { read_ballots }
 import ./rows { Mistake, Row, lines_in, separator_in, split_line, split_rows }
 
-// What a column holds. Any heading that isn't listed here goes by its mark, if it has one.
-pub table Role | headings: List<Text> {
-  time         | ["time", "reported", "reported at", "timestamp", "as of"]
-  batch        | ["batch", "batch id", "id"]
-  district     | ["district", "ward", "precinct"]
-  kind         | ["type", "ballot type", "kind", "method"]
-  blank        | ["blank", "blanks", "spoiled", "spoilt", "invalid", "rejected", "undervotes", "overvotes"]
-  total        | ["total", "ballots", "total ballots", "total votes"]
-  expected     | ["expected", "expected ballots", "ballots expected"]
-  note         | ["note", "notes", "reason", "comment"]
-  left         | []
-  candidate    | []
-  left_out     | []
-  unmarked     | []
-}
-
-pub fn Role.is_number(self) -> Bool { self is :candidate | :blank | :total | :expected | :left }
+pub data Column { heading: Text, role: Role }
 
 // A split number in a column that's left out would still push the other cells along.
-fn Role.may_be_number(self) -> Bool { @is_number() or self == :left_out }
-
-pub data Column { heading: Text, role: Role }
+fn Column.may_be_number(self) -> Bool { @role.is_number() or @role == :left_out }
 
 // `line` and `width` are those of the row of headings.
 pub data Sheet { line: Size = 1, width: Int = 0, columns: List<Column> = [], rows: List<Row> = [] }
@@ -36,11 +19,7 @@ fn are_same_names(names: [Text], others: [Text]) -> Bool {
   names.size == others.size and every i, name in names { key_of(name) == key_of(others[i]) }
 }
 
-// A heading as it's listed among the roles, or saved with its mark.
-pub fn spelling_of(heading: Str) -> Text { unicode.name_key(unicode.words(heading).join(" ")) }
-
-// “Left” is known only among the expected ballots, since elsewhere it may be a candidate.
-pub fn read_sheet(text: Str, marks: [Choice] = [], knows_left: Bool = false) -> Sheet {
+pub fn read_sheet(text: Str, box: Box = :batches, marks: [Choice] = []) -> Sheet {
   // Every line is one of the rows, unless it has no cells or just the headings.
   claim if succeeds {
     every i, line in lines_in(text) {
@@ -57,8 +36,7 @@ pub fn read_sheet(text: Str, marks: [Choice] = [], knows_left: Bool = false) -> 
 
   rows = split_rows(text)
   header = rows.first() else return Sheet {}
-  columns =
-    header.cells.map(heading => Column { heading, role: role_of(heading, marks, knows_left) })
+  columns = header.cells.map(heading => Column { heading, role: role_of(heading, box, marks) })
   check_headings(columns, header.line)
 
   // Someone who pastes each new batch as it comes will often bring the headings along.
@@ -68,39 +46,6 @@ pub fn read_sheet(text: Str, marks: [Choice] = [], knows_left: Bool = false) -> 
     columns,
     rows: rows.filter(row => not are_same_names(row.cells, header.cells)),
   }
-}
-
-// These have marks or need them. They're found even if the table has mistakes in it.
-pub fn headings_to_mark(text: Str, marks: [Choice]) -> List<Text> {
-  unlisted_headings(text).filter(it => known_role(it) is none or mark_of(it, marks) is not none)
-}
-
-pub fn unlisted_headings(text: Str) -> List<Text> {
-  separator = separator_in(text)
-  for i, line in lines_in(text) {
-    row = split_line(i + 1, line, separator) catch _ { return [] }
-    if not row.cells.is_empty() {
-      return row.cells.filter(it => it != "" and listed_role(it) is none)
-    }
-  }
-
-  []
-}
-
-// The editor doesn't ask about a listed heading with other spaces, such as “Under Votes”. But a
-// saved count may have a mark for one, and its figures depend on that.
-fn role_of(heading: Str, marks: [Choice], knows_left: Bool) -> Role {
-  if knows_left and key_of(heading) == "left" { return :left }
-  listed_role(heading) else mark_of(heading, marks)?.role else known_role(heading) else :unmarked
-}
-
-fn listed_role(heading: Str) -> Role? {
-  Role.all.first_where(role => role.headings.has(spelling_of(heading)))
-}
-
-fn known_role(heading: Str) -> Role? {
-  name = key_of(heading)
-  Role.all.first_where(role => role.headings.any(listed => key_of(listed) == name))
 }
 
 fn check_headings(columns: [Column], line: Size) {
@@ -182,7 +127,7 @@ pub fn Sheet.check_is_whole(self, row: Row) {
 // pair of cells that may be one number, where something else in the row suggests that they are.
 pub fn Sheet.doubtful_number(self, row: Row, may_end_early: Bool) -> Text? {
   for i, column in @columns {
-    if not column.role.may_be_number() { continue }
+    if not column.may_be_number() { continue }
     next = try row.cells.get(i + 1)
     runs_into_note = @columns.get(i + 1)?.role == Role.note
     pair = "{row.cells[i]},{if runs_into_note { next.cut(' ').0 } else { next }}"
@@ -199,6 +144,6 @@ pub fn Sheet.doubtful_number(self, row: Row, may_end_early: Bool) -> Text? {
 
 // A split number pushes digits into the next column of names.
 fn Sheet.has_number_for_name(self, row: Row, after: Size) -> Bool {
-  offset = @columns[after..].find_where(column => not column.role.may_be_number()) else return false
+  offset = @columns[after..].find_where(column => not column.may_be_number()) else return false
   row.cells.get(after + offset) is some(cell) and read_ballots(cell) is not none
 }

@@ -1,7 +1,9 @@
 // A count as it was pasted. This is what's saved, so that it can always be edited again.
 import json { Json }
+import ./box { Box }
+import ./headings { candidates_in_older_save, choice_for, headings_to_mark }
 import ./marks { Choice, mark_of }
-import ./sheet { Sheet, headings_to_mark, read_sheet, spelling_of, unlisted_headings }
+import ./sheet { Sheet, read_sheet }
 
 pub data Source {
   title: Text = "",
@@ -21,12 +23,12 @@ pub Source is Json {
       batches: old.batches,
       corrections: old.corrections,
       expected: old.expected,
-      marks: as_candidates(unlisted_headings(old.batches)),
+      marks: as_candidates(candidates_in_older_save(old.batches)),
     }
   }
 }
 
-// This was saved before there were marks, when every unlisted heading was a candidate.
+// This was saved before there were marks.
 data SourceV1 { title: Text = "", batches: Text = "", corrections: Text = "", expected: Text = "" }
 pub SourceV1 is Json
 
@@ -39,13 +41,7 @@ pub fn Source.with_rest_as_candidates(self) -> Source {
 }
 
 fn as_candidates(headings: [Text]) -> List<Choice> {
-  headings.map(heading => Choice { heading: spelling_of(heading), mark: :candidate })
-}
-
-pub table Box | label: Str {
-  batches     | "Batches"
-  corrections | "Corrections"
-  expected    | "Expected ballots"
+  headings.map(heading => choice_for(heading, :candidate))
 }
 
 pub fn Source.text(self, box: Box) -> Str {
@@ -56,11 +52,4 @@ pub fn Source.text(self, box: Box) -> Str {
   }
 }
 
-// The marks are for the batches and their corrections.
-pub fn Source.sheet(self, box: Box) -> Sheet {
-  if box == :expected {
-    read_sheet(@expected, knows_left: true)
-  } else {
-    read_sheet(@text(box), marks: @marks)
-  }
-}
+pub fn Source.sheet(self, box: Box) -> Sheet { read_sheet(@text(box), box, @marks) }
