@@ -2,10 +2,9 @@
 import ./box { Box }
 import ./headings { Role }
 import ./names { key_of }
-import ./rows { Mistake }
 import ./sheet { Sheet }
 
-table needed(box: Box) -> List<Role> {
+pub table needed(box: Box) -> List<Role> {
   :batches     => [:time, :batch, :district]
   :corrections => [:time, :batch]
   :expected    => [:district]
@@ -18,13 +17,9 @@ table allows(box: Box, role: Role) -> Bool {
   _         | _         => true
 }
 
-pub fn may_end_early(sheet: Sheet, box: Box) -> Bool {
-  sheet.columns.last() is some(last) and not (last.role.is_number() or needed(box).has(last.role))
-}
-
 // `batches` is the table of batches, which the corrections have to match.
 pub fn check_columns(sheet: Sheet, box: Box, batches: Sheet) {
-  if objection(sheet, box, batches) is some(message) { fail Mistake { line: sheet.line, message } }
+  if objection(sheet, box, batches) is some(message) { fail sheet.header.mistake(message) }
 }
 
 fn objection(sheet: Sheet, box: Box, batches: Sheet) -> Text? {

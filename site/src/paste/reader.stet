@@ -3,7 +3,7 @@
 import ../clock
 import ../rules/count { Ballots, Count, District, Estimate, Report, Time, from_the_start }
 import ./box { Box }
-import ./column_checks { check_columns, may_end_early }
+import ./column_checks { check_columns }
 import ./headings { Role }
 import ./marks { Mark, mark_of }
 import ./names { Names, key_of }
@@ -12,6 +12,7 @@ import ./readings {
   has_kind_of, has_report, is_estimate_of, is_named,
 }
 import ./register { Register }
+import ./row_checks { check_row }
 import ./rows { Row }
 import ./sheet { Sheet }
 import ./source { Source }
@@ -126,15 +127,7 @@ fn Reader.read_rows(edit self, sheet: Sheet, box: Box) {
 fn Reader.read_row(edit self, sheet: Sheet, row: Row, box: Box) {
   claim if succeeds { @has_added(old self, sheet, row, box) }
 
-  sheet.check_width(row)
-  if sheet.is_row_of_totals(row) { fail row.mistake("Leave out the row of totals.") }
-  if sheet.doubtful_number(row, may_end_early(sheet, box)) is some(pair) {
-    fail row.mistake(
-      "Is “{pair}” one number or two? Take out its comma, or put a space after the comma."
-    )
-  }
-
-  sheet.check_is_whole(row)
+  check_row(sheet, row, box)
   match box {
     :batches => @read_batch(sheet, row)
     :corrections => @read_correction(sheet, row)

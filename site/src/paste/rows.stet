@@ -5,23 +5,25 @@ import unicode
 // Something wrong with a pasted line, in words for the person who pasted it.
 pub data Mistake { line: Size, message: Text }
 
-// Empty cells at the end are left off `cells`, so a blank line has none. `written` includes them.
-pub data Row { line: Size, text: Text, cells: List<Text>, written: Size }
+// A row has every cell that was written, even an empty one at its end.
+pub data Row { line: Size = 1, text: Text = "", cells: List<Text> = [] }
+
+pub fn Row.is_blank(self) -> Bool { @cells.all(cell => cell.is_empty()) }
+
+// The cells up to the last that has something in it. A spreadsheet often pads a row with more.
+pub fn Row.without_padding(self) -> [Text] {
+  last = @cells.find_last_where(cell => not cell.is_empty()) else return []
+  @cells[..last + 1]
+}
 
 pub fn Row.mistake(self, message: Str) -> Mistake { Mistake { line: @line, message } }
-
-// This includes the empty cells that commas mark at the row's end.
-pub fn Row.width(self) -> Int {
-  (_, tail) = unicode.split_suffix_where(@text, c => c is ',' | ' ')
-  @cells.size + tail.bytes.count(byte => byte == ',')
-}
 
 // The names in the first row. This doesn't look at the later rows, so they may have mistakes.
 pub fn headings_in(text: Str) -> List<Text> {
   separator = separator_in(text)
   for i, line in lines_in(text) {
     row = split_line(i + 1, line, separator) catch _ { return [] }
-    if not row.cells.is_empty() { return row.cells.filter(cell => cell != "") }
+    if not row.is_blank() { return row.cells.filter(cell => cell != "") }
   }
 
   []
@@ -39,7 +41,7 @@ pub fn split_rows(text: Str) -> List<Row> {
       fail Mistake { line: i + 1, message: complaint_about(e.kind) }
     }
 
-    if not row.cells.is_empty() { rows.push(row) }
+    if not row.is_blank() { rows.push(row) }
   }
 
   rows
@@ -47,7 +49,7 @@ pub fn split_rows(text: Str) -> List<Row> {
 
 spec fn has_rows_of(rows: [Row], lines: [Text], separator: csv.Separator) -> Bool {
   every i, line in lines {
-    split_line(i + 1, line, separator) returns row and (row.cells.is_empty() or rows.has(row))
+    split_line(i + 1, line, separator) returns row and (row.is_blank() or rows.has(row))
   }
 }
 
@@ -66,11 +68,9 @@ pub fn lines_in(text: Str) -> List<Text> {
 pub fn split_line(line: Size, text: Str, separator: csv.Separator) -> Row {
   leniency = csv.Leniency { quotes: :allow_bare, trim_around_quotes: true }
   repaired = csv.repair(text, separator, leniency)
-  var cells: List<Text> =
+  cells: List<Text> =
     csv.rows(repaired, separator).flat_map(row => row.map(cell => "{unicode.trim(cell)}"))
-  written = cells.size
-  while cells.last() == "" { _ = cells.pop() }
-  Row { line, text, cells, written }
+  Row { line, text, cells }
 }
 
 fn complaint_about(kind: csv.ErrorKind) -> Text {

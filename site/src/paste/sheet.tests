@@ -2,15 +2,9 @@ test "a table reads the same with tabs, commas or semicolons" {
   gap = each("\t", ",", "; ")
   sheet = read_sheet("\nWard{gap}Ash{gap}Spoiled\r\n\r\n Old Town{gap}7{gap}1{gap}\r\n")
   expect sheet.columns.map(column => column.role) == [:district, :unmarked, :blank]
-  expect sheet.line == 2
-    and sheet.rows == [
-      Row {
-        line: 4,
-        text: " Old Town{gap}7{gap}1{gap}",
-        cells: ["Old Town", "7", "1"],
-        written: 4,
-      },
-    ]
+  expect sheet.header.line == 2
+    and sheet.rows
+      == [Row { line: 4, text: " Old Town{gap}7{gap}1{gap}", cells: ["Old Town", "7", "1", ""] }]
 
   expect sheet.cell(sheet.rows[0], :district) == "Old Town"
     and sheet.cell(sheet.rows[0], :note) == ""
@@ -29,11 +23,6 @@ expect read_sheet("Ann Lee,AnnLee") fails Mistake { line: 1, .. }
 expect read_sheet("Ward,District") fails Mistake { line: 1, .. }
 expect read_sheet("Batch,,Ash") fails Mistake { line: 1, message: "Column 2 has no heading." }
 expect read_sheet("Batch,Ash\n\"B1,1") fails Mistake { line: 2, .. }
-
-test "a comma in an unquoted number is noticed" {
-  sheet = read_sheet(each("Ash,Birch\n1,200,900", "Ash,Birch,Note\n1,200,900"))
-  expect sheet.check_width(sheet.rows[0]) fails Mistake { line: 2, .. }
-}
 
 test "lines may end in any way, and quotes keep a comma in its cell" {
   end = each("\n", "\r\n", "\r")
