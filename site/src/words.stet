@@ -3,7 +3,7 @@ import ./clock
 import ./rules/backlog { Backlog }
 import ./rules/count { Count, Pair, Time }
 import ./rules/gaps { Cause, Gap, gaps_in }
-import ./rules/ledger { Entry }
+import ./rules/entries { Entry }
 import ./rules/night { Night }
 
 pub fn name(night: Night, candidate: Size) -> Text { night.count().candidates[candidate] }

@@ -2,6 +2,7 @@
 import ../clock
 import ../rules/backlog { Backlog }
 import ../rules/count { Count }
+import ../rules/entries { link_corrections }
 import ../words { listed, many, why_unknown }
 
 pub fn describe(count: Count) -> Text {
@@ -28,7 +29,7 @@ pub fn doubts_about(count: Count) -> List<Text> {
     if not reporting.has(i) { unreported.push(district.name) }
   }
 
-  var doubts = why_unknown(Backlog(count), Int.max_value())
+  var doubts = why_unknown(Backlog(count, link_corrections(count)), Int.max_value())
     .map(clause => "{clause}, so the result can't be called.")
   if not unreported.is_empty() { doubts.push("There's no batch from {listed(unreported)}.") }
   if count.has_dates { doubts } else { doubts + doubts_about_days(count) }

@@ -1,6 +1,6 @@
 // A swing in plain sentences, which an official can read out or paste into a reply.
 import ../rules/count { District, Estimate, Pair, Time }
-import ../rules/ledger { Entry }
+import ../rules/entries { Entry }
 import ../rules/night { Night, is_withdrawn_at }
 import ../rules/standing {
   Standing, is_beyond_reach, is_called_by_the_rule, is_true_of, standing_at,

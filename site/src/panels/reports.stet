@@ -4,7 +4,7 @@ import extra/data_table { DataTable }
 import ../chart/lens
 import ../cursors
 import ../desk
-import ../rules/ledger { Entry }
+import ../rules/entries { Entry }
 import ../words
 import ./split { Net }
 

@@ -1,6 +1,6 @@
 // What each district has left to count, at any time.
 import ./count { Count, Estimate, Report, Time }
-import ./ledger { Entry, are_entries_of, link_corrections }
+import ./entries { Entry, are_entries_of }
 import ./remainder { counted_against, is_in_doubt, is_known_in, leaves, left_in, left_of, weight }
 
 // How many ballots count against an estimate from this time on.
@@ -31,10 +31,10 @@ spec fn height_at(steps: [Step], time: Time) -> Int {
   steps.last_where(step => step.time <= time)?.ballots else 0
 }
 
-pub fn Backlog.new(take count: Count) -> Backlog {
+pub fn Backlog.new(take count: Count, entries: [Entry]) -> Backlog {
+  proved require are_entries_of(entries, count.reports)
   claim identical(result.count, count)
 
-  entries = link_corrections(count)
   histories = histories_of(count)
   steps = List.filled_by(count.districts.size, i => steps_in(count, i, entries, histories))
   Backlog { count, steps }

@@ -1,15 +1,16 @@
 import ./count { District }
+import ./ledger { Ledger }
 import ./samples { Draw, Few, Side, count_of, report, reports_from, sheets_at }
 
 // At 15, North says that it has 50 left. It had counted 100 by then, and counts 30 more at 20.
 fn left_after(correction: Report) -> List<Int?> {
-  backlog = Backlog(
+  backlog = Ledger(
     count_of(
       [report(10, 0, [60, 40, 0]), report(20, 1, [20, 5, 0], blank: 5), correction],
       [Estimate { since: 15, ballots: 50, is_left: true }],
       [Estimate { since: 15, ballots: 0, is_left: true }],
     )
-  )
+  ).backlog
 
   [backlog.outstanding_in(0, 30), backlog.outstanding_in(1, 30)]
 }
@@ -93,7 +94,7 @@ test "what a district has left matches a clerk's at every time" (
 ) {
   drawn = count_of(reports_from(draws), estimates_from(north), estimates_from(south))
   for count in [drawn, with_one_kind(drawn)] {
-    backlog = Backlog(count)
+    backlog = Ledger(count).backlog
     for time in -1..=6 {
       for district in 0..2 {
         expect backlog.outstanding_in(district, time) == clerks_number(count, district, time)

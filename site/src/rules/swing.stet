@@ -1,6 +1,7 @@
 // How a margin moved between two times, split by district and by kind of ballot.
 import ./count { Count, Measure, Pair, Report, Time }
-import ./ledger { Entry, Ledger, changes_add_up, sum_of_changes }
+import ./entries { Entry }
+import ./ledger { Ledger, changes_add_up, sum_of_changes }
 
 // There's a row for each district, with a cell for each kind of ballot. A cell is positive if those
 // ballots moved the margin toward the pair's upper candidate.
