@@ -4,6 +4,7 @@ import extra/data_table
 import ../cursors
 import ../desk
 import ../rules/count { District, Time }
+import ../rules/finishing { has_finished, says_finished }
 import ../rules/gaps { Cause, gaps_in }
 import ../rules/night { Night }
 import ../words
@@ -105,27 +106,17 @@ fn stated_total(district: District, time: Time) -> Int? {
 
 // Gives "Finished", or "Day finished · 10 Mail ballots left".
 fn detail_of(night: Night, district: Size, time: Time) -> Text {
-  (backlog, kinds) = (night.ledger.backlog, night.count().kinds)
-  var parts = List<Text>(), finished = 0
-  for kind, name in kinds {
+  backlog = night.ledger.backlog
+  var parts = List<Text>()
+  if has_finished(backlog, district, time) { parts.push("Finished") }
+  for kind, name in night.count().kinds {
     estimate = night.count().districts[district].in_force(kind, time) else continue
-    if has_finished(night, district, kind, time) {
+    if says_finished(backlog, district, kind, time) {
       parts.push("{name} finished")
-      finished += 1
     } else {
       parts.push(words.ballots_left(night, kind, backlog.left_by(district, estimate, time)))
     }
   }
 
-  says_so = (finished == kinds.size and backlog.can_go_by_kinds(district, time))
-    or has_finished(night, district, none, time)
-  if says_so and backlog.outstanding_in(district, time) == 0 { parts.insert(0, "Finished") }
   parts.join(" · ")
-}
-
-// Reaching a total isn't finishing, since a total is only an estimate.
-fn has_finished(night: Night, district: Size, kind: Size?, time: Time) -> Bool {
-  place = night.count().districts[district]
-  estimate = place.in_force(kind, time) else return false
-  place.estimates[estimate].is_left and night.ledger.backlog.left_by(district, estimate, time) == 0
 }

@@ -1,7 +1,9 @@
 // What each district has left to count, at any time.
 import ./count { Count, Estimate, Report, Time }
 import ./entries { Entry, are_entries_of }
-import ./remainder { counted_against, is_in_doubt, is_known_in, leaves, left_in, left_of, weight }
+import ./remainder {
+  counted_against, is_in_doubt, is_known_in, leaves, left_in, left_of, sum_of_kinds, weight,
+}
 
 // How many ballots count against an estimate from this time on.
 data Step { time: Time, ballots: Int }
@@ -148,8 +150,6 @@ fn ballots_at(steps: [Step], time: Time) -> Int {
   if taken == 0 { 0 } else { steps[taken - 1].ballots }
 }
 
-// A district's kinds are added up only once each has an estimate, since a kind that it hasn't
-// mentioned may have any number left.
 pub fn Backlog.outstanding_in(self, district: Size, time: Time) -> Int? {
   claim (result is not none) == is_known_in(@count, district, time)
   claim if result is some(ballots) { ballots == left_in(@count, district, time) }
@@ -161,27 +161,53 @@ pub fn Backlog.outstanding_in(self, district: Size, time: Time) -> Int? {
     return @left_by(district, try place.in_force(none, time), time)
   }
 
-  var by_kind = 0, has_every_kind = true
+  kinds = @add_up_kinds(district, time)
+  if kinds.is_in_doubt { return none }
+  if kinds.is_whole_district { return kinds.left }
+  whole = try @left_by(district, try place.in_force(none, time), time)
+  if kinds.left <= whole { whole } else { none }
+}
+
+// Whether a district's number is the sum of its kinds, and not what its whole estimate leaves.
+pub fn Backlog.goes_by_kinds(self, district: Size, time: Time) -> Bool {
+  claim result == remainder.goes_by_kinds(@count, district, time)
+
+  @add_up_kinds(district, time).is_whole_district
+}
+
+// What the estimates for a district's kinds leave. It's in doubt if any of them is unknown.
+data SumOfKinds { left: Int, is_in_doubt: Bool, is_whole_district: Bool }
+
+// This gives the sum and what it covers together, since a second pass slows a large count.
+fn Backlog.add_up_kinds(self, district: Size, time: Time) -> SumOfKinds {
+  claim result.left == sum_of_kinds(@count, district, time)
+  claim result.is_in_doubt
+    == any kind in 0..@count.kinds.size { is_in_doubt(@count, district, kind, time) }
+  claim result.is_whole_district == remainder.goes_by_kinds(@count, district, time)
+
+  place = @count.districts[district]
+  var left = 0, has_doubt = false, has_every_kind = true
   for kind in 0..@count.kinds.size {
-    invariant by_kind
-      == range_list(0, kind).sum(done => left_of(@count, district, done, time) else 0)
+    invariant left == range_list(0, kind).sum(done => left_of(@count, district, done, time) else 0)
+    invariant has_doubt == any done in 0..kind { is_in_doubt(@count, district, done, time) }
     invariant has_every_kind == every done in 0..kind { place.in_force(done, time) is not none }
 
-    prove if is_in_doubt(@count, district, kind, time) { not is_known_in(@count, district, time) }
-    match place.in_force(kind, time) {
-      some(estimate) => by_kind += try @left_by(district, estimate, time)
-      none => has_every_kind = false
+    if place.in_force(kind, time) is some(estimate) {
+      if @left_by(district, estimate, time) is some(ballots) {
+        left += ballots
+      } else {
+        has_doubt = true
+      }
+    } else {
+      has_every_kind = false
     }
   }
 
-  if has_every_kind and @can_go_by_kinds(district, time) { return by_kind }
-  whole = try @left_by(district, try place.in_force(none, time), time)
-  if by_kind <= whole { whole } else { none }
-}
-
-// Where only one kind is named, the whole district's estimate may be all that tells of the others.
-pub fn Backlog.can_go_by_kinds(self, district: Size, time: Time) -> Bool {
-  @count.kinds.size > 1 or @count.districts[district].in_force(none, time) is none
+  // A kind that the district hasn't mentioned may have any number left. And where only one kind is
+  // named, the whole district's estimate may be all that tells of the others.
+  is_whole_district =
+    has_every_kind and (@count.kinds.size > 1 or place.in_force(none, time) is none)
+  SumOfKinds { left, is_in_doubt: has_doubt, is_whole_district }
 }
 
 spec fn gain(count: Count, district: Size, estimate: Estimate, entry: Entry) -> Int {

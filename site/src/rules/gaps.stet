@@ -43,7 +43,7 @@ pub fn gaps_in(backlog: Backlog, district: Size, time: Time) -> List<Gap> {
   }
 
   // Once the kinds are added up, the whole district's estimate no longer matters.
-  if silent.is_empty() and backlog.can_go_by_kinds(district, time) { return gaps }
+  if backlog.goes_by_kinds(district, time) { return gaps }
   flaw = match place.in_force(none, time) {
     some(estimate) => flaw_in(backlog, district, estimate, time)
     none => some(Cause.no_estimate)

@@ -41,7 +41,7 @@ pub spec fn is_in_doubt(count: Count, district: Size, kind: Size, time: Time) ->
 }
 
 // Every kind has an estimate, and it isn't just one kind's beside the whole district's.
-spec fn goes_by_kinds(count: Count, district: Size, time: Time) -> Bool {
+pub spec fn goes_by_kinds(count: Count, district: Size, time: Time) -> Bool {
   (every kind in 0..count.kinds.size { is_stated(count, district, kind, time) })
     and not (count.kinds.size == 1 and is_stated(count, district, none, time))
 }
