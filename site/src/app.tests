@@ -1,7 +1,8 @@
 import json
 import test_tabs { css, open_tab }
+import ./browsing { open_with, open_with_saved }
 import ./clock
-import ./fixture { open_with, open_with_saved, village }
+import ./fixture { village }
 import ./paste/source { Source }
 
 with test_tabs

@@ -1,12 +1,11 @@
 // One small count with rows of ballots left, from its pasted text to what the page says of it. Ash
 // leads by 200, 140, 170 and then 150.
 import test_tabs { css, open_tab }
+import ./browsing { explanation_on, mark_rest, open_with, set_cursors }
 import ./clock
 import ./editor/preview { doubts_about }
-import ./fixture { open_with }
 import ./panels/explanation { explain }
 import ./panels/verdict { verdict_on }
-import ./panels/why { set_cursors }
 import ./paste/reader { read_count }
 import ./paste/source { Source }
 import ./rules/count { Pair, Time }
@@ -193,7 +192,7 @@ test "a table may have just Left, which can still be a candidate among the batch
   tab.paste("Batches", headings.replace("Ash", "Left") + batches)
   tab.paste("Expected ballots", "District, Left, Time\nNorth, Finished, 23:30\nSouth, 90, 00:00")
   expect tab.is_visible("Mark each column to chart this count. Waiting: Left, Birch.")
-  tab.click("Mark the rest as candidates")
+  tab.click(mark_rest)
   tab.click("Chart this count")
   expect tab.texts(css("h1, .call")) == ["Left passed beyond reach at 00:00", "Beyond reach 00:00"]
   expect tab.count(css(".band.unknown")) > 0 and tab.count(css(".band.within")) == 0
@@ -309,7 +308,7 @@ test "a correction that changes only a batch's type can withdraw a call" with te
   })
 
   set_cursors(tab, "22:00", "23:00")
-  expect tab.texts(css(".explanation"))[0].ends_with(
+  expect explanation_on(tab).ends_with(
     "The 23:00 correction to 1 (North, Mail) moved no votes either way. "
       + "The call for Ash was withdrawn at 23:00. "
       + "With an unknown number of ballots outstanding, Ash was no longer beyond reach."

@@ -8,8 +8,6 @@
 //   04:00  S3                            520    300     55      900          100
 //
 // So Birch takes the lead at 22:00. Ash takes it back at 03:00, by 270, which is beyond reach.
-import json
-import test_tabs { BrowserTab, open_blank_tab }
 import ./paste/source { Source }
 
 pub const village = Source {
@@ -24,16 +22,4 @@ pub const village = Source {
     """,
   corrections: "Time,Batch,Ash,Birch,Cedar,Blank,Note\n03:00,S1,190,50,10,0,Columns swapped",
   expected: "District,Expected\nNorth,450\nSouth,550",
-}
-
-// Any heading that has no mark is saved as a candidate.
-pub fn open_with(source: Source) -> BrowserTab {
-  open_with_saved(json.encode(source.with_rest_as_candidates()))
-}
-
-pub fn open_with_saved(text: Str) -> BrowserTab {
-  tab = open_blank_tab()
-  tab.visit("/")
-  tab.store(:local, "count", text)
-  tab
 }

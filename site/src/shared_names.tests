@@ -1,12 +1,10 @@
 // One small count whose districts each number their batches from 1, from its pasted text to what
 // the page says of it. Ash leads by 200, 140, 170, 150 and then 160.
 import test_tabs { BrowserTab, css, open_tab }
-import ./chart/frame { point }
+import ./browsing { explanation_on, mark_rest, open_with, point, set_cursors }
 import ./clock
 import ./editor/preview { describe }
-import ./fixture { open_with }
 import ./panels/verdict { verdict_on }
-import ./panels/why { set_cursors }
 import ./paste/reader { read_count }
 import ./paste/source { Source }
 import ./rules/count { Time }
@@ -166,15 +164,13 @@ test "a correction counts against what its own district had left" {
 
 fn reports(tab: BrowserTab) -> List<Text> { tab.texts(css(".reports tbody button")) }
 
-fn explanation(tab: BrowserTab) -> Text { tab.texts(css(".explanation")).join(" ") }
-
 test "a shared name has its district in front, all over the page" with test_tabs {
   tab = open_with(corrected(""))
   set_cursors(tab, "20:45", "02:00")
   expect reports(tab)
     == ["Batch North/1", "Batch South/1", "Batch North/2", "Batch South/2", "Batch 3"]
   set_cursors(tab, "21:00", "22:00")
-  expect explanation(tab).contains("Batch South/1 (South, Day) moved 60 votes toward Birch.")
+  expect explanation_on(tab).contains("Batch South/1 (South, Day) moved 60 votes toward Birch.")
   tab.click("Ballots counted")
   expect tab.texts(css(".bar-label"))
     == ["North/1 +200", "South/1 +60", "North/2 +30", "South/2 +20"]
@@ -186,7 +182,7 @@ test "a correction is named after its batch, however its district is written" wi
   tab = open_with(corrected(each(south_swapped, "03:00, 1, SOUTH, 180, 120")))
   set_cursors(tab, "02:00", "03:00")
   expect reports(tab) == ["Correction to South/1"]
-  expect explanation(tab)
+  expect explanation_on(tab)
     .contains("The 03:00 correction to South/1 (South, Day) moved 120 votes toward Ash.")
 }
 
@@ -224,7 +220,7 @@ test "the editor says that numbers may start again, and charts them as pasted" w
   expect tab.has_text(css(".box.corrections .hint"), "District says which one you mean.")
   tab.paste("Batches", batches)
   tab.paste("Expected ballots", expected)
-  tab.click("Mark the rest as candidates")
+  tab.click(mark_rest)
   expect tab.texts(css(".findings p"))[0].starts_with("5 batches and 0 corrections")
   tab.click("Chart this count")
   expect tab.texts(css("h1")) == ["Ash passed beyond reach at 01:00"]

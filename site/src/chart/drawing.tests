@@ -1,5 +1,6 @@
 import test_tabs { BrowserTab, css }
-import ../fixture { open_with, village }
+import ../browsing { across, extent, open_with }
+import ../fixture { village }
 import ../paste/source { Source }
 
 with test_tabs
@@ -16,12 +17,6 @@ fn margins_drawn(tab: BrowserTab) -> List<Int> {
     votes = F64(label) * (even - box.y - box.height * y / 100.0) / (even - top.y)
     (votes / 10.0).round().to_int_clamped(-99, 99) * 10
   })
-}
-
-// How far across the frame an element's middle is, in whole percent.
-pub fn across(tab: BrowserTab, selector: Str) -> Int {
-  (frame, box) = (tab.bounding_box(css("#frame")), tab.bounding_box(css(selector)))
-  (100.0 * (box.x + box.width / 2.0 - frame.x) / frame.width).round().to_int_clamped(-999, 999)
 }
 
 test "by the clock, the line steps through each margin, and the marks are at three o'clock" {
@@ -106,14 +101,6 @@ test "the line takes the color of whoever is ahead, and is in the upper zone onc
   expect (tab.attribute(css("path.zone:nth-of-type(1)"), "d") else "").contains("83.70,16.45")
   expect (tab.attribute(css("path.zone:nth-of-type(2)"), "d") else "").contains("83.70,124.68")
   expect (tab.attribute(css(".above .line"), "d") else "").contains("83.70,12.12")
-}
-
-// Where an element begins and ends across the frame, in whole percent.
-pub fn extent(tab: BrowserTab, selector: Str) -> List<Int> {
-  (frame, box) = (tab.bounding_box(css("#frame")), tab.bounding_box(css(selector)))
-  [box.x, box.x + box.width].map(
-    x => (100.0 * (x - frame.x) / frame.width).round().to_int_clamped(-999, 999)
-  )
 }
 
 test "the bands cover their own hours, and the correction's mark sits on the line" {

@@ -1,14 +1,8 @@
 import test_tabs { BrowserTab, css, open_tab }
-import ../fixture { open_with, village }
-import ./drawing { across, extent }
+import ../browsing { across, extent, open_with, point }
+import ../fixture { village }
 
 with test_tabs
-
-// Moves the pointer to a place on the plot, which is given in percent of the way across.
-pub fn point(tab: BrowserTab, percent: F64) {
-  width = tab.bounding_box(css("#frame")).width
-  tab.point_at(css("#frame"), width * percent / 100.0, 120.0)
-}
 
 fn axis(tab: BrowserTab) -> List<Text> { tab.texts(css(".axis span")) }
 

@@ -1,17 +1,11 @@
 import test_tabs { BrowserTab, css, open_tab }
-import ../fixture { open_with, village }
-import ../panels/why { set_cursors }
+import ../browsing { across, cursor_times, extent, open_with, point, set_cursors }
+import ../fixture { village }
 import ../paste/source { Source }
-import ./drawing { across, extent }
-import ./frame { point }
 
 with test_tabs
 
 // By the clock, 21:00 is 3% of the way across, 22:00 is 17%, 23:00 30%, 03:00 84% and 04:00 97%.
-pub fn cursor_times(tab: BrowserTab) -> List<Text> {
-  ["Cursor A", "Cursor B"].map(label => tab.attribute(label, "aria-valuetext") else "")
-}
-
 fn drag_across(tab: BrowserTab, from: F64, to: F64) {
   point(tab, from)
   tab.pointer_down()

@@ -1,5 +1,5 @@
 import test_tabs { BrowserTab, css }
-import ../fixture { open_with }
+import ../browsing { open_with }
 import ../paste/source { Source }
 
 // Ash leads at 21:00, Ivy at 22:00 and Ash again at 23:00, and the rest are far behind.

@@ -1,11 +1,10 @@
 import test_tabs { BrowserTab, css, open_tab }
-import ../chart/handles { cursor_times }
-import ../fixture { open_with, village }
+import ../browsing { cursor_times, explanation_on, findings, mark_rest, open_with, paste_over }
+import ../fixture { village }
 
 with test_tabs
 
 const called = "Ash passed beyond reach at 03:00"
-pub const mark_rest = "Mark the rest as candidates"
 
 fn paste_village(tab: BrowserTab) {
   tab.click("Paste a count")
@@ -13,13 +12,6 @@ fn paste_village(tab: BrowserTab) {
   for box in Box.all { tab.paste(box.label, village.text(box).replace(",", "\t")) }
   tab.click(mark_rest)
 }
-
-pub fn paste_over(tab: BrowserTab, label: Str, text: Str) {
-  tab.type(label, "")
-  tab.paste(label, text)
-}
-
-pub fn findings(tab: BrowserTab) -> List<Text> { tab.texts(css(".problems li, .findings p")) }
 
 test "a count that's pasted from a spreadsheet is charted, and is still there after a reload" {
   tab = open_tab("/")
@@ -109,7 +101,7 @@ test "an afternoon time is a line to mend, and with dates the count is charted i
   expect tab.texts(css("h1")) == ["Ash passed beyond reach at 18:00"]
   expect tab.texts(css(".detail"))[0]
     .starts_with("The lead was then 30 votes, with no ballots left")
-  expect tab.texts(css(".explanation"))[0].starts_with("At 16:30 Birch was 50 ahead of Ash.")
+  expect explanation_on(tab).starts_with("At 16:30 Birch was 50 ahead of Ash.")
 }
 
 test "a count of several days says how many in the editor, and gives its date under the headline" {

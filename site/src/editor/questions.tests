@@ -1,7 +1,7 @@
 import json
 import test_tabs { BrowserTab, css, open_tab }
-import ../fixture { open_with, open_with_saved, village }
-import ./editor { findings, mark_rest, paste_over }
+import ../browsing { findings, mark_rest, open_with, open_with_saved, paste_over }
+import ../fixture { village }
 
 with test_tabs
 

@@ -1,7 +1,7 @@
 import test_tabs { css }
-import ../fixture { open_with, village }
+import ../browsing { open_with, set_cursors }
+import ../fixture { village }
 import ../paste/source { Source }
-import ./why { set_cursors }
 
 with test_tabs
 

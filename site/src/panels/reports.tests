@@ -1,8 +1,7 @@
 import test_tabs { css, open_tab }
-import ../chart/handles { cursor_times }
-import ../fixture { open_with, village }
+import ../browsing { cursor_times, open_with, set_cursors }
+import ../fixture { village }
 import ../paste/source { Source }
-import ./why { set_cursors }
 
 with test_tabs
 

@@ -1,5 +1,6 @@
 import test_tabs { css }
-import ../fixture { open_with, village }
+import ../browsing { open_with }
+import ../fixture { village }
 import ../paste/source { Source }
 
 with test_tabs

@@ -1,6 +1,6 @@
 import test_tabs { css }
-import ../chart/handles { cursor_times }
-import ../fixture { open_with, village }
+import ../browsing { cursor_times, open_with }
+import ../fixture { village }
 import ../paste/source { Source }
 
 with test_tabs

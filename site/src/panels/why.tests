@@ -1,15 +1,9 @@
 import test_tabs { BrowserTab, css, open_tab }
-import ../fixture { open_with, village }
+import ../browsing { open_with, set_cursors }
+import ../fixture { village }
 import ../paste/source { Source }
 
 with test_tabs
-
-pub fn set_cursors(tab: BrowserTab, from: Str, to: Str) {
-  for (label, time) in [("Time of cursor A", from), ("Time of cursor B", to)] {
-    tab.type(label, time)
-    tab.press("enter")
-  }
-}
 
 fn account(tab: BrowserTab) -> List<Text> { tab.texts(css(".why h2, .explanation")) }
 
