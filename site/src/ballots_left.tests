@@ -6,9 +6,9 @@ import ./clock
 import ./editor/preview { doubts_about }
 import ./panels/explanation { explain }
 import ./panels/verdict { verdict_on }
-import ./paste/reader { read_count }
 import ./paste/source { Source }
-import ./rules/count { Pair, Time }
+import ./pasting { at, night_of, pasted, places_to_mend }
+import ./rules/count { Pair }
 import ./rules/night { Night }
 
 const headings = "Time, Batch, District, Type, Ash, Birch\n"
@@ -25,21 +25,10 @@ const usual = totals + north_finished
 const ninety_left = usual + "South, , , 90, 00:00\n"
 
 fn source_with(rows: Str, correction: Str = "") -> Source {
-  Source {
-    batches: headings + batches,
-    corrections: headings + correction,
-    expected: "District, Type, Expected, Left, Time\n{rows}",
-  }.with_rest_as_candidates()
-}
-
-fn night_of(source: Source) -> Night {
-  :sound(count) = read_count(source) else panic("the count has a mistake")
-  Night(count)
+  pasted(headings + batches, headings + correction, "District, Type, Expected, Left, Time\n{rows}")
 }
 
 fn night_with(rows: Str, correction: Str = "") -> Night { night_of(source_with(rows, correction)) }
-
-fn at(time: Str) -> Time { clock.read_stamp(time)?.time else panic("that isn't a time") }
 
 fn outstanding(night: Night, times: [Str]) -> List<Int?> {
   times.map(time => night.moments[night.moment_at(at(time))].outstanding)
@@ -162,14 +151,14 @@ test "the text under the headline and the editor both say why a count ends unkno
 
 test "batches with no type are Unstated, which needs its own row" {
   (row, left) = each(("", none), ("N,unstated,2,23:00", some(5)))
-  :sound(count) = read_count(
-    Source {
-      batches: "Time,Batch,Ward,A,B\n21:00,1,N,5,0\n22:00,2,N,9,0",
+  night = night_of(
+    pasted(
+      "Time,Batch,Ward,A,B\n21:00,1,N,5,0\n22:00,2,N,9,0",
       expected: "Ward,Type,Left,Time\nN,Mail,3,23:00\n{row}",
-    }.with_rest_as_candidates()
-  ) else panic("the count is sound")
+    )
+  )
 
-  expect Night(count).closing().outstanding == left
+  expect night.closing().outstanding == left
 }
 
 test "each of these rows is a line to mend" {
@@ -182,8 +171,7 @@ test "each of these rows is a line to mend" {
     "South, Mail, 100, ,",
   )
 
-  :flawed(problems) = read_count(source_with(usual + row)) else panic("{row} was accepted")
-  expect problems.map(it => "{it.box.name} {it.line}") == ["expected 5"]
+  expect places_to_mend(source_with(usual + row)) == ["expected 5"]
 }
 
 test "a table may have just Left, which can still be a candidate among the batches" with test_tabs {

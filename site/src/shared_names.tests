@@ -5,8 +5,8 @@ import ./browsing { explanation_on, mark_rest, open_with, point, set_cursors }
 import ./clock
 import ./editor/preview { describe }
 import ./panels/verdict { verdict_on }
-import ./paste/reader { read_count }
 import ./paste/source { Source }
+import ./pasting { at, lines_to_mend, night_of, pasted, places_to_mend }
 import ./rules/count { Time }
 import ./rules/night { Night }
 import ./rules/samples { Draw, Few }
@@ -26,20 +26,8 @@ const south_swapped = "03:00, 1, South, 180, 120"
 const north_swapped = "03:00, 1, North, 100, 300"
 
 fn corrected(rows: Str, headings: Str = "Time, Batch, District, Ash, Birch") -> Source {
-  Source { batches, corrections: "{headings}\n{rows}", expected }.with_rest_as_candidates()
+  pasted(batches, "{headings}\n{rows}", expected)
 }
-
-fn night_of(source: Source) -> Night {
-  :sound(count) = read_count(source) else panic("the count has a mistake")
-  Night(count)
-}
-
-fn lines_to_mend(source: Source) -> List<Text> {
-  :flawed(problems) = read_count(source) else return []
-  problems.map(problem => "{problem.box.name} {problem.line}: {problem.message}")
-}
-
-fn at(time: Str) -> Time { clock.read_stamp(time)?.time else panic("that isn't a time") }
 
 fn votes_at(night: Night, time: Str) -> List<Int> { night.ledger.tally_at(at(time)).votes }
 
@@ -103,11 +91,11 @@ test "a correction that can't be matched to just one batch is a line to mend" {
 // North's batch 2 was never pasted, so the only batch 2 is South's.
 fn with_one_forgotten(rows: Str, norths: Str = "1") -> Source {
   headings = "Time, Batch, District, Ash, Birch"
-  Source {
-    batches: "{headings}\n21:00, {norths}, North, 60, 40\n21:10, 1, South, 50, 50\n22:00, 2, South, 0, 300",
-    corrections: "{headings}\n{rows}",
-    expected: "District, Expected\nNorth, 130\nSouth, 400",
-  }.with_rest_as_candidates()
+  pasted(
+    "{headings}\n21:00, {norths}, North, 60, 40\n21:10, 1, South, 50, 50\n22:00, 2, South, 0, 300",
+    "{headings}\n{rows}",
+    "District, Expected\nNorth, 130\nSouth, 400",
+  )
 }
 
 test "where names are shared, a correction can't both refile a batch and change its votes" {
@@ -299,7 +287,7 @@ test "where names are shared, votes are changed only by a correction from their 
   headings = "Time, Batch, District, Ash, Birch, Cedar, Blank"
   var sheets = Map.of([first] + rest, it => ((it.batch, it.district), it)).values()
   shares_a_name = Set.of(sheets.map(it => it.batch)).size < sheets.size
-  pasted = headings + sheets.map(it => row_of(at("21:00"), it)).join("")
+  originals = headings + sheets.map(it => row_of(at("21:00"), it)).join("")
   var (all_rows, fair_rows) = (headings + "", headings + ""), unfair = List<Text>()
   for i, (drawn, repeated) in corrections {
     name = sheets[drawn.batch % sheets.size].batch
@@ -319,9 +307,8 @@ test "where names are shared, votes are changed only by a correction from their 
     }
   }
 
-  source = Source { batches: pasted, corrections: all_rows }.with_rest_as_candidates()
-  expect lines_to_mend(source).map(it => "{it.cut(':').0}") == unfair
-  expect night_of(Source { ..source, corrections: fair_rows }).closing().votes
+  expect places_to_mend(pasted(originals, all_rows)) == unfair
+  expect night_of(pasted(originals, fair_rows)).closing().votes
     == [0, 1, 2].map(who => sheets.sum(it => it.votes[who]))
 }
 

@@ -1,16 +1,14 @@
-import ./paste/reader { read_count }
-import ./paste/source { Source }
+import ./pasting { night_of, pasted }
 
 test "a time is shown with no date, whenever the count was pasted with none" {
   times: List<Text> = ["17:00", "17:00:01", "23:59", "00:00", "11:45", "11:59:59"]
   (one, other, revised) = (times[each(0..6)], times[each(0..6)], times[each(0..6)])
-  :sound(count) = read_count(
-    Source {
-      batches: "Time,Batch,Ward,A,B\n{one},1,N,5,0\n{other},2,N,0,9",
+  night = night_of(
+    pasted(
+      "Time,Batch,Ward,A,B\n{one},1,N,5,0\n{other},2,N,0,9",
       expected: "Ward,Expected,Time\nN,20,{revised}",
-    }.with_rest_as_candidates()
-  ) else panic("the count is sound")
+    )
+  )
 
-  night = Night(count)
   expect Set.of(night.moments[1..].map(it => when(night, it.time))) == Set.of([one, other, revised])
 }

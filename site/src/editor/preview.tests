@@ -1,5 +1,5 @@
 import ../paste/reader { read_count }
-import ../paste/source { Source }
+import ../pasting { count_in, pasted }
 
 fn written(hour: Int, has_twelve_hours: Bool) -> Text {
   "{if has_twelve_hours { (hour + 11) % 12 + 1 } else { hour % 24 }}:05"
@@ -11,10 +11,10 @@ test "times from the polls' opening to the next dawn are on their true day, or a
   has_twelve_hours = each(false, true)
   times = [estimated, first, last].map(hour => written(hour, has_twelve_hours))
   reading = read_count(
-    Source {
-      batches: "Time,Batch,Ward,A,B\n{times[1]},1,N,5,0\n{times[2]},2,N,0,9",
+    pasted(
+      "Time,Batch,Ward,A,B\n{times[1]},1,N,5,0\n{times[2]},2,N,0,9",
       expected: "Ward,Expected,Time\nN,20,{times[0]}",
-    }.with_rest_as_candidates()
+    )
   )
 
   expect (reading is :flawed(_))
@@ -26,35 +26,35 @@ test "times from the polls' opening to the next dawn are on their true day, or a
 }
 
 test "a count with dates leaves no doubt about the day" {
-  :sound(count) = read_count(
-    Source {
-      batches: "Time,Batch,Ward,A,B\n2026-11-04 9:05,1,N,5,0",
+  count = count_in(
+    pasted(
+      "Time,Batch,Ward,A,B\n2026-11-04 9:05,1,N,5,0",
       expected: "Ward,Expected,Time\nN,20,2026-11-03 16:00",
-    }.with_rest_as_candidates()
-  ) else panic("the count is sound")
+    )
+  )
 
   expect doubts_about(count).is_empty()
 }
 
 test "the summary counts a district that only one of the tables names" {
-  :sound(count) = read_count(
-    Source {
-      batches: "Time,Batch,Ward,A,B\n21:00,1,North,5,0\n21:00,2,NORTH,5,0",
-      corrections: "Time,Batch,Ward,A,B\n22:00,1,East,5,0",
-      expected: "Ward,Expected\nWest,20",
-    }.with_rest_as_candidates()
-  ) else panic("the count is sound")
+  count = count_in(
+    pasted(
+      "Time,Batch,Ward,A,B\n21:00,1,North,5,0\n21:00,2,NORTH,5,0",
+      "Time,Batch,Ward,A,B\n22:00,1,East,5,0",
+      "Ward,Expected\nWest,20",
+    )
+  )
 
   expect describe(count).contains(" The tables name 3 districts. ")
 }
 
 test "a district that finishes in the morning isn't told to leave out its time" {
-  :sound(count) = read_count(
-    Source {
-      batches: "Time,Batch,Ward,A,B\n21:00,1,North,5,0",
+  count = count_in(
+    pasted(
+      "Time,Batch,Ward,A,B\n21:00,1,North,5,0",
       expected: "Ward,Left,Time\nNorth,finished,06:30",
-    }.with_rest_as_candidates()
-  ) else panic("the count is sound")
+    )
+  )
 
   expect doubts_about(count).is_empty()
 }

@@ -1,10 +1,9 @@
 import ../clock
-import ../paste/reader { read_count }
-import ../rules/night { Night }
+import ../pasting { night_of }
 
 fn turns_in(source: Source) -> List<Text> {
-  :sound(count) = read_count(source) else panic("an invented count has a mistake")
-  night = Night(count)
+  night = night_of(source)
+  count = night.count()
   night.turns().map(turn => {
     event = match turn.event {
       :takes_lead(who) => "{count.candidates[who]} leads"
@@ -33,8 +32,7 @@ test "each story ends on its own figures" {
     (Story.treasurer, [7_926, 5_850], 0),
   )
 
-  :sound(count) = read_count(story.source()) else panic("an invented count has a mistake")
-  closing = Night(count).closing()
+  closing = night_of(story.source()).closing()
   expect closing.votes == votes and closing.outstanding == outstanding
 }
 

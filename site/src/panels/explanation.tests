@@ -1,6 +1,5 @@
-import ../rules/backlog { Said, estimates_from }
 import ../rules/count { Count, Report }
-import ../rules/samples { Evening, Few, count_of, report, sheets_at }
+import ../rules/samples { Evening, Few, Said, count_of, estimates_from, report, sheets_at }
 
 // How far a clerk's margin of Cedar over Ash moved, on just some of the sheets.
 fn clerks_swing(count: Count, from: Time, to: Time, is_included: fn(Report) -> Bool) -> Int {

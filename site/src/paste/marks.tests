@@ -1,6 +1,6 @@
 import ../panels/verdict { verdict_on }
-import ../rules/night { Night }
-import ./reader { Reading, read_count }
+import ../pasting { count_in, lines_to_mend, night_of, pasted }
+import ./reader { read_count }
 import ./source { Source }
 
 const batches = """
@@ -11,9 +11,10 @@ const batches = """
 
 const corrections = "Time|Batch|Ward|Ash|Birch|Blank|Note\n03:00|N1|South|600|120|5|Swapped"
 
-fn read_with(heading: Str, mark: Mark, source: Source) -> Reading {
+// Any other heading that the page doesn't know is a candidate.
+fn marked(heading: Str, mark: Mark, source: Source) -> Source {
   marks: List<Choice> = [Choice { heading: key_of(heading), mark }]
-  read_count(Source { ..source, marks }.with_rest_as_candidates())
+  Source { ..source, marks }.with_rest_as_candidates()
 }
 
 fn with_column(table: Str, at: Size, heading: Str, cell: Str) -> Text {
@@ -31,13 +32,13 @@ test "a column that's left out changes nothing, wherever it is and whatever it h
   (at, gap) = (each(0..8), each("\t", ",", ", ", ";"))
   cell = each("", "7", "400", "\"1,200\"", "-3.5%", "left", "Total", "16:30", "\"a, b; c\"")
   fixes = each(corrections, with_column(corrections, 7 - at, "SCANNER", cell))
-  plain = Source { batches: batches.replace("|", gap), corrections: corrections.replace("|", gap) }
-  :sound(count) = read_count(plain.with_rest_as_candidates()) else panic("the count is sound")
-
-  expect read_with("Scanner", :left_out, Source {
+  plain = pasted(batches.replace("|", gap), corrections.replace("|", gap))
+  source = marked("Scanner", :left_out, Source {
     batches: with_column(batches, at, "Scanner", cell).replace("|", gap),
     corrections: fixes.replace("|", gap),
-  }) == :sound(count)
+  })
+
+  expect count_in(source) == count_in(plain)
 }
 
 // Some of these counts are refused, and then the messages have to match too.
@@ -52,12 +53,8 @@ test "a heading that's marked as blanks or as the total is read just as Blank or
     corrections: "Time,Batch,Ash,Birch,{kept}\n23:00,N1,60,120,{figures}",
   }
 
-  renamed = Source {
-    batches: source.batches.replace("#", known),
-    corrections: source.corrections.replace("#", known),
-  }
-
-  match (read_with("#", mark, source), read_count(renamed.with_rest_as_candidates())) {
+  renamed = pasted(source.batches.replace("#", known), source.corrections.replace("#", known))
+  match (read_count(marked("#", mark, source)), read_count(renamed)) {
     (:flawed(found), :flawed(usual)) => expect usual
       == found.map(it => reader.Problem { ..it, message: it.message.replace("#", known) })
     (found, usual) => expect found == usual
@@ -67,11 +64,11 @@ test "a heading that's marked as blanks or as the total is read just as Blank or
 test "a known heading keeps its meaning, and no mark reaches the expected ballots" {
   mark = Mark.all[each(0..Mark.all.size)]
   source = Source { batches: "Time,Batch,Ward,A. Blank,Birch,Blank,Cast\n21:00,N1,North,9,6,1,0" }
-  expect read_with("Blank", mark, source) == read_count(source.with_rest_as_candidates())
+  expect read_count(marked("Blank", mark, source)) == read_count(source.with_rest_as_candidates())
 
-  :flawed(problems) = read_with("Cast", mark, Source { ..source, expected: "Ward,Cast\nNorth,5" })
-    else panic("the count is flawed")
-  expect problems.last()?.message == "The column “Cast” doesn't belong in this table."
+  with_cast = marked("Cast", mark, Source { ..source, expected: "Ward,Cast\nNorth,5" })
+  expect lines_to_mend(with_cast).last()
+    == "expected 1: The column “Cast” doesn't belong in this table."
 }
 
 test "a comma in a number is still noticed in or beside a column that's left out" {
@@ -81,37 +78,30 @@ test "a comma in a number is still noticed in or beside a column that's left out
     "Ash,Birch,Scanner\n21:00, N1, North, 1,200, 600",
   )
 
-  :flawed(problems) = read_with("Scanner", :left_out, Source { batches: "Time,Batch,Ward,{table}" })
-    else panic("the count is flawed")
-  expect problems[0].message.starts_with("Is “1,200” one number or two?")
+  source = marked("Scanner", :left_out, Source { batches: "Time,Batch,Ward,{table}" })
+  expect lines_to_mend(source)[0].starts_with("batches 2: Is “1,200” one number or two?")
 }
 
 const scanned = "Time|Batch|District|Type|Ash|Birch|Scanner\n21:00|1|North|Day|300|100|3"
 const too_few = "This row has too few cells. Since a column is left out, give each heading a cell, even an empty one."
 
-// Gives the headline, or the lines to mend.
-fn outcome(rows: Str, fixes: Str, gap: Str) -> Text {
-  source = Source {
+fn without_scanner(rows: Str, fixes: Str, gap: Str) -> Source {
+  marked("Scanner", :left_out, Source {
     batches: rows.replace("|", gap),
     corrections: fixes.replace("|", gap),
     expected: "District, Expected\nNorth, 1000",
-  }
-
-  match read_with("Scanner", :left_out, source) {
-    :sound(count) => verdict_on(Night(count)).headline
-    :flawed(problems) => problems.map(it => "{it.box.name} {it.line}: {it.message}").join(" ")
-    :unmarked => panic("every heading has a mark")
-  }
+  })
 }
 
 test "beside a left-out column, a batch needs a cell for every heading, if only an empty one" {
   gap = each(", ", ",", "\t", ";")
   for row in ["22:00|2|North|100|300|4", "22:00|2|North|Day|300|4"] {
-    expect outcome("{scanned}\n{row}", "", gap) == "batches 3: {too_few}"
+    expect lines_to_mend(without_scanner("{scanned}\n{row}", "", gap)) == ["batches 3: {too_few}"]
   }
 
   for row in ["22:00|2|North||100|300|4", "22:00|2|North|Day|100|300|"] {
-    expect outcome("{scanned}\n{row}", "", gap) == "First place is tied"
+    night = night_of(without_scanner("{scanned}\n{row}", "", gap))
+    expect verdict_on(night).headline == "First place is tied"
   }
 }
 
@@ -122,9 +112,9 @@ test "so does a correction, but only if its own table has a left-out column" {
     "Time|Batch|Type|Ash|Birch|Scanner|Note\n22:00|1|100|300|3|Swapped",
   )
 
-  expect outcome(scanned, fixes, gap) == "corrections 2: {too_few}"
-  expect outcome(scanned, "Time|Batch|Ash|Birch|Note\n22:00|1|100|300", gap)
-    == "Birch leads by 200, and can still be caught"
+  expect lines_to_mend(without_scanner(scanned, fixes, gap)) == ["corrections 2: {too_few}"]
+  night = night_of(without_scanner(scanned, "Time|Batch|Ash|Birch|Note\n22:00|1|100|300", gap))
+  expect verdict_on(night).headline == "Birch leads by 200, and can still be caught"
 }
 
 type Rank = Int where 0 <= it <= 7
@@ -159,7 +149,7 @@ test "a row beside a left-out column gives its own figures, or is refused for a 
           Source { batches: table },
           Source { batches: "Time,Batch,Ward,Ash,Birch\n21:00,1,2,7,8", corrections: table },
         ] {
-          match read_with("Scanner", :left_out, source) {
+          match read_count(marked("Scanner", :left_out, source)) {
             :sound(count) => expect missing.is_empty()
               and count.reports.last()?.votes
                 == count.candidates.map(name => if name == "Ash" { 40 } else { 50 })

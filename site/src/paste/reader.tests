@@ -1,3 +1,4 @@
+import ../pasting { count_in, lines_to_mend, pasted }
 import ../rules/ledger { Ledger, Tally }
 import ../rules/samples { Draw, report }
 
@@ -5,29 +6,14 @@ const header = "Time,Batch,District,Type,Ash,Birch,Blank\n"
 const one_batch = header + "22:00,N1,North,Mail,60,40,1"
 const fix_header = "Time,Batch,Ash,Birch,Blank\n"
 
-fn read_marked(source: Source) -> Reading { read_count(source.with_rest_as_candidates()) }
-
-fn count_in(source: Source) -> Count {
-  match read_marked(source) {
-    :sound(count) => count
-    :unmarked => panic("every heading has a mark")
-    :flawed(problems) => panic("line {problems[0].line}: {problems[0].message}")
-  }
-}
-
-fn problems_in(batches: Str, corrections: Str = "", expected: Str = "") -> List<Text> {
-  reading = read_marked(Source { batches, corrections, expected })
-  if reading is :sound(_) { return [] }
-  :flawed(problems) = reading else panic("every heading has a mark")
-  problems.map(problem => "{problem.box.name} {problem.line}: {problem.message}")
-}
-
 test "rows may be in any order, and columns are found by name" {
-  count = count_in(Source {
-    batches: header + "01:00,S1,South,Day,1,2,3\n22:00,N1,North,Mail,60,40,1",
-    corrections: "Batch,Birch,Ash,Total,Time,Ward\nn1,5,6,12,03:00\nN1,60,40,100,02:00,SOUTH",
-    expected: "District,Expected,Time\nnorth,250,04:00\nNorth,200\nEast,?",
-  })
+  count = count_in(
+    pasted(
+      header + "01:00,S1,South,Day,1,2,3\n22:00,N1,North,Mail,60,40,1",
+      "Batch,Birch,Ash,Total,Time,Ward\nn1,5,6,12,03:00\nN1,60,40,100,02:00,SOUTH",
+      "District,Expected,Time\nnorth,250,04:00\nNorth,200\nEast,?",
+    )
+  )
 
   expect count.districts == [
     District { name: "South" },
@@ -48,7 +34,7 @@ test "rows may be in any order, and columns are found by name" {
 
 test "every bad batch is reported, with its line" {
   rows = "\n22:05,n1,North,Mail,1,1,0\n25:00,N2,North,Mail,1,1,0\n22:00,N3,North,Mail,1,,0"
-  expect problems_in(one_batch + rows + "\n2026-11-03 22:00,N4,North,Mail,1,1,0") == [
+  expect lines_to_mend(pasted(one_batch + rows + "\n2026-11-03 22:00,N4,North,Mail,1,1,0")) == [
     "batches 3: There's already a batch n1. If this replaces it, it's a correction.",
     "batches 4: “25:00” isn't a time such as 21:05, 9:05 pm or 2026-11-03 21:05.",
     "batches 5: There's no number under Birch. Write 0 for none.",
@@ -56,49 +42,23 @@ test "every bad batch is reported, with its line" {
   ]
 }
 
-test "a no-break space, as a web page has, doesn't make a new batch or a new candidate" {
-  rows = "22:00,N 1,North,Mail,60,40,1\n22:00,N\u{a0}1,North,Mail,60,40,1"
-  expect problems_in(header + rows)
-    == ["batches 3: There's already a batch N\u{a0}1. If this replaces it, it's a correction."]
-  batches = "Time,Batch,District,Ash,Birch,Total\u{a0}votes\n22:00,N1,North,60,40,100"
-  expect count_in(Source { batches }).candidates == ["Ash", "Birch"]
-}
-
-test "a count reads the same, whichever of its spaces is written in another way" {
-  tables: List<Text> = [
-    "Reported at,Batch id,Ward,Ballot type,Ann Ash,Birch,Total votes\n"
-      + "9:05 pm,N 1,Old Town,By mail,60,40,101\n9:10 pm,N 2,Old Town,By mail,6,4,10",
-    "As of,Batch,Type,Ann Ash,Birch,Total ballots\n3:00 am,N 1,By mail,40,60,101",
-    "Ward,Ballots expected\nOld Town,200",
-  ]
-
-  whole = tables.join("|")
-  at = each(0..whole.size)
-  if whole[at] != ' ' { return }
-  space = each("  ", "\u{a0}", "\u{202f}", " \u{2009}")
-  changed = "{whole[..at]}{space}{whole[at + 1..]}".split('|').list()
-  count = count_in(Source { batches: changed[0], corrections: changed[1], expected: changed[2] })
-  plain = count_in(Source { batches: tables[0], corrections: tables[1], expected: tables[2] })
-  expect count.reports == plain.reports
-  expect count.districts.map(it => it.estimates) == plain.districts.map(it => it.estimates)
-}
-
 test "a correction needs an earlier batch, and all of its columns" {
   rows = "23:00,N9,1,1,0\n21:00,N1,1,1,0\n23:00,N1,1,1,0\n23:00,N1,2,1,0"
-  expect problems_in(one_batch, fix_header + rows) == [
+  expect lines_to_mend(pasted(one_batch, fix_header + rows)) == [
     "corrections 2: There's no batch “N9” to correct.",
     "corrections 3: Batch N1 wasn't reported until 22:00.",
     "corrections 5: Batch N1 is corrected twice at once.",
   ]
 
-  expect problems_in(one_batch, "Time,Batch,Ash,Blank")
+  expect lines_to_mend(pasted(one_batch, "Time,Batch,Ash,Blank"))
     == ["corrections 1: The candidates have to be those of the batches: Ash, Birch."]
-  expect problems_in(one_batch, "Time,Batch,Ash,Birch")[0].contains("a Blank or a Total column")
+  expect lines_to_mend(pasted(one_batch, "Time,Batch,Ash,Birch"))[0]
+    .contains("a Blank or a Total column")
 }
 
 test "a correction can't drop its batch's spoiled ballots by leaving out their column" {
   batches = "Time,Batch,District,Ash,Birch,Blank,Spoiled\n21:00,N1,North,120,60,5,70"
-  expect problems_in(batches, fix_header + "23:00,N1,121,59,5") == [
+  expect lines_to_mend(pasted(batches, fix_header + "23:00,N1,121,59,5")) == [
     "corrections 1: A correction replaces its whole batch, so it needs a Total column, or all of Blank, Spoiled.",
   ]
 }
@@ -107,10 +67,12 @@ test "a correction that repeats its batch's figures changes nothing, or is refus
   cells: List<(Text, Int)> = [("Blank", 1), ("Spoiled", 20), ("Overvotes", 300), ("Total", 501)]
   kept = cells.filter(_ => each(true, false))
   (headings, numbers) = (kept.map(it => it.0).join(","), kept.map(it => "{it.1}").join(","))
-  reading = read_marked(Source {
-    batches: "Time,Batch,Ward,Ash,Birch,Blank,Spoiled,Overvotes\n21:00,N1,North,120,60,1,20,300",
-    corrections: "Time,Batch,Ash,Birch,{headings}\n23:00,N1,120,60,{numbers}",
-  })
+  reading = read_count(
+    pasted(
+      "Time,Batch,Ward,Ash,Birch,Blank,Spoiled,Overvotes\n21:00,N1,North,120,60,1,20,300",
+      "Time,Batch,Ash,Birch,{headings}\n23:00,N1,120,60,{numbers}",
+    )
+  )
 
   match reading {
     :sound(count) => expect count.reports.map(report => report.ballots) == [501, 501]
@@ -121,25 +83,24 @@ test "a correction that repeats its batch's figures changes nothing, or is refus
 }
 
 test "a total has to agree with its row" {
-  expect problems_in("Time,Batch,Ward,A,B,Total\n22:00,1,N,5,5,9\n22:00,2,N,5,5,11")
+  expect lines_to_mend(pasted("Time,Batch,Ward,A,B,Total\n22:00,1,N,5,5,9\n22:00,2,N,5,5,11"))
     == ["batches 2: The row adds up to 10, but its total is 9."]
-  expect problems_in("Time,Batch,Ward,A,B,Spoiled,Total\n22:00,1,N,5,5,1,12")
+  expect lines_to_mend(pasted("Time,Batch,Ward,A,B,Spoiled,Total\n22:00,1,N,5,5,1,12"))
     == ["batches 2: The row adds up to 11, but its total is 12."]
 }
 
 test "estimates can't conflict" {
-  expect problems_in(one_batch, expected: "District,Ballots\nNorth,5\nNorth,6\nTotal,11") == [
-    "expected 3: North is listed twice. Give a revision its own time.",
-    "expected 4: Leave out the row of totals.",
-  ]
+  expect lines_to_mend(pasted(one_batch, expected: "District,Ballots\nNorth,5\nNorth,6\nTotal,11"))
+    == [
+      "expected 3: North is listed twice. Give a revision its own time.",
+      "expected 4: Leave out the row of totals.",
+    ]
 }
 
 test "Left holds a number, unknown or finished, and a row that fills neither column is unknown" {
   rows = "North,,90,21:00\nNorth,,Unknown,22:00\nNorth,,FINISHED,23:00\nNorth,,,\nNorth,7,,23:30"
-  count = count_in(Source {
-    batches: one_batch,
-    expected: "Ward,{each("Expected", "Total")},LEFT,Time\n{rows}",
-  })
+  count =
+    count_in(pasted(one_batch, expected: "Ward,{each("Expected", "Total")},LEFT,Time\n{rows}"))
 
   expect count.districts[0].estimates.map(it => (it.ballots, it.is_left))
     == [(none, false), (90, true), (none, true), (0, true), (7, false)]
@@ -148,7 +109,8 @@ test "Left holds a number, unknown or finished, and a row that fills neither col
 test "a row of ballots left needs a time, a sound number and no total" {
   rows = "South, 480, 20, 00:00\nSouth, , 20,\nSouth, , -5, 00:00\nSouth, finished, , 00:00"
   more = "South, unknown, 20, 00:00\nSouth, , unknown,"
-  expect problems_in(one_batch, expected: "District, Expected, Left, Time\n{rows}\n{more}") == [
+  source = pasted(one_batch, expected: "District, Expected, Left, Time\n{rows}\n{more}")
+  expect lines_to_mend(source) == [
     "expected 2: Give the ballots expected or the ballots left, but not both.",
     "expected 3: Ballots left need a time.",
     "expected 4: “-5” under Left isn't a number of ballots.",
@@ -157,11 +119,11 @@ test "a row of ballots left needs a time, a sound number and no total" {
     "expected 7: Ballots left need a time.",
   ]
 
-  expect problems_in(one_batch, expected: "District,Time,Left,Note\nEast,22:00,1,200 or so")[0]
-    .contains("one number or two")
-  expect problems_in(one_batch, expected: "District,Time")
+  split = pasted(one_batch, expected: "District,Time,Left,Note\nEast,22:00,1,200 or so")
+  expect lines_to_mend(split)[0].contains("one number or two")
+  expect lines_to_mend(pasted(one_batch, expected: "District,Time"))
     == ["expected 1: Give a column of ballots, with the heading “expected” or “left”."]
-  expect problems_in(one_batch, expected: "District,Expected,Total,Left")[0]
+  expect lines_to_mend(pasted(one_batch, expected: "District,Expected,Total,Left"))[0]
     .contains("just one column")
 }
 
@@ -169,7 +131,7 @@ test "two rows for a district can share a time only if they name two different t
   (one, other) = (each("", "Mail", "Day"), each("", "MAIL", "Early"))
   time = each("", "23:30")
   expected = "District,Type,Expected,Time\nNorth,{one},5,{time}\nNorth,{other},6,{time}"
-  expect problems_in(one_batch, expected: expected) == match (one, other) {
+  expect lines_to_mend(pasted(one_batch, expected: expected)) == match (one, other) {
     ("", "") | ("Mail", "MAIL") => [
       "expected 3: North is listed twice. Give a revision its own time.",
     ]
@@ -181,7 +143,7 @@ test "two rows for a district can share a time only if they name two different t
 }
 
 test "a district's subtotal isn't counted as another of its batches" {
-  expect problems_in(one_batch + "\n22:00,Total,North,,60,40,1")
+  expect lines_to_mend(pasted(one_batch + "\n22:00,Total,North,,60,40,1"))
     == ["batches 3: Leave out the row of totals."]
 }
 
@@ -190,54 +152,56 @@ test "a row of totals is refused, whichever table and column has its label" {
   (batch, district, kind) =
     each((label, "North", "Mail"), ("N2", label, ""), ("N2", "North", label))
   refusal = "Leave out the row of totals."
-  expect problems_in("{one_batch}\n22:00,{batch},{district},{kind},60,40,1")
+  expect lines_to_mend(pasted("{one_batch}\n22:00,{batch},{district},{kind},60,40,1"))
     == ["batches 3: {refusal}"]
-  expect problems_in(one_batch, "{header}23:00,{batch},{district},{kind},60,40,1")
+  expect lines_to_mend(pasted(one_batch, "{header}23:00,{batch},{district},{kind},60,40,1"))
     == ["corrections 2: {refusal}"]
-  expect problems_in(one_batch, expected: "District,Expected\n{label},5")
+  expect lines_to_mend(pasted(one_batch, expected: "District,Expected\n{label},5"))
     == ["expected 2: {refusal}"]
 
   // These aren't labels.
-  expect problems_in(header + "22:00,Mail total,Totalton,Mail,60,40,1").is_empty()
+  expect lines_to_mend(pasted(header + "22:00,Mail total,Totalton,Mail,60,40,1")).is_empty()
 }
 
 test "a quote in one row's note can't swallow the rows after it" {
   unclosed = "A quote isn't closed on this line. Keep each row on one line, with its note."
   batches = "Time,Batch,District,Ash,Birch\n21:00,N1,North,120,60\n22:00,S1,South,50,90"
   rows = "03:00,N1,60,120,\"swapped\n04:00,S1,90,50,also swapped\""
-  expect problems_in(batches, "Time,Batch,Ash,Birch,Note\n{rows}") == ["corrections 2: {unclosed}"]
+  expect lines_to_mend(pasted(batches, "Time,Batch,Ash,Birch,Note\n{rows}"))
+    == ["corrections 2: {unclosed}"]
 
   // Losing the East's row would call the count with 9,000 ballots still to come.
   expected = "District,Expected,Note\nNorth,180\nSouth,140,\"final\nEast,9000,slow\""
-  expect problems_in(batches, expected: expected) == ["expected 3: {unclosed}"]
+  expect lines_to_mend(pasted(batches, expected: expected)) == ["expected 3: {unclosed}"]
 }
 
 test "a comma in a number can't push the next number into a column of names" {
   doubt = "Is “1,200” one number or two? Take out its comma, or put a space after the comma."
-  expect problems_in("Time,Batch,District,Ash,Birch,Type\n21:00,N1,North,1,200,600")
+  expect lines_to_mend(pasted("Time,Batch,District,Ash,Birch,Type\n21:00,N1,North,1,200,600"))
     == ["batches 2: {doubt}"]
-  expect problems_in("Time,Batch,Ash,Birch,District,Note\n21:00,N1,1,200,600,North")
+  expect lines_to_mend(pasted("Time,Batch,Ash,Birch,District,Note\n21:00,N1,1,200,600,North"))
     == ["batches 2: {doubt}"]
-  expect problems_in(one_batch, "Time,Batch,Ash,Birch,Blank,District\n03:00,N1,5,1,200,0")
+  expect lines_to_mend(pasted(one_batch, "Time,Batch,Ash,Birch,Blank,District\n03:00,N1,5,1,200,0"))
     == ["corrections 2: {doubt}"]
 }
 
 test "a comma in a number can't make up for a cell that's missing" {
   doubt = "Is “1,200” one number or two? Take out its comma, or put a space after the comma."
-  expect problems_in(header + "21:00, N1, North, Mail, 1,200, 600") == ["batches 2: {doubt}"]
-  expect problems_in(header + "21:00,N1,North,Mail,1,200,600,") == ["batches 2: {doubt}"]
-  expect problems_in(one_batch, expected: "District,Expected,Note\nEast,1,200 or so")
+  expect lines_to_mend(pasted(header + "21:00, N1, North, Mail, 1,200, 600"))
+    == ["batches 2: {doubt}"]
+  expect lines_to_mend(pasted(header + "21:00,N1,North,Mail,1,200,600,")) == ["batches 2: {doubt}"]
+  expect lines_to_mend(pasted(one_batch, expected: "District,Expected,Note\nEast,1,200 or so"))
     == ["expected 2: {doubt}"]
 }
 
 test "a note that's only a number is refused with advice that mends it" {
   gap = each("\t", ",", "; ")
   batches = "Time,Batch,District,Ash,Birch,Note\n21:00,N1,North,120,60,4471".replace(",", gap)
-  expect problems_in(batches) == [
+  expect lines_to_mend(pasted(batches)) == [
     "batches 2: The note “4471” is only a number, so this row may have a cell too many. If it hasn't, add a word to the note.",
   ]
 
-  expect problems_in(batches.replace("4471", "Memo 4471")).is_empty()
+  expect lines_to_mend(pasted(batches.replace("4471", "Memo 4471"))).is_empty()
 }
 
 test "a name may be a number, so long as its row can be read in only one way" {
@@ -250,7 +214,7 @@ test "a name may be a number, so long as its row can be read in only one way" {
     "Time,Batch,Ward,Type,Ash,Birch,,\n21:00,1,2,3,120,600,,",
   )
 
-  count = count_in(Source { batches })
+  count = count_in(pasted(batches))
   expect count.reports == [report(21 * clock.hour, 0, [120, 600])]
   expect count.batches.map(it => it.name) == ["1"]
     and count.districts[0].name == "2"
@@ -274,7 +238,7 @@ test "a row with a comma in a number is refused, however its table is laid out" 
   for order in orders_of(cells.size) {
     headings = order.map(i => cells[i].0).join(",")
     batches = "Time,{headings}\n21:00,{order.map(i => cells[i].1).join(",")}"
-    expect problems_in(batches).is_empty() == (ash < 1_000 and birch < 1_000)
+    expect lines_to_mend(pasted(batches)).is_empty() == (ash < 1_000 and birch < 1_000)
   }
 }
 
@@ -295,7 +259,7 @@ test "a row is accepted just when each of its numbers is there, and in one piece
     var row = order.map(i => cells[i].1)
     while gap == ", " and row.last() == "" { _ = row.pop() }
     batches = "{order.map(i => cells[i].0).join(gap)}\n{row.join(gap)}"
-    expect problems_in(batches).is_empty() == (ash < 1_000 and blank != "")
+    expect lines_to_mend(pasted(batches)).is_empty() == (ash < 1_000 and blank != "")
   }
 }
 
@@ -306,11 +270,15 @@ fn orders_of(size: Size) -> List<List<Int>> {
   })
 }
 
-expect problems_in("") == ["batches 1: Paste a row of headings, and at least one batch."]
-expect problems_in(header) == ["batches 1: Paste at least one batch under the headings."]
-expect problems_in("22:00,N1,North,60,40")[0].contains("The first row has to be headings")
-expect problems_in("Time,Batch,Ward,Ash") == ["batches 1: Give at least two candidates a column."]
-expect problems_in(one_batch, expected: "District,Voters")[0].contains("“Voters” doesn't belong")
+expect lines_to_mend(pasted("")) == ["batches 1: Paste a row of headings, and at least one batch."]
+expect lines_to_mend(pasted(header)) == ["batches 1: Paste at least one batch under the headings."]
+expect lines_to_mend(pasted("22:00,N1,North,60,40"))[0].contains("The first row has to be headings")
+
+expect lines_to_mend(pasted("Time,Batch,Ward,Ash"))
+  == ["batches 1: Give at least two candidates a column."]
+
+expect lines_to_mend(pasted(one_batch, expected: "District,Voters"))[0]
+  .contains("“Voters” doesn't belong")
 
 test "reports read back from the rows that they're written as" (first: Draw, rest: List<Draw>) {
   var source = Source { batches: header, corrections: header }
@@ -329,7 +297,7 @@ test "reports read back from the rows that they're written as" (first: Draw, res
     written.push(row)
   }
 
-  count = count_in(source)
+  count = count_in(source.with_rest_as_candidates())
   rows = count.reports.map(it => {
     names = [count.batches[it.batch].name, count.districts[it.district].name, count.kinds[it.kind]]
     blank = it.ballots - it.votes[0] - it.votes[1]
@@ -340,7 +308,7 @@ test "reports read back from the rows that they're written as" (first: Draw, res
 }
 
 test "a correction in the same minute as its batch replaces it" {
-  count = count_in(Source { batches: one_batch, corrections: fix_header + "22:00,N1,4,6,0" })
+  count = count_in(pasted(one_batch, fix_header + "22:00,N1,4,6,0"))
   expect Ledger(count).tally_at(22 * clock.hour) == Tally { votes: [4, 6], counted: [10] }
 }
 
@@ -371,11 +339,12 @@ test "pasted rows in any order add up as a clerk's would, blanks and refilings t
     told.push(draw)
   }
 
-  ledger = Ledger(count_in(Source {
-    batches: pasted("Time|Batch|Ward|Ash|Birch|Blank", batches, gap),
-    corrections: pasted("Total|Birch|Ash|Ward|Batch|Time", corrections, gap),
-  }))
+  source = pasted(
+    table_of("Time|Batch|Ward|Ash|Birch|Blank", batches, gap),
+    table_of("Total|Birch|Ash|Ward|Batch|Time", corrections, gap),
+  )
 
+  ledger = Ledger(count_in(source))
   for step, second in seconds {
     sheets = Map.of(told.filter(it => it.time <= step), it => (it.batch, it)).values()
     tally = ledger.tally_at(second)
@@ -387,7 +356,7 @@ test "pasted rows in any order add up as a clerk's would, blanks and refilings t
   }
 }
 
-fn pasted(headings: Str, rows: [(Rank, Text)], gap: Gap) -> Text {
+fn table_of(headings: Str, rows: [(Rank, Text)], gap: Gap) -> Text {
   text = "{headings}\n{rows.sorted_by(row => row.0).map(row => row.1).join("\n")}"
   text.replace("|", match gap {
     :comma => ","
@@ -402,8 +371,8 @@ test "whatever two notes hold, both rows are counted or the count is refused" {
   ]
   (one, other, end) = (notes[each(0..notes.size)], notes[each(0..notes.size)], each("\n", "\r"))
   rows = "23:00,N1,1,2,0,{one}{end}23:30,N1,3,4,0,{other}"
-  source = Source { batches: one_batch, corrections: "Time,Batch,Ash,Birch,Blank,Note{end}{rows}" }
-  match read_marked(source) {
+  source = pasted(one_batch, "Time,Batch,Ash,Birch,Blank,Note{end}{rows}")
+  match read_count(source) {
     :sound(count) => expect count.reports.map(report => report.votes[0]) == [60, 1, 3]
     :flawed(_) => expect one.has('"') or other.has('"')
     :unmarked => panic("every heading has a mark")
@@ -411,21 +380,21 @@ test "whatever two notes hold, both rows are counted or the count is refused" {
 }
 
 test "a batch too large to add up exactly is refused" {
-  expect problems_in(header + "22:00,N1,North,Mail,999999999,0,0").is_empty()
-  expect problems_in(header + "22:00,N1,North,Mail,999999999,0,1")
+  expect lines_to_mend(pasted(header + "22:00,N1,North,Mail,999999999,0,0")).is_empty()
+  expect lines_to_mend(pasted(header + "22:00,N1,North,Mail,999999999,0,1"))
     == ["batches 2: That's too many ballots for one batch."]
 }
 
 test "no text makes the reader panic" (batches: Text, corrections: Text, expected: Text) {
   _ = read_count(Source { batches, corrections, expected })
-  _ = read_marked(Source { batches, corrections, expected })
-  _ = read_marked(Source { batches: one_batch, corrections: fix_header + corrections, expected })
-  _ = read_marked(Source { batches: header + batches, expected: "Ward,Expected\n" + expected })
+  _ = read_count(pasted(batches, corrections, expected))
+  _ = read_count(pasted(one_batch, fix_header + corrections, expected))
+  _ = read_count(pasted(header + batches, expected: "Ward,Expected\n" + expected))
 }
 
 test "a batch from the afternoon isn't put after the evening's, on the next day" {
   batches = "Time, Batch, District, Ash, Birch\n16:30, N1, North, 10, 60\n18:00, S1, South, 90, 10"
-  expect problems_in(batches) == [
+  expect lines_to_mend(pasted(batches)) == [
     "batches 2: “16:30” could be on election day or the next. Give every time a date, as in 2026-11-03 16:30.",
   ]
 }
@@ -438,17 +407,14 @@ test "in any table, a time needs a date just when it's in the afternoon" {
   )
   (box, date) = (Box.all[each(0..3)], each("", "2026-11-04 "))
   dusk = if date == "" { "17:00" } else { "2026-11-03 17:00" }
-  source = Source {
-    batches: "{header}{if box == :batches { date + time } else { dusk }},N1,North,Mail,6,4,0",
-    corrections: if box == :corrections { "{fix_header}{date}{time},N1,4,6,0" } else { "" },
-    expected: if box == :expected { "Ward,Expected,Time\nNorth,10,{date}{time}" } else { "" },
-  }
+  source = pasted(
+    "{header}{if box == :batches { date + time } else { dusk }},N1,North,Mail,6,4,0",
+    if box == :corrections { "{fix_header}{date}{time},N1,4,6,0" } else { "" },
+    if box == :expected { "Ward,Expected,Time\nNorth,10,{date}{time}" } else { "" },
+  )
 
   if date == "" and 12 <= hour < 17 {
-    [problem] = problems_in(source.batches, source.corrections, source.expected)[..] else {
-      panic("{time} has to be the one line to mend")
-    }
-
+    [problem] = lines_to_mend(source)[..] else panic("{time} has to be the one line to mend")
     expect problem.starts_with("{box.name} 2: ") and problem.contains("Give every time a date")
   } else {
     count = count_in(source)

@@ -1,6 +1,6 @@
 import ./count { District }
 import ./ledger { Ledger }
-import ./samples { Draw, Few, Side, count_of, report, reports_from, sheets_at }
+import ./samples { Draw, Said, count_of, estimates_from, report, reports_from, sheets_at }
 
 // At 15, North says that it has 50 left. It had counted 100 by then, and counts 30 more at 20.
 fn left_after(correction: Report) -> List<Int?> {
@@ -23,19 +23,6 @@ test "a batch counts against what's left by what it has gained since, wherever i
   expect left_after(report(30, 0, [60, 60, 0])) == [0, 0]
   expect left_after(report(30, 0, [60, 61, 0])) == [none, 0]
   expect left_after(report(30, 1, [20, 10, 0], district: 1)) == [50, none]
-}
-
-pub data Said { time: Few, fives: Few?, is_left: Bool, kind: Side? }
-
-pub fn estimates_from(rows: [Said]) -> List<Estimate> {
-  rows.sorted_by(row => row.time).map(row => {
-    Estimate {
-      since: row.time,
-      ballots: row.fives.map(n => n * 5),
-      is_left: row.is_left,
-      kind: row.kind,
-    }
-  })
 }
 
 // The slow model: a clerk compares each sheet with the one that stood at the row's time.

@@ -1,12 +1,12 @@
 import ./count { Estimate }
 import ./samples { Draw, Few, count_of, report, reports_from }
 
-fn night_of(reports: [count.Report], north: List<Estimate>) -> Night {
+fn night_with(reports: [count.Report], north: List<Estimate>) -> Night {
   Night(count_of(reports, north, [Estimate { ballots: 0 }]))
 }
 
 test "a correction can withdraw a call, and the marker is the call that lasts" {
-  night = night_of(
+  night = night_with(
     [
       report(10, 0, [70, 10, 0]),
       report(20, 0, [35, 45, 0]),
@@ -28,7 +28,7 @@ test "a correction can withdraw a call, and the marker is the call that lasts" {
 }
 
 test "a raised estimate withdraws a call, at a moment of its own" {
-  night = night_of(
+  night = night_with(
     [report(10, 0, [70, 10, 0])],
     [Estimate { ballots: 100 }, Estimate { since: 15, ballots: 140 }],
   )
@@ -40,13 +40,13 @@ test "a raised estimate withdraws a call, at a moment of its own" {
 
 test "a batch that's corrected in the same second never makes a call" {
   night =
-    night_of([report(10, 0, [80, 0, 0]), report(10, 0, [8, 0, 0])], [Estimate { ballots: 100 }])
+    night_with([report(10, 0, [80, 0, 0]), report(10, 0, [8, 0, 0])], [Estimate { ballots: 100 }])
   expect night.moments.size == 2 and night.turns().is_empty()
 }
 
 test "a tie changes the lead only if somebody else comes out of it ahead" {
   steps: List<List<count.Ballots>> = [[1, 0, 0], [0, 1, 0], [1, 0, 0], [0, 0, 2], [0, 0, 1]]
-  night = night_of(List.filled_by(5, i => report(i + 1, i, steps[i])), [])
+  night = night_with(List.filled_by(5, i => report(i + 1, i, steps[i])), [])
   expect night.turns() == [Turn { moment: 5, event: :takes_lead(2) }]
 }
 
@@ -58,7 +58,7 @@ test "nothing changes between moments, and the turns follow the calls" (
     .sorted_by(it => it.0)
     .map(((since, tens)) => Estimate { since: since * 2, ballots: tens.map(n => n * 10) })
 
-  night = night_of(reports_from(draws.map(draw => Draw { ..draw, district: 0 })), north)
+  night = night_with(reports_from(draws.map(draw => Draw { ..draw, district: 0 })), north)
   for time in -2..=12 {
     moment = night.moment_at(time)
     standing = standing_at(night.ledger, time)

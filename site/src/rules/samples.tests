@@ -66,3 +66,17 @@ pub fn sheets_at(count: Count, time: Time) -> List<Report> {
 
   sheets.values()
 }
+
+// A drawn row of expected ballots.
+pub data Said { time: Few, fives: Few?, is_left: Bool, kind: Side? }
+
+pub fn estimates_from(rows: [Said]) -> List<Estimate> {
+  rows.sorted_by(row => row.time).map(row => {
+    Estimate {
+      since: row.time,
+      ballots: row.fives.map(n => n * 5),
+      is_left: row.is_left,
+      kind: row.kind,
+    }
+  })
+}
