@@ -1,5 +1,5 @@
 // A swing in plain sentences, which an official can read out or paste into a reply.
-import ../rules/count { District, Estimate, Pair, Time }
+import ../rules/count { Pair, Time }
 import ../rules/entries { Entry }
 import ../rules/night { Night, is_withdrawn_at }
 import ../rules/standing {
@@ -7,6 +7,7 @@ import ../rules/standing {
 }
 import ../rules/swing { Swing, entries_between, swing_between }
 import ../words { favored, many, name, when }
+import ./estimate_news { estimate_news }
 
 pub fn explain(night: Night, pair: Pair, from: Time, to: Time) -> List<Text> {
   // No call that was withdrawn after A, up to and including B, is passed over.
@@ -32,12 +33,7 @@ pub fn explain(night: Night, pair: Pair, from: Time, to: Time) -> List<Text> {
     "By {when(night, to)}, after {arrivals(entries)}, {position(night, pair, to)}."
   }
 
-  // The sort is stable, so the totals come first in a tie.
-  news = [revisions(night, from, to), reports_of_left(night, from, to)]
-    .filter_map(told => told)
-    .sorted_by(told => told.time)
-
-  sentences: List<Text?> = [
+  of_votes: List<Text?> = [
     "At {when(night, from)} {position(night, pair, from)}.",
     change,
     if entries.size > 1 {
@@ -46,13 +42,14 @@ pub fn explain(night: Night, pair: Pair, from: Time, to: Time) -> List<Text> {
       none
     },
     notable_reports(night, pair, entries),
-    news.get(0)?.sentence,
-    news.get(1)?.sentence,
+  ]
+
+  of_calls: List<Text?> = [
     withdrawn_calls(night, from, to),
     change_of_call(night, standing_at(night.ledger, from), standing_at(night.ledger, to)),
   ]
 
-  sentences.filter_map(sentence => sentence)
+  of_votes.filter_map(it => it) + estimate_news(night, from, to) + of_calls.filter_map(it => it)
 }
 
 // Gives "40 votes toward Ash".
@@ -125,65 +122,6 @@ fn account_of(night: Night, pair: Pair, entry: Entry) -> Text {
   origin = "{count.districts[report.district].name}, {count.kinds[report.kind]}"
   note = if report.note.is_empty() { "." } else { ": “{report.note}”." }
   "{subject} {words.batch_name(count, report.batch)} ({origin}) moved {toward(night, pair, entry.change(:margin(pair)))}{note}"
-}
-
-// A sentence about rows of expected ballots, with the time of the last of them.
-data Told { sentence: Text, time: Time }
-
-fn revisions(night: Night, from: Time, to: Time) -> Told? {
-  revised = night.count().districts.filter_map(district => revision_in(night, district, from, to))
-  summed_up(revised, "{revised.size} districts revised the ballots that they expected.")
-}
-
-fn summed_up(parts: [Told], if_several: Str) -> Told? {
-  last = try parts.max_by(part => part.time)
-  Told { sentence: if parts.size > 1 { if_several } else { last.sentence }, time: last.time }
-}
-
-fn revision_in(night: Night, district: District, from: Time, to: Time) -> Told? {
-  totals = district.estimates.filter(it => from < it.since <= to and not it.is_left)
-  latest = Map.of(totals, total => (total.kind, total)).values()
-  parts = latest.filter_map(total => {
-    Told { sentence: try new_total(night, district, total, from), time: total.since }
-  })
-
-  summed_up(parts, "{district.name} revised the ballots that it expected.")
-}
-
-// Compares a total with what the district had said of those ballots by `from`.
-fn new_total(night: Night, district: District, total: Estimate, from: Time) -> Text? {
-  subject = "The {words.of_kind(night, total.kind, "ballots")} expected from {district.name}"
-  after = words.known(total.ballots).lower_ascii()
-  earlier = district.estimates.last_where(it => it.since <= from and it.overlaps(total.kind))
-  follows_left = district.estimates.any(
-    it => it.is_left and from < it.since < total.since and it.overlaps(total.kind)
-  )
-
-  // Ballots left, or a total of other ballots, would be no fair comparison.
-  if follows_left or (earlier is some(other) and (other.is_left or other.kind != total.kind)) {
-    return "{subject} were given as {after}."
-  }
-
-  if earlier?.ballots == total.ballots { return none }
-  "{subject} went from {words.known(earlier?.ballots).lower_ascii()} to {after}."
-}
-
-fn reports_of_left(night: Night, from: Time, to: Time) -> Told? {
-  rows = night.count().districts.flat_map(district => {
-    district.estimates
-      .filter(it => it.is_left and from < it.since <= to)
-      .map(it => (district.name, it))
-  })
-
-  (district, last) = try rows.max_by(row => row.1.since)
-  time = when(night, last.since)
-  sentence = if rows.size > 1 {
-    "{rows.size.with_commas()} reports of ballots left came in, the last at {time}."
-  } else {
-    "{district} reported {words.ballots_left(night, last.kind, last.ballots)} at {time}."
-  }
-
-  Told { sentence, time: last.since }
 }
 
 fn withdrawn_calls(night: Night, from: Time, to: Time) -> Text? {
