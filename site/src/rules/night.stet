@@ -109,21 +109,7 @@ pub fn Night.decided_at(self) -> Size? {
   still_open + 1
 }
 
-// What the chart shows for a moment is still true at any time before the next one.
-pub proof fn a_moment_lasts(night: Night, moment: Size, later: Standing) {
-  require moment < night.moments.size, is_true_of(later, night.ledger.count)
-  require night.moments[moment].time <= later.time
-  require every next in night.moments {
-    next.time <= night.moments[moment].time or later.time < next.time
-  }
-
-  claim identical(later, Standing { ..night.moments[moment], time: later.time })
-
-  only_news_matters(night.ledger.count, night.moments[moment], later.time)
-}
-
-// So at any time at all, even before the night opens, `moment_at` finds the true state of the
-// count.
+// At any time at all, even before the night opens, `moment_at` finds the true state of the count.
 pub proof fn moment_at_is_true(night: Night, time: Time) {
   spec moment = night.moments[night.moment_at(time)]
   claim is_true_of(Standing { ..moment, time }, night.ledger.count)
@@ -160,16 +146,6 @@ proof fn only_news_matters(count: Count, standing: Standing, time: Time) {
   }
 }
 
-// The marker never claims too much: its candidate is beyond reach at every second from then on.
-pub proof fn a_marked_call_holds(night: Night, time: Time) {
-  claim if night.decided_at() is some(first) and night.moments[first].time <= time {
-    night.closing().uncatchable() is some(winner)
-      and is_beyond_reach(night.ledger.count, winner, time)
-  }
-
-  moment_at_is_true(night, time)
-}
-
 // The candidate is beyond reach at every second from this one on, and wasn't a second earlier.
 pub spec fn is_decided_at(count: Count, winner: Size, since: Time) -> Bool {
   (every time: Time {
@@ -180,7 +156,7 @@ pub spec fn is_decided_at(count: Count, winner: Size, since: Time) -> Bool {
     })
 }
 
-// Nor is the marker late.
+// The marker is neither early nor late.
 pub proof fn the_marker_is_exact(night: Night) {
   claim if night.decided_at() is some(first) {
     night.closing().uncatchable() is some(winner)
@@ -208,6 +184,16 @@ pub proof fn the_marker_is_exact(night: Night) {
       }
     }
   }
+}
+
+// A step of `the_marker_is_exact`: its candidate is beyond reach at every second from then on.
+proof fn a_marked_call_holds(night: Night, time: Time) {
+  claim if night.decided_at() is some(first) and night.moments[first].time <= time {
+    night.closing().uncatchable() is some(winner)
+      and is_beyond_reach(night.ledger.count, winner, time)
+  }
+
+  moment_at_is_true(night, time)
 }
 
 // The headline and the totals beside it leave out no report or revision.

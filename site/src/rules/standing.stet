@@ -140,7 +140,17 @@ pub spec fn is_beyond_reach(count: Count, candidate: Size, time: Time) -> Bool {
 }
 
 // A lead is called exactly when the outstanding ballots are known, and it exceeds them.
-pub proof fn is_called_exactly(standing: Standing, count: Count, candidate: Size) {
+pub proof fn is_called_by_the_rule(standing: Standing, count: Count) {
+  require is_true_of(standing, count)
+  claim every candidate: Size {
+    (standing.uncatchable() == candidate) == is_beyond_reach(count, candidate, standing.time)
+  } by {
+    if candidate < count.candidates.size { is_called_exactly(standing, count, candidate) }
+  }
+}
+
+// That claim's step for one candidate.
+proof fn is_called_exactly(standing: Standing, count: Count, candidate: Size) {
   require is_true_of(standing, count), candidate < count.candidates.size
 
   spec time = standing.time
@@ -149,15 +159,6 @@ pub proof fn is_called_exactly(standing: Standing, count: Count, candidate: Size
   }
 
   claim (standing.uncatchable() == candidate) == (is_known(count, time) and is_clear)
-}
-
-pub proof fn is_called_by_the_rule(standing: Standing, count: Count) {
-  require is_true_of(standing, count)
-  claim every candidate: Size {
-    (standing.uncatchable() == candidate) == is_beyond_reach(count, candidate, standing.time)
-  } by {
-    if candidate < count.candidates.size { is_called_exactly(standing, count, candidate) }
-  }
 }
 
 // The leader's lane and the table of totals both say this of a standing.
