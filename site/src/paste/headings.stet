@@ -35,6 +35,9 @@ table role_for(mark: Mark) -> Role {
 }
 
 pub fn role_of(heading: Str, box: Box, marks: [Choice]) -> Role {
+  // No heading is a candidate unless the person said so.
+  claim if result == :candidate { mark_of(heading, marks) == Mark.candidate }
+
   if mark_in_force(heading, box, marks) is some(mark) { return role_for(mark) }
   known_role(heading, box) else :unmarked
 }
