@@ -1,7 +1,7 @@
-import ./rules/samples { Evening, sheets_at }
+import ./rules/samples { Evening, figures_at }
 
 fn clerks_margin(count: Count, pair: Pair, time: Time) -> Int {
-  sheets_at(count, time).sum(sheet => sheet.votes[pair.upper] - sheet.votes[pair.lower])
+  figures_at(count, time).sum(it => it.votes[pair.upper] - it.votes[pair.lower])
 }
 
 test "a chapter sets its candidate against a rival, and a comeback is from behind" (

@@ -272,9 +272,9 @@ test "a count is the same whether it's numbered by district or each batch has it
   }
 }
 
-fn row_of(time: Time, sheet: Draw) -> Text {
-  figures = "{sheet.votes[0]}, {sheet.votes[1]}, {sheet.votes[2]}, {sheet.blank}"
-  "\n{clock.time_of_day(time)}, {sheet.batch}, D{sheet.district}, {figures}"
+fn row_of(time: Time, draw: Draw) -> Text {
+  figures = "{draw.votes[0]}, {draw.votes[1]}, {draw.votes[2]}, {draw.blank}"
+  "\n{clock.time_of_day(time)}, {draw.batch}, D{draw.district}, {figures}"
 }
 
 // Each correction takes the name of some batch that was pasted, and any district. It repeats that
@@ -285,31 +285,31 @@ test "where names are shared, votes are changed only by a correction from their 
   corrections: List<(Draw, Few)>,
 ) {
   headings = "Time, Batch, District, Ash, Birch, Cedar, Blank"
-  var sheets = Map.of([first] + rest, it => ((it.batch, it.district), it)).values()
-  shares_a_name = Set.of(sheets.map(it => it.batch)).size < sheets.size
-  originals = headings + sheets.map(it => row_of(at("21:00"), it)).join("")
+  var latest = Map.of([first] + rest, it => ((it.batch, it.district), it)).values()
+  shares_a_name = Set.of(latest.map(it => it.batch)).size < latest.size
+  originals = headings + latest.map(it => row_of(at("21:00"), it)).join("")
   var (all_rows, fair_rows) = (headings + "", headings + ""), unfair = List<Text>()
   for i, (drawn, repeated) in corrections {
-    name = sheets[drawn.batch % sheets.size].batch
-    target = sheets.find_where(it => it.batch == name and it.district == drawn.district)
-      else drawn.batch % sheets.size
-    var sheet = Draw { ..drawn, batch: name }
-    for who in 0..min(repeated, 3) { sheet.votes[who] = sheets[target].votes[who] }
+    name = latest[drawn.batch % latest.size].batch
+    target = latest.find_where(it => it.batch == name and it.district == drawn.district)
+      else drawn.batch % latest.size
+    var figures = Draw { ..drawn, batch: name }
+    for who in 0..min(repeated, 3) { figures.votes[who] = latest[target].votes[who] }
 
-    row = row_of(at("22:00") + i, sheet)
+    row = row_of(at("22:00") + i, figures)
     all_rows += row
-    is_own = sheet.district == sheets[target].district
-    if shares_a_name and not is_own and sheet.votes != sheets[target].votes {
+    is_own = figures.district == latest[target].district
+    if shares_a_name and not is_own and figures.votes != latest[target].votes {
       unfair.push("corrections {i + 2}")
     } else {
       fair_rows += row
-      sheets[target] = sheet
+      latest[target] = figures
     }
   }
 
   expect places_to_mend(pasted(originals, all_rows)) == unfair
   expect night_of(pasted(originals, fair_rows)).closing().votes
-    == [0, 1, 2].map(who => sheets.sum(it => it.votes[who]))
+    == [0, 1, 2].map(who => latest.sum(it => it.votes[who]))
 }
 
 test "400 districts that each number their batches from 1 to 12 are charted" with test_tabs {

@@ -123,8 +123,11 @@ pub action read_file(box: Box, file: File) {
   }
 }
 
+// What the field draws under a line to mend. In this project, a mark is what a column is given.
+pub type Underline = code_view.Mark
+
 // This view is here because only a var's own file can tie a field to it.
-pub view Field(box: Box, marks: [code_view.Mark], ...CodeField) {
+pub view Field(box: Box, underlines: [Underline], ...CodeField) {
   // allow(old-index): the three texts never change places.
-  <CodeField value={edit @texts[Int(box)]} marks={marks} .../>
+  <CodeField value={edit @texts[Int(box)]} marks={underlines} .../>
 }

@@ -1,13 +1,12 @@
 // The dialog in which a count is pasted. It's checked as it's typed.
 import uploads
-import extra/code_view { Mark }
 import widgets/dialog
 import ../desk
 import ../paste/box { Box }
 import ../paste/reader { Problem }
 import ../paste/source { Source }
 import ../words
-import ./draft
+import ./draft { Underline }
 import ./preview { describe, doubts_about }
 import ./questions { Questions }
 
@@ -62,8 +61,11 @@ pub view Editor() {
 view PasteBox(box: Box) {
   live mine = @problems.filter(problem => problem.box == box)
   live lines = draft.source.text(box).lines()
-  live marks =
-    @mine.map(it => Mark { line: it.line, start: 0, end: @lines.get(it.line - 1)?.size else 0 })
+  live underlines = @mine.map(it => Underline {
+    line: it.line,
+    start: 0,
+    end: @lines.get(it.line - 1)?.size else 0,
+  })
 
   <section class="box {box.name}">
     <div class="box-head">
@@ -81,7 +83,7 @@ view PasteBox(box: Box) {
     <p class="hint">{hint(box)}</p>
     <draft.Field
       box={box}
-      marks={@marks}
+      underlines={@underlines}
       aria-label={box.label}
       aria-invalid={not @mine.is_empty()}
       placeholder={example(box)}

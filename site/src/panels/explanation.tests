@@ -1,10 +1,10 @@
 import ../rules/count { Count, Report }
-import ../rules/samples { Evening, Few, sheets_at }
+import ../rules/samples { Evening, Few, figures_at }
 
-// How far a clerk's margin of Cedar over Ash moved, on just some of the sheets.
+// How far a clerk's margin of Cedar over Ash moved, on just some of the batches.
 fn clerks_swing(count: Count, from: Time, to: Time, is_included: fn(Report) -> Bool) -> Int {
-  after = sheets_at(count, to).filter(it => is_included(it)).sum(it => it.votes[2] - it.votes[0])
-  after - sheets_at(count, from).filter(it => is_included(it)).sum(it => it.votes[2] - it.votes[0])
+  after = figures_at(count, to).filter(it => is_included(it)).sum(it => it.votes[2] - it.votes[0])
+  after - figures_at(count, from).filter(it => is_included(it)).sum(it => it.votes[2] - it.votes[0])
 }
 
 fn greater(first: Str, a: Int, second: Str, b: Int, noun: Str) -> Text {
@@ -37,18 +37,18 @@ test "the explanation quotes the kind and the district that a clerk finds gave t
   expect quoted == "{gainer} gained most from {kind} and, by district, from {district}."
 }
 
-// Who a clerk finds to be beyond reach, from the sheets and the estimates.
+// Who a clerk finds to be beyond reach, from the latest figures and the estimates.
 fn clerks_call(count: Count, time: Time) -> Size? {
-  sheets = sheets_at(count, time)
+  latest = figures_at(count, time)
   var left = 0
   for i, district in count.districts {
     expected = try (try district.estimates.last_where(it => it.since <= time)).ballots
-    counted = sheets.filter(it => it.district == i).sum(it => it.ballots)
+    counted = latest.filter(it => it.district == i).sum(it => it.ballots)
     if counted > expected { return none }
     left += expected - counted
   }
 
-  votes = [0, 1, 2].map(i => sheets.sum(it => it.votes[i]))
+  votes = [0, 1, 2].map(i => latest.sum(it => it.votes[i]))
   votes.find_where(mine => votes.count(other => mine - other > left) == 2)
 }
 

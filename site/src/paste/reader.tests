@@ -346,11 +346,11 @@ test "pasted rows in any order add up as a clerk's would, blanks and refilings t
 
   ledger = Ledger(count_in(source))
   for step, second in seconds {
-    sheets = Map.of(told.filter(it => it.time <= step), it => (it.batch, it)).values()
+    latest = Map.of(told.filter(it => it.time <= step), it => (it.batch, it)).values()
     tally = ledger.tally_at(second)
-    expect tally.votes == [sheets.sum(it => it.votes[0]), sheets.sum(it => it.votes[1])]
+    expect tally.votes == [latest.sum(it => it.votes[0]), latest.sum(it => it.votes[1])]
     for i, district in ledger.count.districts {
-      local = sheets.filter(it => "d{it.district}" == district.name.lower_ascii())
+      local = latest.filter(it => "d{it.district}" == district.name.lower_ascii())
       expect tally.counted[i] == local.sum(it => it.votes[0] + it.votes[1] + it.blank)
     }
   }

@@ -1,6 +1,6 @@
 import ./count { District }
 import ./ledger { Ledger }
-import ./samples { Draw, Said, count_of, estimates_from, report, reports_from, sheets_at }
+import ./samples { Draw, Said, count_of, estimates_from, figures_at, report, reports_from }
 
 // At 15, North says that it has 50 left. It had counted 100 by then, and counts 30 more at 20.
 fn left_after(correction: Report) -> List<Int?> {
@@ -25,16 +25,16 @@ test "a batch counts against what's left by what it has gained since, wherever i
   expect left_after(report(30, 1, [20, 10, 0], district: 1)) == [50, none]
 }
 
-// The slow model: a clerk compares each sheet with the one that stood at the row's time.
+// The slow model: a clerk compares each batch's figures with those that stood at the row's time.
 fn clerks_remainder(count: Count, district: Size, row: Estimate, time: Time) -> Int? {
   var left: Int = try row.ballots
-  for sheet in sheets_at(count, time) {
-    if sheet.district != district { continue }
-    if row.kind is some(kind) and sheet.kind != kind { continue }
-    left -= sheet.ballots
+  for figures in figures_at(count, time) {
+    if figures.district != district { continue }
+    if row.kind is some(kind) and figures.kind != kind { continue }
+    left -= figures.ballots
     if row.is_left {
-      left += sheets_at(count, row.since)
-        .filter(it => it.batch == sheet.batch)
+      left += figures_at(count, row.since)
+        .filter(it => it.batch == figures.batch)
         .sum(it => it.ballots)
     }
   }

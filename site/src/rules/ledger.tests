@@ -1,4 +1,4 @@
-import ./samples { Draw, count_of, report, reports_from, sheets_at }
+import ./samples { Draw, count_of, figures_at, report, reports_from }
 
 test "a correction replaces its original from its own time on, and not before" {
   ledger = Ledger(count_of([
@@ -20,12 +20,12 @@ expect Ledger(count_of([])).tally_at(0) == Tally { votes: [0, 0, 0], counted: [0
 test "the running totals match a clerk's at every moment" (draws: List<Draw>) {
   ledger = Ledger(count_of(reports_from(draws)))
   for time in -1..=6 {
-    sheets = sheets_at(ledger.count, time)
+    latest = figures_at(ledger.count, time)
     tally = ledger.tally_at(time)
-    for i in 0..3 { expect tally.votes[i] == sheets.sum(sheet => sheet.votes[i]) }
+    for i in 0..3 { expect tally.votes[i] == latest.sum(it => it.votes[i]) }
     for i in 0..2 {
-      local = sheets.filter(sheet => sheet.district == i)
-      expect tally.counted[i] == local.sum(sheet => sheet.ballots)
+      local = latest.filter(it => it.district == i)
+      expect tally.counted[i] == local.sum(it => it.ballots)
     }
   }
 }

@@ -46,8 +46,8 @@ pub data Evening { draws: List<Draw>, spare: [Side; 2], revisions: List<(Few, Fe
 
 pub fn Evening.count(self) -> Count {
   reports = reports_from(@draws)
-  sheets = sheets_at(count_of(reports), Int.max_value())
-  counted = [0, 1].map(i => sheets.filter(it => it.district == i).sum(it => it.ballots))
+  latest = figures_at(count_of(reports), Int.max_value())
+  counted = [0, 1].map(i => latest.filter(it => it.district == i).sum(it => it.ballots))
   revised = @revisions
     .sorted_by(it => it.0)
     .map(((since, more)) => Estimate { since, ballots: more.map(n => counted[0] + n) })
@@ -57,14 +57,14 @@ pub fn Evening.count(self) -> Count {
   ])
 }
 
-// The slow model: a clerk goes through the night, and keeps one sheet for each batch.
-pub fn sheets_at(count: Count, time: Time) -> List<Report> {
-  var sheets = Map<Int, Report>()
-  for sheet in count.reports {
-    if sheet.time <= time { sheets[sheet.batch] = sheet }
+// The slow model: a clerk goes through the night, and keeps the latest figures of each batch.
+pub fn figures_at(count: Count, time: Time) -> List<Report> {
+  var latest = Map<Int, Report>()
+  for figures in count.reports {
+    if figures.time <= time { latest[figures.batch] = figures }
   }
 
-  sheets.values()
+  latest.values()
 }
 
 // A drawn row of expected ballots.

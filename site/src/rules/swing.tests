@@ -1,4 +1,4 @@
-import ./samples { Draw, Few, count_of, report, reports_from, sheets_at }
+import ./samples { Draw, Few, count_of, figures_at, report, reports_from }
 
 const ash_over_birch = Pair { upper: 0, lower: 1 }
 
@@ -30,7 +30,7 @@ test "the kinds of ballot add up to the change in a clerk's margin" (
   swing = swing_between(ledger, Pair { upper: 2, lower: 0 }, from, from + length)
   for kind in 0..2 {
     margins = [from, from + length].map(time => {
-      sheets_at(ledger.count, time)
+      figures_at(ledger.count, time)
         .filter(it => it.kind == kind)
         .sum(it => it.votes[2] - it.votes[0])
     })
