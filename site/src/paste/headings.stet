@@ -65,7 +65,8 @@ fn mark_in_force(heading: Str, box: Box, marks: [Choice]) -> Mark? {
 
 // The rest of this file is for saved counts.
 
-// Spaces used to tell headings apart, so “Under Votes” was unknown, and may have been given a mark.
+// The page used to know a heading only if it was spaced as it's listed. So “Under Votes” was
+// unknown, and a saved count may have a mark for it.
 fn was_known_to_older_saves(heading: Str) -> Bool {
   spelling = saved_spelling(heading)
   Role.all.any(role => role.is_known_in(:batches) and role.headings.has(spelling))
